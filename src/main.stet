@@ -1,0 +1,44 @@
+// Charges data usage through a family plan's nested pools. Any number of copies can share the
+// database. NOTES.md lists the rules that must always hold.
+//
+// Settings: DATABASE_URL, HOST, PORT, HOSTS, and ADMIN_NAME with ADMIN_PASSWORD for the first
+// admin.
+
+import cores
+import settings
+import system
+import server/config
+import server/db { Db }
+import server/http
+import server/members
+import server/session
+import server/session_sql
+import ./access { Role }
+import ./accounts
+import ./database
+
+fn add_routes(edit router: http.Router<Text>) {
+  accounts.add_routes(edit router)
+  router.health("/healthz", () => true)
+}
+
+fn main() {
+  system.private_file_modes()
+  host = settings.host("HOST") else "127.0.0.1"
+  port = settings.port("PORT") else 8080
+  http_config = http.Config { max_body: 65_536, staff_role: Int(Role.support) }
+  http_config.validate(host)  // before the migrations, which can't be undone
+
+  // Many events write one plan's rows at once, so they wait for its lock instead of conflicting.
+  var opened = db.open_from_settings(db.all_read_committed())
+  opened.migrate<database.Migrations>()
+  with Db = opened {
+    members.add_admin_from_env("ADMIN_NAME", "ADMIN_PASSWORD", database.accounts, Int(Role.admin))
+  }
+
+  cores.each(config.core_count(port), _ => {
+    with Db = opened, session.Sessions = session_sql.in_db() {
+      http.serve(host, port, http_config, access.sign_in, http.json_errors, add_routes)
+    }
+  })
+}
