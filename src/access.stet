@@ -1,8 +1,10 @@
 // Who is calling, and which rows they may reach.
 import json { Json }
+import sql
 import server/auth
-import server/http { Staff }
+import server/http { MaybeStaff, Staff }
 import server/members_sql
+import server/tables
 import server/verbs
 import ./database
 
@@ -12,6 +14,16 @@ import ./database
 // may. A handler that takes an `http.Staff` is open to support and above.
 pub type Role = holder | support | operator | admin
 pub Role is Json
+
+pub check Operator { pub readonly staff: Staff<Text> }
+
+pub Operator is verbs.Caller<Text> {
+  checks = ["operator"]
+  role = Int(Role.operator)
+  fn admit(take by: Staff<Text>, _given: (), edit _tx: verbs.NoDatabase) -> Operator {
+    Operator { staff: by }
+  }
+}
 
 pub check Admin { pub readonly staff: Staff<Text> }
 
@@ -25,4 +37,23 @@ pub Admin is verbs.Caller<Text> {
 
 pub fn sign_in(request: http.SignInRequest) -> auth.SignIn<Text> {
   members_sql.identify_caller(request, database.accounts)
+}
+
+// ## Plans
+
+pub type Plans {}
+
+Plans is tables.OfMember {
+  name = "plan"
+  member_column = "holder_id"
+}
+
+// Staff see every plan, and a holder only their own.
+pub fn visible_plans(user: MaybeStaff<Text>) -> sql.Rows<Plans> {
+  if user.staff is some(staff) { return Plans.whole().for_staff(staff).read_only() }
+  Plans.readable(user.caller.owner())
+}
+
+pub fn plans_for(operator: Operator) -> sql.Writable<Plans, sql.Everyone> {
+  Plans.whole().for_staff(operator.staff)
 }

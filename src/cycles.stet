@@ -1,0 +1,47 @@
+// When a plan's billing cycle ends. Days begin at midnight UTC.
+import sql { Row }
+import time { Date }
+
+pub type BillingDay = Int where 1 <= it <= 31
+
+// A plan's current cycle. `number` starts at 1, and goes up by one at each reset.
+pub data Cycle { billing_day: BillingDay, number: Int, resets_at: Moment }
+pub Cycle is Row { number as "cycle" }
+
+pub fn first(billing_day: BillingDay, now: Moment) -> Cycle {
+  Cycle { billing_day, number: 1, resets_at: next_reset(billing_day, now) }
+}
+
+fn next_reset(billing_day: BillingDay, now: Moment) -> Moment {
+  next_billing_date(billing_day, time.date(now)).start_of_day()
+}
+
+// A month that's too short for the billing day is billed on its last day.
+spec fn is_billed_on(billing_day: Int, date: Date) -> Bool {
+  date.day == billing_day or date.day == time.days_in_month(date.year, date.month) < billing_day
+}
+
+spec fn is_earlier(a: Date, b: Date) -> Bool {
+  a.year * 10_000 + a.month * 100 + a.day < b.year * 10_000 + b.month * 100 + b.day
+}
+
+fn next_billing_date(billing_day: BillingDay, today: Date) -> Date {
+  claim is_earlier(today, result) and is_billed_on(billing_day, result)
+
+  // No billing day is skipped.
+  claim every date: Date {
+    if is_earlier(today, date) and is_earlier(date, result) { not is_billed_on(billing_day, date) }
+  }
+
+  this_month = billing_date_in(today.year, today.month, billing_day)
+  if today.day < this_month.day { return this_month }
+  if today.month < 12 {
+    return billing_date_in(today.year, today.month + 1, billing_day)
+  }
+
+  billing_date_in(today.year + 1, 1, billing_day)
+}
+
+fn billing_date_in(year: time.Year, month: time.Month, billing_day: BillingDay) -> Date {
+  Date { year, month, day: min(billing_day, time.days_in_month(year, month)) }
+}

@@ -1,0 +1,46 @@
+// Operator staff sell plans, and holders and staff look at them.
+import error
+import json { Json }
+import sql { Row }
+import server/db { Page, Tx }
+import server/http { Created, MaybeStaff }
+import server/owned
+import server/row
+import server/verbs { Verbs }
+import ./access { Operator }
+import ./cycles { BillingDay }
+import ./database
+
+pub fn add_routes(edit router: http.Router<Text>) {
+  router.change("POST /plans", sell_plan)
+  router.read("GET /plans", list_plans)
+}
+
+pub data Added is Json, Row { id: Int }
+
+data NewPlan is Json { holder_id: Text, billing_day: BillingDay }
+
+fn sell_plan(operator: Operator, edit tx: Tx, new: NewPlan) -> Created<Added> {
+  cycle = cycles.first(new.billing_day, database.now(edit tx))
+  added = tx.execute_one<Added>("""
+    insert into {access.plans_for(operator)} (holder_id, billing_day, cycle, resets_at)
+    values ({new.holder_id}, {cycle.billing_day}, {cycle.number}, {cycle.resets_at}) returning id
+    """) catch error.Error { cause: :foreign_key(_), .. } {
+    fail error.not_found("there's no such holder")
+  }
+
+  Created(row.required(added))
+}
+
+data ListedPlan is Json, Row { id: Int, holder_id: Text, billing_day: BillingDay }
+data ByHolder is http.Query { holder_id: Text? = none }
+
+fn list_plans(
+  user: MaybeStaff<Text>,
+  only: ByHolder,
+  paging: owned.Wanted<100>,
+) -> Page<ListedPlan> {
+  var plans = access.visible_plans(user)
+  if only.holder_id is some(holder_id) { plans = plans.where("holder_id = {holder_id}") }
+  db.page<ListedPlan>(plans, "id", paging.page())
+}

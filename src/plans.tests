@@ -1,0 +1,32 @@
+import server/scenarios { Reply, TestClient }
+import ./accounts { admin, new_holder, new_staff }
+import ./main { with_server }
+
+with scenarios
+
+pub fn sell(seller: TestClient, holder_id: Str, billing_day: Int = 15) -> Reply {
+  body = json.object().put("holder_id", holder_id).put("billing_day", billing_day).finish()
+  seller.post("/plans", body)
+}
+
+test "only operator staff sell a plan, to a holder who exists" {
+  with_server(() => {
+    (ann, operator) = (new_holder("ann"), new_staff("olga", :operator))
+    expect sell(ann.client, ann.id).status() == 403
+    expect sell(new_staff("sam", :support), ann.id).status() == 403
+    expect sell(operator, "nobody").status() == 404
+    for billing_day in [0, 32] { expect sell(operator, ann.id, billing_day).status() == 400 }
+    expect sell(operator, ann.id).status() == 201
+  })
+}
+
+test "staff list every plan, and a holder only their own" {
+  with_server(() => {
+    (ann, bo, support) = (new_holder("ann"), new_holder("bo"), new_staff("sam", :support))
+    for holder in [ann, bo] { expect sell(admin(), holder.id).status() == 201 }
+    expect support.get("/plans").int_at("items.size") == 2
+    expect support.get("/plans?holder_id={bo.id}").text_at("items.0.holder_id") == bo.id
+    expect ann.client.get("/plans").int_at("items.size") == 1
+    expect ann.client.get("/plans?holder_id={bo.id}").int_at("items.size") == 0
+  })
+}
