@@ -1,0 +1,214 @@
+// A plan as a plain value, and the ways to rearrange it. It has a tree of quotas for each allowance
+// that it was sold. The root is the allowance, pools nest below it, and members' caps are leaves.
+import error
+import maps
+import sql { Row }
+import ./cycles { Cycle }
+
+// A petabyte at most, so that any JSON reader keeps it exact.
+pub type ByteCount = Int where 0 <= it <= 1_000_000_000_000_000
+pub type Name = Text where 1 <= it.char_count() <= 100
+
+// Filters name an allowance by this, so it has only one spelling.
+pub type Allowance = Text
+  where 1 <= it.size <= 40 and it.bytes.all(b => b is 'a'..='z' | '0'..='9' | '-'),
+    "must be 1 to 40 lower-case letters, digits and hyphens"
+
+// Every charge loads its whole plan, so a plan has to stay small.
+pub const max_members = 50
+pub const max_quotas = 200
+
+pub data Member is Row { name: Name }
+
+// A pool has a `name`, and a cap has a `member_id` instead. A root is a pool with no parent.
+pub data Quota is Row {
+  allowance: Allowance,
+  parent_id: Int?,
+  name: Name? = none,
+  member_id: Int? = none,
+  limit_bytes: ByteCount,
+  used_bytes: ByteCount = 0,
+}
+
+pub data Plan { cycle: Cycle, members: Map<Int, Member> = Map(), quotas: Map<Int, Quota> = Map() }
+
+pub fn Quota.remaining_bytes(self) -> Int { @limit_bytes - @used_bytes }
+
+// ## Reading the tree
+
+pub fn Plan.is_within_limits(self) -> Bool {
+  every _, quota in @quotas { quota.used_bytes <= quota.limit_bytes }
+}
+
+// Whether every quota leads up to a root, through pools of its own allowance.
+pub fn Plan.is_well_formed(self) -> Bool {
+  @quotas.all((id, quota) => {
+    if quota.parent_id is some(parent_id) and not @can_hold(parent_id, quota.allowance) {
+      return false
+    }
+
+    @path_from(id) is not none
+  })
+}
+
+fn Plan.can_hold(self, id: Int, allowance: Str) -> Bool {
+  @quotas.get(id) is some(pool) and pool.member_id is none and pool.allowance == allowance
+}
+
+// Each quota in `path` is followed by its parent, and the last one has none.
+pub spec fn leads_to_root(quotas: Map<Int, Quota>, path: [Int]) -> Bool {
+  path.size > 0 and every at, id in path {
+    quotas.get(id) is some(quota) and quota.parent_id == path.get(at + 1)
+  }
+}
+
+// Returns a quota's id, and then those of the pools that enclose it, from the inside out.
+pub fn Plan.path_from(self, start: Int) -> List<Int>? {
+  claim if result is some(path) { leads_to_root(@quotas, path) and path[0] == start }
+
+  var path = List<Int>(), id = start
+  while path.size < @quotas.size {
+    invariant (path.first() else id) == start
+    invariant every at, done in path {
+      @quotas.get(done) is some(quota) and quota.parent_id == some(path.get(at + 1) else id)
+    }
+
+    path.push(id)
+    id = (try @quotas.get(id)).parent_id else return path
+  }
+
+  none  // The parents go round in a circle.
+}
+
+pub fn Plan.cap_of(self, member_id: Int, allowance: Str) -> Int? {
+  for id, quota in @quotas {
+    if quota.member_id == member_id and quota.allowance == allowance { return id }
+  }
+
+  none
+}
+
+fn Plan.root_of(self, allowance: Str) -> Int? {
+  claim if result is some(id) { @quotas.get(id) is some(root) and root.parent_id is none }
+
+  for id, quota in @quotas {
+    if quota.parent_id is none and quota.allowance == allowance { return id }
+  }
+
+  none
+}
+
+// ## What operator staff change
+
+pub fn Plan.set_allowance(edit self, allowance: Allowance, limit_bytes: ByteCount) {
+  if @root_of(allowance) is some(id) { return @quotas[id].set_limit(limit_bytes) }
+  @add_quota(Quota { allowance, parent_id: none, name: allowance, limit_bytes })
+}
+
+pub fn Plan.remove_allowance(edit self, allowance: Str) {
+  @remove_if_empty(error.found(@root_of(allowance)))
+}
+
+// ## What the holder changes
+
+pub fn Plan.add_member(edit self, name: Name) {
+  if @members.size >= max_members {
+    fail error.conflict("the plan has no room for another member", code: "too_many_members")
+  }
+
+  maps.add(edit @members, Member { name })
+}
+
+pub fn Plan.rename_member(edit self, id: Int, name: Name) {
+  edit member = @members.get(id) else fail error.not_found()
+  member.name = name
+}
+
+// What the member used stays recorded against their pools.
+pub fn Plan.remove_member(edit self, id: Int) {
+  _ = error.found(@members.swap_remove(id))
+  @quotas.retain((_, quota) => quota.parent_id is none or quota.member_id != id)
+}
+
+pub fn Plan.add_pool(edit self, parent_id: Int, name: Name, limit_bytes: ByteCount) {
+  @add_quota(Quota { allowance: @allowance_of_pool(parent_id), parent_id, name, limit_bytes })
+}
+
+pub fn Plan.add_cap(edit self, parent_id: Int, member_id: Int, limit_bytes: ByteCount) {
+  allowance = @allowance_of_pool(parent_id)
+  if not @members.has(member_id) { fail error.not_found("there's no such member") }
+  if @cap_of(member_id, allowance) is not none {
+    fail error.conflict("the member already has a cap in that allowance", code: "has_cap")
+  }
+
+  @add_quota(Quota { allowance, parent_id, member_id, limit_bytes })
+}
+
+pub fn Plan.set_limit(edit self, id: Int, limit_bytes: ByteCount) {
+  @check_below_root(id)
+  @quotas[id].set_limit(limit_bytes)
+}
+
+pub fn Plan.rename_pool(edit self, id: Int, name: Name) {
+  @check_below_root(id)
+  error.check(@quotas[id].member_id is none, "a cap goes by its member's name")
+  @quotas[id].name = name
+}
+
+// What the quota has used stays recorded against the pools that held it at the time.
+pub fn Plan.move_quota(edit self, id: Int, parent_id: Int) {
+  @check_below_root(id)
+  if @allowance_of_pool(parent_id) != @quotas[id].allowance {
+    fail error.conflict("that pool is in another allowance", code: "other_allowance")
+  }
+
+  above = @path_from(parent_id) else panic("a saved plan is well formed")
+  if above.has(id) {
+    fail error.conflict("a pool can't go inside itself", code: "inside_itself")
+  }
+
+  @quotas[id].parent_id = parent_id
+}
+
+pub fn Plan.remove_quota(edit self, id: Int) {
+  @check_below_root(id)
+  @remove_if_empty(id)
+}
+
+// ## Steps that those share
+
+fn Plan.check_below_root(self, id: Int) {
+  quota = @quotas.get(id) else fail error.not_found()
+  if quota.parent_id is none {
+    fail error.forbidden("only the operator changes an allowance", code: "is_allowance")
+  }
+}
+
+fn Plan.allowance_of_pool(self, id: Int) -> Allowance {
+  if @quotas.get(id) is some(pool) and pool.member_id is none { return pool.allowance }
+  fail error.not_found("there's no such pool")
+}
+
+fn Plan.add_quota(edit self, quota: Quota) {
+  if @quotas.size >= max_quotas {
+    fail error.conflict("the plan has no room for another pool or cap", code: "too_many_quotas")
+  }
+
+  maps.add(edit @quotas, quota)
+}
+
+fn Plan.remove_if_empty(edit self, id: Int) {
+  if @quotas.any((_, quota) => quota.parent_id == id) {
+    fail error.conflict("move or remove what's in the pool first", code: "not_empty")
+  }
+
+  _ = @quotas.swap_remove(id)
+}
+
+fn Quota.set_limit(edit self, limit_bytes: ByteCount) {
+  if limit_bytes < @used_bytes {
+    fail error.conflict("more than that has been used this cycle", code: "below_usage")
+  }
+
+  @limit_bytes = limit_bytes
+}
