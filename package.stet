@@ -7,4 +7,6 @@ limits src/main.stet
 
   // One file says which rows a statement can reach. Plain SQL can reach any (stet doc POSTGRES).
   only src/access may use server/tables
-  nobody may use db.unchecked
+
+  // A group's key can name any plan, so only the module that keeps the rules may make one.
+  only src/store may use db.unchecked

@@ -1,8 +1,10 @@
 // Who is calling, and which rows they may reach.
+import error
 import json { Json }
 import sql
 import server/auth
-import server/http { MaybeStaff, Staff }
+import server/db { Tx }
+import server/http { MaybeStaff, SignedIn, Staff }
 import server/members_sql
 import server/tables
 import server/verbs
@@ -14,6 +16,19 @@ import ./database
 // may. A handler that takes an `http.Staff` is open to support and above.
 pub type Role = holder | support | operator | admin
 pub Role is Json
+
+// The holder of the plan in the path. Anyone else gets 404, even staff.
+pub check Holder { pub readonly plan_id: Int }
+
+data InPlan { plan: Int }
+
+pub Holder is verbs.Caller<Text> {
+  checks = ["holder"]
+  fn admit(take by: SignedIn<Text>, given: InPlan, edit tx: Tx) -> Holder {
+    own = Plans.readable(by.owner())
+    Holder { plan_id: error.found(tx.one<Int>("select id from {own} where id = {given.plan}")) }
+  }
+}
 
 pub check Operator { pub readonly staff: Staff<Text> }
 

@@ -1,5 +1,6 @@
 // The tables, and how accounts are kept in them.
 import server/db
+import server/db_group
 import server/idempotency_sql
 import server/members_sql
 import server/row
@@ -30,6 +31,34 @@ pub Migrations is db.Schema {
           cycle bigint not null,
           resets_at timestamptz not null);
         create index plan_by_holder on plan (holder_id, id)
+        """,
+    ),
+    db_group.create_table,
+    db.step(
+      "create_member_and_quota",
+      """
+        create table member (
+          id bigserial primary key,
+          plan_id bigint not null references plan,
+          name text not null,
+          unique (plan_id, id));
+        create table quota (
+          id bigserial primary key,
+          plan_id bigint not null references plan,
+          allowance text not null,
+          parent_id bigint,
+          name text,
+          member_id bigint,
+          limit_bytes bigint not null,
+          used_bytes bigint not null,
+          constraint within_limit check (used_bytes between 0 and limit_bytes),
+          constraint pool_or_cap check ((name is null) <> (member_id is null)),
+          constraint cap_has_pool check (member_id is null or parent_id is not null),
+          constraint one_cap_each unique (plan_id, member_id, allowance),
+          unique (plan_id, id),
+          foreign key (plan_id, parent_id) references quota (plan_id, id),
+          foreign key (plan_id, member_id) references member (plan_id, id));
+        create unique index one_root_each on quota (plan_id, allowance) where parent_id is null
         """,
     ),
   ]

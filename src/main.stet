@@ -15,12 +15,14 @@ import server/session
 import server/session_sql
 import ./access { Role }
 import ./accounts
+import ./arranging
 import ./database
 import ./plans
 
 fn add_routes(edit router: http.Router<Text>) {
   accounts.add_routes(edit router)
   plans.add_routes(edit router)
+  arranging.add_routes(edit router)
   router.health("/healthz", () => true)
 }
 

@@ -88,7 +88,7 @@ pub fn Plan.cap_of(self, member_id: Int, allowance: Str) -> Int? {
   none
 }
 
-fn Plan.root_of(self, allowance: Str) -> Int? {
+pub fn Plan.root_of(self, allowance: Str) -> Int? {
   claim if result is some(id) { @quotas.get(id) is some(root) and root.parent_id is none }
 
   for id, quota in @quotas {
@@ -177,7 +177,7 @@ pub fn Plan.remove_quota(edit self, id: Int) {
 
 // ## Steps that those share
 
-fn Plan.check_below_root(self, id: Int) {
+pub fn Plan.check_below_root(self, id: Int) {
   quota = @quotas.get(id) else fail error.not_found()
   if quota.parent_id is none {
     fail error.forbidden("only the operator changes an allowance", code: "is_allowance")

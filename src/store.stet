@@ -1,0 +1,73 @@
+// Every change to a plan goes through here. It locks the plan, loads all of it, edits that value
+// and saves the difference. The claims cover each edit that any route passes in.
+import error
+import server/db { Tx }
+import server/db_group
+import ./access { Holder, Operator }
+import ./cycles
+import ./tree { Plan }
+
+// Returns the plan as it's now stored.
+pub fn edit_as_holder(
+  edit tx: Tx,
+  holder: Holder,
+  change: pure fn(edit Plan) fails error.Error,
+) -> Plan {
+  update(edit tx, holder.plan_id, plan => rearrange_below_roots(edit plan, change))
+}
+
+pub fn edit_as_operator(
+  edit tx: Tx,
+  _: Operator,
+  plan_id: Int,
+  change: pure fn(edit Plan) fails error.Error,
+) -> Plan {
+  update(edit tx, plan_id, plan => rearrange(edit plan, change))
+}
+
+fn rearrange(edit plan: Plan, change: pure fn(edit Plan) fails error.Error) {
+  claim if succeeds and (old plan).is_within_limits() { plan.is_within_limits() }
+
+  // No usage is added, moved or cleared, and a new quota starts with none.
+  claim every id: Int {
+    if succeeds and plan.quotas.get(id) is some(quota) {
+      quota.used_bytes == ((old plan).quotas.get(id)?.used_bytes else 0)
+    }
+  }
+
+  claim if succeeds { plan.cycle == (old plan).cycle }
+
+  change(edit plan)
+}
+
+fn rearrange_below_roots(edit plan: Plan, change: pure fn(edit Plan) fails error.Error) {
+  // A holder doesn't add, change or remove an allowance, or take a quota out from under one.
+  claim every id: Int {
+    if succeeds and (is_root(old plan, id) or is_root(plan, id)) {
+      plan.quotas.get(id) == (old plan).quotas.get(id)
+    }
+  }
+
+  rearrange(edit plan, change)
+}
+
+spec fn is_root(plan: Plan, id: Int) -> Bool {
+  plan.quotas.get(id) is some(quota) and quota.parent_id is none
+}
+
+// ## Locking, loading and saving
+
+fn update(edit tx: Tx, plan_id: Int, change: pure fn(edit Plan) fails error.Error) -> Plan {
+  db_group.update(edit tx, db_group.key(["{plan_id}"]), unloaded(), plan_tables, is_valid, change).1
+}
+
+// The plan's own row is required, so loading always replaces this cycle.
+fn unloaded() -> Plan { Plan { cycle: cycles.first(1, Moment.epoch()) } }
+
+fn plan_tables(edit plan: Plan, edit tables: db_group.Tables) {
+  tables.required_row("plan (id)", edit plan.cycle)
+  tables.rows("member (plan_id, id)", edit plan.members)
+  tables.rows("quota (plan_id, id)", edit plan.quotas)
+}
+
+fn is_valid(plan: Plan) -> Bool { plan.is_within_limits() and plan.is_well_formed() }
