@@ -63,10 +63,42 @@ Plans is tables.OfMember {
   member_column = "holder_id"
 }
 
+pub type Members {}
+
+Members is tables.OfParent {
+  Parent = Plans
+  name = "member"
+  parent_column = "plan_id"
+}
+
+pub type Quotas {}
+
+Quotas is tables.OfParent {
+  Parent = Plans
+  name = "quota"
+  parent_column = "plan_id"
+}
+
 // Staff see every plan, and a holder only their own.
 pub fn visible_plans(user: MaybeStaff<Text>) -> sql.Rows<Plans> {
   if user.staff is some(staff) { return Plans.whole().for_staff(staff).read_only() }
   Plans.readable(user.caller.owner())
+}
+
+pub fn visible_members(user: MaybeStaff<Text>) -> sql.Rows<Members> {
+  if user.staff is some(staff) {
+    return Members.whole(Plans.whole()).for_staff(staff).read_only()
+  }
+
+  Members.under(Plans.as_parents(user.caller.owner())).readable()
+}
+
+pub fn visible_quotas(user: MaybeStaff<Text>) -> sql.Rows<Quotas> {
+  if user.staff is some(staff) {
+    return Quotas.whole(Plans.whole()).for_staff(staff).read_only()
+  }
+
+  Quotas.under(Plans.as_parents(user.caller.owner())).readable()
 }
 
 pub fn plans_for(operator: Operator) -> sql.Writable<Plans, sql.Everyone> {

@@ -16,6 +16,7 @@ import server/session_sql
 import ./access { Role }
 import ./accounts
 import ./arranging
+import ./balances
 import ./database
 import ./plans
 
@@ -23,6 +24,7 @@ fn add_routes(edit router: http.Router<Text>) {
   accounts.add_routes(edit router)
   plans.add_routes(edit router)
   arranging.add_routes(edit router)
+  balances.add_routes(edit router)
   router.health("/healthz", () => true)
 }
 

@@ -80,6 +80,11 @@ pub fn Plan.path_from(self, start: Int) -> List<Int>? {
   none  // The parents go round in a circle.
 }
 
+pub fn Plan.name_of(self, quota: Quota) -> Text {
+  if quota.member_id is some(member_id) { return @members[member_id].name }
+  quota.name else panic("a saved pool has a name")
+}
+
 pub fn Plan.cap_of(self, member_id: Int, allowance: Str) -> Int? {
   for id, quota in @quotas {
     if quota.member_id == member_id and quota.allowance == allowance { return id }
