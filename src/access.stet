@@ -104,3 +104,11 @@ pub fn visible_quotas(user: MaybeStaff<Text>) -> sql.Rows<Quotas> {
 pub fn plans_for(operator: Operator) -> sql.Writable<Plans, sql.Everyone> {
   Plans.whole().for_staff(operator.staff)
 }
+
+// ## Filters
+
+pub type Filters {}
+Filters is tables.Shared { name = "usage_filter" }
+
+pub fn all_filters() -> sql.Rows<Filters> { Filters.rows().read_only() }
+pub fn filters_for(_: Operator) -> sql.Writable<Filters, sql.Everyone> { Filters.rows() }

@@ -1,6 +1,7 @@
 // The tables, and how accounts are kept in them.
 import server/db
 import server/db_group
+import server/db_rules
 import server/idempotency_sql
 import server/members_sql
 import server/row
@@ -60,6 +61,26 @@ pub Migrations is db.Schema {
           foreign key (plan_id, member_id) references member (plan_id, id));
         create unique index one_root_each on quota (plan_id, allowance) where parent_id is null
         """,
+    ),
+    db.step(
+      "create_usage_filter",
+      """
+        create table usage_filter (
+          id bigserial primary key,
+          name text not null,
+          priority int not null,
+          condition text not null,
+          effect text not null,
+          allowance text,
+          constraint counts_somewhere check ((effect = 'count') = (allowance is not null)))
+        """,
+    ),
+    // Every event is tested against them, so there have to be few.
+    db_rules.on_insert(
+      "few_filters",
+      "usage_filter",
+      "(select count(*) from usage_filter) <= 100",
+      message: "there's no room for another filter",
     ),
   ]
 }

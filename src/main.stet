@@ -19,12 +19,14 @@ import ./arranging
 import ./balances
 import ./database
 import ./plans
+import ./saved_filters
 
 fn add_routes(edit router: http.Router<Text>) {
   accounts.add_routes(edit router)
   plans.add_routes(edit router)
   arranging.add_routes(edit router)
   balances.add_routes(edit router)
+  saved_filters.add_routes(edit router)
   router.health("/healthz", () => true)
 }
 
