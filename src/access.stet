@@ -2,6 +2,7 @@
 import error
 import json { Json }
 import sql
+import server/api_keys_sql
 import server/auth
 import server/db { Tx }
 import server/http { MaybeStaff, SignedIn, Staff }
@@ -50,8 +51,10 @@ pub Admin is verbs.Caller<Text> {
   }
 }
 
+// Meters' keys and people's sessions are both bearer tokens. Most requests are from meters.
 pub fn sign_in(request: http.SignInRequest) -> auth.SignIn<Text> {
-  members_sql.identify_caller(request, database.accounts)
+  by_key = api_keys_sql.by_api_key(request.bearer(), members_sql.account_of)
+  if by_key is :unknown { members_sql.identify_caller(request, database.accounts) } else { by_key }
 }
 
 // ## Plans
@@ -112,3 +115,11 @@ Filters is tables.Shared { name = "usage_filter" }
 
 pub fn all_filters() -> sql.Rows<Filters> { Filters.rows().read_only() }
 pub fn filters_for(_: Operator) -> sql.Writable<Filters, sql.Everyone> { Filters.rows() }
+
+// ## Meters
+
+pub type Meters {}
+Meters is tables.Shared { name = "meter" }
+
+pub fn visible_meters(_: Staff<Text>) -> sql.Rows<Meters> { Meters.rows().read_only() }
+pub fn meters_for(_: Operator) -> sql.Writable<Meters, sql.Everyone> { Meters.rows() }

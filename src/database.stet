@@ -1,4 +1,5 @@
 // The tables, and how accounts are kept in them.
+import server/api_keys_sql
 import server/db
 import server/db_group
 import server/db_rules
@@ -82,5 +83,7 @@ pub Migrations is db.Schema {
       "(select count(*) from usage_filter) <= 100",
       message: "there's no room for another filter",
     ),
+    api_keys_sql.create_table,
+    db.step("create_meter", "create table meter (id bigserial primary key, name text not null)"),
   ]
 }

@@ -18,6 +18,7 @@ import ./accounts
 import ./arranging
 import ./balances
 import ./database
+import ./meters
 import ./plans
 import ./saved_filters
 
@@ -27,6 +28,7 @@ fn add_routes(edit router: http.Router<Text>) {
   arranging.add_routes(edit router)
   balances.add_routes(edit router)
   saved_filters.add_routes(edit router)
+  meters.add_routes(edit router)
   router.health("/healthz", () => true)
 }
 
