@@ -27,14 +27,17 @@ fn text_or_null(text: Name?) -> Value { :text(text else return :null) }
 // A saved filter, ready to use. One with no allowance excludes the events that pass it.
 pub data Rule { id: Int, name: Name, condition: Filter, allowance: Allowance? }
 
-pub fn Rule.passes(self, fields: filters.Record) -> Bool {
+fn Rule.passes(self, fields: filters.Record) -> Bool {
   @condition.matches(fields) else panic("a saved filter fits every event")
 }
 
 // Returns the position of the rule that decides.
 pub fn first_passed(rules: [Rule], fields: filters.Record) -> Int? {
-  claim if result is some(at) { 0 <= at < rules.size and rules[at].passes(fields) }
-  claim every at in 0..(result else rules.size) { not rules[at].passes(fields) }
+  claim if result is some(at) {
+    0 <= at < rules.size and rules[at].condition.matches(fields) == true
+  }
+
+  claim every at in 0..(result else rules.size) { rules[at].condition.matches(fields) == false }
 
   rules.find_where(rule => rule.passes(fields))
 }

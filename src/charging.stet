@@ -1,0 +1,194 @@
+// What a usage event does to a plan, and what's kept about it.
+import error
+import filters
+import json { Json }
+import sql { Row }
+import ./counting { Rule, Traits }
+import ./tree { Allowance, ByteCount, Name, Plan, Quota }
+
+// What a meter says happened. Sending an event id again is a repeat only if all of this is the
+// same.
+pub data Usage is Row { member_id: Int, bytes: ByteCount, traits: Traits }
+
+pub type Outcome = charged | not_counted | refused
+pub Outcome is Json
+pub Outcome is Row
+
+pub type Reason = no_cap | no_headroom
+pub Reason is Json
+pub Reason is Row
+
+// A level that lacked headroom, as it was then. It may since have been reset, changed or removed.
+pub data Shortfall { quota_id: Int, name: Text, limit_bytes: Int, used_bytes: Int }
+pub type Shortfalls = distinct List<Shortfall>
+pub Shortfalls is Json { is_saved = true }
+
+pub data Verdict is Row {
+  outcome: Outcome,
+  reason: Reason? = none,
+  // The member's cap and each pool above it. A charge is recorded against exactly these.
+  path: List<Int> = [],
+  shortfalls: json.AsText<Shortfalls> = json.AsText(Shortfalls([])),
+}
+
+pub data Event is Row {
+  usage: Usage,
+  meter_id: Int,
+  received_at: Moment,
+  cycle: Int,
+  filter_id: Int?,
+  filter_name: Name?,
+  allowance: Allowance?,
+  verdict: Verdict,
+}
+
+// A plan, and what's stored under one event id. They're saved together or not at all.
+pub data Books { plan: Plan, event: Event? = none }
+
+// Returns whether the event is a repeat.
+pub fn Books.record(edit self, usage: Usage, rules: [Rule], meter_id: Int, now: Moment) -> Bool {
+  // It fails only if the id was used for something else, or the member isn't on the plan.
+  claim succeeds == match (old self).event {
+    some(first) => first.usage == usage
+    none => (old self).plan.members.has(usage.member_id)
+  }
+
+  // Whatever the outcome, the event is kept, and a second one under its id changes nothing.
+  claim if succeeds { @event is some(kept) and kept.usage == usage }
+  claim if (old self).event is not none { identical(self, old self) }
+
+  // An event that fails every counting filter changes no balance.
+  spec fields = counting.fields_of(usage.bytes, usage.traits)
+  spec fails_all = every rule in rules {
+    rule.allowance is none or rule.condition.matches(fields) == false
+  }
+
+  claim if fails_all { identical(@plan, (old self).plan) }
+
+  // Otherwise it counts against the allowance of the first filter that it passes.
+  claim every at, rule in rules {
+    if (old self).event is none and @event is some(kept) and is_first_passed(rules, at, fields) {
+      kept.allowance == rule.allowance
+    }
+  }
+
+  // What's kept says what was done to the plan.
+  claim if (old self).event is none and @event is some(kept) {
+    kept.cycle == @plan.cycle.number
+      and is_applied(kept.verdict, usage.bytes, (old self).plan, @plan)
+      and match kept.allowance {
+        some(allowance) => is_fair(kept.verdict, (old self).plan, usage, allowance)
+        none => kept.verdict.outcome is :not_counted
+      }
+  }
+
+  claim if (old self).plan.is_within_limits() { @plan.is_within_limits() }
+
+  if @event is some(first) {
+    if first.usage != usage { fail id_reused() }
+    return true
+  }
+
+  if not @plan.members.has(usage.member_id) { fail no_such_member() }
+  rule =
+    counting.first_passed(rules, counting.fields_of(usage.bytes, usage.traits)).map(at => rules[at])
+  verdict = match rule?.allowance {
+    some(allowance) => charge(edit @plan, usage, allowance)
+    none => Verdict { outcome: :not_counted }
+  }
+
+  @event = Event {
+    usage,
+    meter_id,
+    received_at: now,
+    cycle: @plan.cycle.number,
+    filter_id: rule?.id,
+    filter_name: rule?.name,
+    allowance: rule?.allowance,
+    verdict,
+  }
+
+  false
+}
+
+pub fn id_reused() -> error.Error {
+  error.conflict("that id was used for a different event", code: "id_reused")
+}
+
+pub fn no_such_member() -> error.Error {
+  error.new(404, "there's no such member", code: "unknown_member")
+}
+
+fn charge(edit plan: Plan, usage: Usage, allowance: Allowance) -> Verdict {
+  claim is_fair(result, old plan, usage, allowance)
+  claim is_applied(result, usage.bytes, old plan, plan)
+  claim if (old plan).is_within_limits() { plan.is_within_limits() }
+
+  cap = plan.cap_of(usage.member_id, allowance)
+    else return Verdict { outcome: :refused, reason: :no_cap }
+  path = plan.path_from(cap) else panic("a saved plan is well formed")
+  short = path.filter(id => plan.quotas[id].remaining_bytes() < usage.bytes)
+  if not short.is_empty() {
+    shortfalls = json.AsText(Shortfalls(short.map(id => shortfall(plan, id))))
+    return Verdict { outcome: :refused, reason: :no_headroom, path, shortfalls }
+  }
+
+  for id, edit quota in plan.quotas {
+    if path.has(id) { quota.used_bytes += usage.bytes }
+  }
+
+  Verdict { outcome: :charged, path }
+}
+
+fn shortfall(plan: Plan, id: Int) -> Shortfall {
+  quota = plan.quotas[id]
+  Shortfall {
+    quota_id: id,
+    name: plan.name_of(quota),
+    limit_bytes: quota.limit_bytes,
+    used_bytes: quota.used_bytes,
+  }
+}
+
+// ## The rules, for the claims
+
+spec fn is_first_passed(rules: [Rule], at: Int, fields: filters.Record) -> Bool {
+  rules.get(at) is some(rule)
+    and rule.condition.matches(fields) == true
+    and every earlier in 0..at { rules[earlier].condition.matches(fields) == false }
+}
+
+// The path goes from the member's cap to the root, and the charge is accepted just when every level
+// of it has headroom.
+spec fn is_fair(verdict: Verdict, plan: Plan, usage: Usage, allowance: Allowance) -> Bool {
+  if verdict.reason is some(:no_cap) {
+    return verdict.outcome is :refused
+      and every id, _ in plan.quotas { not is_cap(plan, id, usage.member_id, allowance) }
+  }
+
+  has_headroom = every id in verdict.path {
+    plan.quotas.get(id) is some(quota) and quota.used_bytes + usage.bytes <= quota.limit_bytes
+  }
+
+  tree.leads_to_root(plan.quotas, verdict.path)
+    and is_cap(plan, verdict.path[0], usage.member_id, allowance)
+    and if has_headroom { verdict.outcome is :charged } else { verdict.outcome is :refused }
+}
+
+spec fn is_cap(plan: Plan, id: Int, member_id: Int, allowance: Allowance) -> Bool {
+  plan.quotas.get(id) is some(quota)
+    and quota.member_id == member_id
+    and quota.allowance == allowance
+}
+
+// An accepted charge adds its bytes, once, to each level of its path. Nothing else changes.
+spec fn is_applied(verdict: Verdict, bytes: Int, before: Plan, after: Plan) -> Bool {
+  if verdict.outcome is not :charged { return identical(after, before) }
+  identical(after, Plan { ..before, quotas: after.quotas })
+    and (every id, _ in after.quotas { before.quotas.has(id) })
+    and every id, was in before.quotas {
+      after.quotas.get(id) is some(quota)
+        and quota.used_bytes == was.used_bytes + (if verdict.path.has(id) { bytes } else { 0 })
+        and Quota { ..quota, used_bytes: was.used_bytes } == was
+    }
+}
