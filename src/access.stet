@@ -7,6 +7,7 @@ import server/auth
 import server/db { Tx }
 import server/http { MaybeStaff, SignedIn, Staff }
 import server/members_sql
+import server/row
 import server/tables
 import server/verbs
 import ./database
@@ -51,6 +52,15 @@ pub Admin is verbs.Caller<Text> {
   }
 }
 
+// A network meter. Revoking its key waits for the transaction that admitted it.
+pub check Meter { pub readonly id: Int }
+
+pub fn admit_meter(edit tx: Tx, caller: SignedIn<Text>) -> Meter {
+  Meter {
+    id: api_keys_sql.lock_device(edit tx, caller).to_int() else panic("only meters have keys"),
+  }
+}
+
 // Meters' keys and people's sessions are both bearer tokens. Most requests are from meters.
 pub fn sign_in(request: http.SignInRequest) -> auth.SignIn<Text> {
   by_key = api_keys_sql.by_api_key(request.bearer(), members_sql.account_of)
@@ -82,6 +92,15 @@ Quotas is tables.OfParent {
   parent_column = "plan_id"
 }
 
+pub type Events {}
+
+Events is tables.OfParent {
+  Parent = Plans
+  name = "usage_event"
+  parent_column = "plan_id"
+  outlives = ["member_id"]
+}
+
 // Staff see every plan, and a holder only their own.
 pub fn visible_plans(user: MaybeStaff<Text>) -> sql.Rows<Plans> {
   if user.staff is some(staff) { return Plans.whole().for_staff(staff).read_only() }
@@ -106,6 +125,19 @@ pub fn visible_quotas(user: MaybeStaff<Text>) -> sql.Rows<Quotas> {
 
 pub fn plans_for(operator: Operator) -> sql.Writable<Plans, sql.Everyone> {
   Plans.whole().for_staff(operator.staff)
+}
+
+data OnPlan is sql.Row { plan_id: Int }
+
+// Returns the plan that already has this event id, or else the member's. It's one statement, so a
+// repeat finds its plan even while its member is being removed.
+pub fn plan_for_event(edit tx: Tx, _: Meter, event_id: Str, member_id: Int) -> Int? {
+  events: sql.Rows<OnPlan> = Events.whole(Plans.whole()).any_owner_read<OnPlan>("id = {event_id}")
+  members: sql.Rows<OnPlan> =
+    Members.whole(Plans.whole()).any_owner_read<OnPlan>("id = {member_id}")
+  row.required(
+    tx.one<Int?>("select coalesce((select plan_id from {events}), (select plan_id from {members}))")
+  )
 }
 
 // ## Filters

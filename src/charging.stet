@@ -27,14 +27,15 @@ pub data Verdict is Row {
   outcome: Outcome,
   reason: Reason? = none,
   // The member's cap and each pool above it. A charge is recorded against exactly these.
-  path: List<Int> = [],
+  path: json.AsText<List<Int>> = json.AsText([]),
   shortfalls: json.AsText<Shortfalls> = json.AsText(Shortfalls([])),
 }
 
+pub data Arrival is Row { plan_id: Int, meter_id: Int, received_at: Moment }
+
 pub data Event is Row {
   usage: Usage,
-  meter_id: Int,
-  received_at: Moment,
+  arrival: Arrival,
   cycle: Int,
   filter_id: Int?,
   filter_name: Name?,
@@ -46,7 +47,7 @@ pub data Event is Row {
 pub data Books { plan: Plan, event: Event? = none }
 
 // Returns whether the event is a repeat.
-pub fn Books.record(edit self, usage: Usage, rules: [Rule], meter_id: Int, now: Moment) -> Bool {
+pub fn Books.record(edit self, usage: Usage, rules: [Rule], arrival: Arrival) -> Bool {
   // It fails only if the id was used for something else, or the member isn't on the plan.
   claim succeeds == match (old self).event {
     some(first) => first.usage == usage
@@ -85,7 +86,10 @@ pub fn Books.record(edit self, usage: Usage, rules: [Rule], meter_id: Int, now: 
   claim if (old self).plan.is_within_limits() { @plan.is_within_limits() }
 
   if @event is some(first) {
-    if first.usage != usage { fail id_reused() }
+    if first.usage != usage {
+      fail error.conflict("that id was used for a different event", code: "id_reused")
+    }
+
     return true
   }
 
@@ -99,8 +103,7 @@ pub fn Books.record(edit self, usage: Usage, rules: [Rule], meter_id: Int, now: 
 
   @event = Event {
     usage,
-    meter_id,
-    received_at: now,
+    arrival,
     cycle: @plan.cycle.number,
     filter_id: rule?.id,
     filter_name: rule?.name,
@@ -109,10 +112,6 @@ pub fn Books.record(edit self, usage: Usage, rules: [Rule], meter_id: Int, now: 
   }
 
   false
-}
-
-pub fn id_reused() -> error.Error {
-  error.conflict("that id was used for a different event", code: "id_reused")
 }
 
 pub fn no_such_member() -> error.Error {
@@ -130,14 +129,14 @@ fn charge(edit plan: Plan, usage: Usage, allowance: Allowance) -> Verdict {
   short = path.filter(id => plan.quotas[id].remaining_bytes() < usage.bytes)
   if not short.is_empty() {
     shortfalls = json.AsText(Shortfalls(short.map(id => shortfall(plan, id))))
-    return Verdict { outcome: :refused, reason: :no_headroom, path, shortfalls }
+    return Verdict { outcome: :refused, reason: :no_headroom, path: json.AsText(path), shortfalls }
   }
 
   for id, edit quota in plan.quotas {
     if path.has(id) { quota.used_bytes += usage.bytes }
   }
 
-  Verdict { outcome: :charged, path }
+  Verdict { outcome: :charged, path: json.AsText(path) }
 }
 
 fn shortfall(plan: Plan, id: Int) -> Shortfall {
@@ -166,12 +165,12 @@ spec fn is_fair(verdict: Verdict, plan: Plan, usage: Usage, allowance: Allowance
       and every id, _ in plan.quotas { not is_cap(plan, id, usage.member_id, allowance) }
   }
 
-  has_headroom = every id in verdict.path {
+  has_headroom = every id in verdict.path.value {
     plan.quotas.get(id) is some(quota) and quota.used_bytes + usage.bytes <= quota.limit_bytes
   }
 
-  tree.leads_to_root(plan.quotas, verdict.path)
-    and is_cap(plan, verdict.path[0], usage.member_id, allowance)
+  tree.leads_to_root(plan.quotas, verdict.path.value)
+    and is_cap(plan, verdict.path.value[0], usage.member_id, allowance)
     and if has_headroom { verdict.outcome is :charged } else { verdict.outcome is :refused }
 }
 
@@ -188,7 +187,8 @@ spec fn is_applied(verdict: Verdict, bytes: Int, before: Plan, after: Plan) -> B
     and (every id, _ in after.quotas { before.quotas.has(id) })
     and every id, was in before.quotas {
       after.quotas.get(id) is some(quota)
-        and quota.used_bytes == was.used_bytes + (if verdict.path.has(id) { bytes } else { 0 })
+        and quota.used_bytes
+          == was.used_bytes + (if verdict.path.value.has(id) { bytes } else { 0 })
         and Quota { ..quota, used_bytes: was.used_bytes } == was
     }
 }

@@ -7,7 +7,8 @@ fn send(
   traits: Traits = Traits { roaming: false },
 ) -> Verdict {
   rules = [rule("roaming", "away"), rule(`app = "chat"`, none), rule(`app != "maps"`, "home")]
-  _ = books.record(Usage { member_id: teen, bytes, traits }, rules, 1, Moment.epoch())
+  arrival = Arrival { plan_id: 1, meter_id: 1, received_at: Moment.epoch() }
+  _ = books.record(Usage { member_id: teen, bytes, traits }, rules, arrival)
   (books.event else panic("the event wasn't kept")).verdict
 }
 
@@ -15,7 +16,8 @@ fn used(books: Books) -> List<Int> { books.plan.quotas.map((_, quota) => Int(quo
 
 test "a charge that just fits is recorded against the cap and each pool above it" {
   var books = Books { plan: sample_plan() }
-  expect send(edit books, 40) == Verdict { outcome: :charged, path: [teen_cap, teens, household] }
+  expect send(edit books, 40)
+    == Verdict { outcome: :charged, path: json.AsText([teen_cap, teens, household]) }
   expect used(books) == [40, 40, 40, 0]
 }
 

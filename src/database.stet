@@ -85,5 +85,32 @@ pub Migrations is db.Schema {
     ),
     api_keys_sql.create_table,
     db.step("create_meter", "create table meter (id bigserial primary key, name text not null)"),
+    // An event outlives the member, the filter and the quotas that it names, so those have no keys.
+    db.step(
+      "create_usage_event",
+      """
+        create table usage_event (
+          id text primary key,
+          position bigserial,
+          plan_id bigint not null references plan,
+          member_id bigint not null,
+          bytes bigint not null,
+          roaming boolean not null,
+          category text,
+          app text,
+          country text,
+          meter_id bigint not null,
+          received_at timestamptz not null,
+          cycle bigint not null,
+          filter_id bigint,
+          filter_name text,
+          allowance text,
+          outcome text not null,
+          reason text,
+          path jsonb not null,
+          shortfalls jsonb not null,
+          unique (plan_id, position))
+        """,
+    ),
   ]
 }

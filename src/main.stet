@@ -18,6 +18,7 @@ import ./accounts
 import ./arranging
 import ./balances
 import ./database
+import ./events
 import ./meters
 import ./plans
 import ./saved_filters
@@ -29,6 +30,7 @@ fn add_routes(edit router: http.Router<Text>) {
   balances.add_routes(edit router)
   saved_filters.add_routes(edit router)
   meters.add_routes(edit router)
+  events.add_routes(edit router)
   router.health("/healthz", () => true)
 }
 

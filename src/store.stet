@@ -3,8 +3,11 @@
 import error
 import server/db { Tx }
 import server/db_group
-import ./access { Holder, Operator }
+import ./access { Holder, Meter, Operator }
+import ./charging { Arrival, Books, Event, Usage, Verdict }
+import ./counting { Rule }
 import ./cycles
+import ./database
 import ./tree { Plan }
 
 // Returns the plan as it's now stored.
@@ -23,6 +26,33 @@ pub fn edit_as_operator(
   change: pure fn(edit Plan) fails error.Error,
 ) -> Plan {
   update(edit tx, plan_id, plan => rearrange(edit plan, change))
+}
+
+// Returns the event's verdict, and whether it's a repeat.
+pub fn record_event(
+  edit tx: Tx,
+  meter: Meter,
+  event_id: Str,
+  usage: Usage,
+  rules: [Rule],
+) -> (Verdict, Bool) {
+  plan_id = access.plan_for_event(edit tx, meter, event_id, usage.member_id)
+    else fail charging.no_such_member()
+  now = database.now(edit tx)
+  arrival = Arrival { plan_id, meter_id: meter.id, received_at: now }
+
+  // The id has a lock of its own, so two plans can't both take it for a new one.
+  (is_repeat, saved) = db_group.update_several(
+    edit tx,
+    Books { plan: unloaded() },
+    (books, groups) => {
+      groups.add(db_group.key(["{plan_id}"]), edit books.plan, plan_tables, is_valid)
+      groups.add(db_group.key([event_id]), edit books.event, event_tables, _ => true)
+    },
+    books => books.record(usage, rules, arrival),
+  )
+
+  ((saved.event else panic("the event was just kept")).verdict, is_repeat)
 }
 
 fn rearrange(edit plan: Plan, change: pure fn(edit Plan) fails error.Error) {
@@ -68,6 +98,10 @@ fn plan_tables(edit plan: Plan, edit tables: db_group.Tables) {
   tables.required_row("plan (id)", edit plan.cycle)
   tables.rows("member (plan_id, id)", edit plan.members)
   tables.rows("quota (plan_id, id)", edit plan.quotas)
+}
+
+fn event_tables(edit event: Event?, edit tables: db_group.Tables) {
+  tables.row("usage_event (id)", edit event)
 }
 
 fn is_valid(plan: Plan) -> Bool { plan.is_within_limits() and plan.is_well_formed() }

@@ -1,0 +1,162 @@
+import tasks
+import server/scenarios { Reply, TestClient, anonymous }
+import server/test_db
+import ./accounts { admin }
+import ./balances { Family, new_family }
+import ./main { with_server }
+import ./meters { new_meter }
+import ./saved_filters { save_filter }
+
+with scenarios
+
+pub fn send(
+  meter: TestClient,
+  id: EventId,
+  member_id: Int,
+  bytes: ByteCount,
+  traits: Traits = Traits { roaming: false },
+) -> Reply {
+  meter.post("/events", json.encode(NewEvent { id, member_id, bytes, traits }))
+}
+
+// Roaming counts against its own allowance, music is free at home, and the rest is domestic.
+pub fn save_usual_filters() {
+  operator = admin()
+  expect save_filter(operator, 1, "roaming", "roaming").status() == 201
+  expect save_filter(operator, 2, `category = "music"`, none).status() == 201
+  expect save_filter(operator, 3, "true", "domestic").status() == 201
+}
+
+pub fn with_family(scene: fn(Family, TestClient)) {
+  with_server(() => {
+    save_usual_filters()
+    scene(new_family("ann"), new_meter("North").client)
+  })
+}
+
+// Whether each quota's usage is the sum of this cycle's accepted charges against it.
+pub fn adds_up() -> Bool {
+  test_db.rows("""
+    select quota.id from quota join plan on plan.id = quota.plan_id
+    where used_bytes <> (
+      select coalesce(sum(bytes), 0) from usage_event event
+      where event.cycle = plan.cycle and outcome = 'charged' and path @> to_jsonb(quota.id))
+    """)
+    .is_empty()
+}
+
+test "a charge reaches every enclosing pool, and is refused whole by any that's short" {
+  with_family((family, meter) => {
+    expect send(meter, "a", family.tam, 41).text_at("reason") == "no_headroom"
+    expect send(meter, "b", family.tam, 35).text_at("outcome") == "charged"
+    expect send(meter, "c", family.tia, 26).text_at("outcome") == "refused"
+    expect send(meter, "d", family.gus, 66).text_at("outcome") == "refused"
+    expect family.used() == [35, 35, 35, 0, 0, 0, 0, 0]
+
+    expect send(meter, "e", family.gus, 65).text_at("outcome") == "charged"
+    expect family.shown("remaining_bytes") == [0, 25, 5, 40, 5, 25, 30, 20]
+    expect family.shown("available_bytes") == [0, 0, 0, 0, 0, 0, 30, 20]
+    expect family.account.change(family.teens, "limit_bytes", 34).text_at("code") == "below_usage"
+    expect adds_up()
+  })
+}
+
+test "filters send roaming to its own tree, and leave zero-rated apps uncounted" {
+  with_family((family, meter) => {
+    (music, abroad) = (Traits { roaming: false, category: "music" }, Traits { roaming: true })
+    expect send(meter, "a", family.tam, 999, music).text_at("outcome") == "not_counted"
+    expect send(meter, "b", family.tam, 7, abroad).text_at("outcome") == "charged"
+    expect send(meter, "c", family.gus, 7, abroad).text_at("reason") == "no_cap"
+    expect family.used() == [0, 0, 0, 0, 0, 0, 7, 7]
+  })
+}
+
+test "an id gets its first answer again, from any meter and whatever has changed since" {
+  with_family((family, meter) => {
+    expect send(meter, "a", family.tam, 30).body == `{"outcome":"charged","is_repeat":false}`
+    expect send(meter, "b", family.tam, 20).text_at("outcome") == "refused"
+    expect family.account.change(family.tam_cap, "limit_bytes", 60).status() == 204
+
+    other = new_meter("South").client
+    expect send(other, "a", family.tam, 30).body == `{"outcome":"charged","is_repeat":true}`
+    expect send(other, "b", family.tam, 20).text_at("outcome") == "refused"
+    for member in [family.tia, new_family("bo").tam, 999] {
+      expect send(meter, "a", member, 30).text_at("code") == "id_reused"
+    }
+
+    account = family.account
+    expect account.holder.delete(account.path("/members/{family.tam}")).status() == 204
+    expect send(meter, "a", family.tam, 30).text_at("outcome") == "charged"
+    expect send(meter, "c", family.tam, 1).text_at("code") == "unknown_member"
+    expect family.used() == [30, 30, 0, 0, 0, 0]
+  })
+}
+
+test "usage stays with the pools that it was recorded against" {
+  with_family((family, meter) => {
+    _ = send(meter, "a", family.tam, 10)
+    expect family.account.change(family.tam_cap, "parent_id", family.elders).status() == 204
+    _ = send(meter, "b", family.tam, 5)
+    expect family.used() == [15, 10, 15, 0, 5, 0, 0, 0] and adds_up()
+  })
+}
+
+test "only a meter with a live key posts events, and only valid ones" {
+  with_family((family, meter) => {
+    revoked = new_meter("South")
+    expect admin().delete(revoked.key_path).status() == 204
+    for client in [anonymous(), family.account.holder, admin(), revoked.client] {
+      expect send(client, "a", family.tam, 1).status() == 401
+    }
+
+    valid = json.encode(NewEvent {
+      id: "a",
+      member_id: family.tam,
+      bytes: 7,
+      traits: Traits { roaming: false },
+    })
+
+    slips = [(":7", ":-7"), (":7", ":1000000000000001"), (`"a"`, `""`), (`"roaming":false`, "")]
+    for (from, to) in slips {
+      expect meter.post("/events", valid.replace(from, to)).status() == 400
+    }
+
+    expect test_db.rows("select id from usage_event").is_empty()
+  })
+}
+
+test "charges that race for a pool's last bytes don't overdraw it" {
+  with_family((family, meter) => {
+    members = [family.tam, family.tia, family.tam, family.tia]
+    simulate(only: [], () => {
+      outcomes = tasks.map_index(4, i => send(meter, "e{i}", members[i], 20).text_at("outcome"))
+      expect outcomes.sorted() == ["charged", "charged", "charged", "refused"]
+    })
+
+    expect family.used()[1] == 60 and adds_up()
+  })
+}
+
+test "an id that's sent several times at once is charged once, even to different plans" {
+  with_family((family, meter) => {
+    other = new_family("bo")
+    members = [family.tam, other.tam, family.tam, other.tam]
+    simulate(only: [], () => {
+      replies = tasks.map_index(4, i => send(meter, "a", members[i], 5))
+      expect replies.map(reply => reply.status()).sorted() == [200, 200, 409, 409]
+      expect replies.all(reply => reply.status() == 200 or reply.text_at("code") == "id_reused")
+    })
+
+    expect family.used()[0] + other.used()[0] == 5 and adds_up()
+  })
+}
+
+test "whatever fails, an event that's sent again is charged once, at every level" {
+  set_time_limit(5m)
+  with_family((family, meter) => {
+    _ = simulate(() => send(meter, "a", family.tam, 5))
+    expect adds_up()
+    expect send(meter, "a", family.tam, 5).text_at("outcome") == "charged"
+    expect family.used() == [5, 5, 5, 0, 0, 0, 0, 0]
+  })
+}
