@@ -10,3 +10,5 @@ limits src/main.stet
 
   // A group's key can name any plan, so only the module that keeps the rules may make one.
   only src/store may use db.unchecked
+  only src/store may use src/access.lock_plan
+  only src/resets may use src/access.plans_for_job

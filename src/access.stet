@@ -7,6 +7,7 @@ import server/auth
 import server/db { Tx }
 import server/http { MaybeStaff, SignedIn, Staff }
 import server/members_sql
+import server/owned
 import server/row
 import server/tables
 import server/verbs
@@ -125,6 +126,16 @@ pub fn visible_quotas(user: MaybeStaff<Text>) -> sql.Rows<Quotas> {
 
 pub fn plans_for(operator: Operator) -> sql.Writable<Plans, sql.Everyone> {
   Plans.whole().for_staff(operator.staff)
+}
+
+pub fn plans_for_job() -> owned.Whole<Plans, auth.MemberMarker> { Plans.whole() }
+
+data PlanId is sql.Row { id: Int }
+
+// Waits for the plan's row, and holds it until the transaction ends. Fails with 404 if there's
+// none.
+pub fn lock_plan(edit tx: Tx, id: Int) {
+  _ = error.found(tx.find_for_update<PlanId>(Plans.whole().shared(), id))
 }
 
 data OnPlan is sql.Row { plan_id: Int }

@@ -7,6 +7,7 @@ import server/http { MaybeStaff }
 import server/verbs { Verbs }
 import ./access
 import ./cycles { Cycle }
+import ./database
 import ./tree { Member, Plan, Quota }
 
 pub fn add_routes(edit router: http.Router<Text>) { router.query("GET /plans/:plan", show_plan) }
@@ -50,12 +51,13 @@ fn show_plan(user: MaybeStaff<Text>, edit tx: Tx, plan: Int) -> PlanView {
     "select * from {access.visible_quotas(user)} where plan_id = {plan} order by id"
   )
 
-  loaded = Plan {
+  var loaded = Plan {
     cycle: found.current,
     members: Map.of(members, row => (row.id, row.member)),
     quotas: Map.of(quotas, row => (row.id, row.quota)),
   }
 
+  loaded.reset_if_due(database.now(edit tx))  // as the next change will, if the job hasn't yet
   PlanView {
     id: found.id,
     holder_id: found.holder_id,

@@ -12,6 +12,11 @@ pub fn first(billing_day: BillingDay, now: Moment) -> Cycle {
   Cycle { billing_day, number: 1, resets_at: next_reset(billing_day, now) }
 }
 
+// However many billing days have passed, one reset catches up with them.
+pub fn Cycle.next(self, now: Moment) -> Cycle {
+  Cycle { ..self, number: @number + 1, resets_at: next_reset(@billing_day, now) }
+}
+
 fn next_reset(billing_day: BillingDay, now: Moment) -> Moment {
   next_billing_date(billing_day, time.date(now)).start_of_day()
 }

@@ -4,6 +4,7 @@ import server/db
 import server/db_group
 import server/db_rules
 import server/idempotency_sql
+import server/jobs_sql
 import server/members_sql
 import server/row
 import server/session_sql
@@ -112,5 +113,7 @@ pub Migrations is db.Schema {
           unique (plan_id, position))
         """,
     ),
+    jobs_sql.create_calls_table,
+    db.step("index_plan_by_reset", "create index plan_by_reset on plan (resets_at, id)"),
   ]
 }

@@ -21,6 +21,7 @@ import ./database
 import ./events
 import ./meters
 import ./plans
+import ./resets
 import ./saved_filters
 
 fn add_routes(edit router: http.Router<Text>) {
@@ -31,6 +32,7 @@ fn add_routes(edit router: http.Router<Text>) {
   saved_filters.add_routes(edit router)
   meters.add_routes(edit router)
   events.add_routes(edit router)
+  router.background(resets.run)
   router.health("/healthz", () => true)
 }
 

@@ -38,7 +38,7 @@ pub fn record_event(
 ) -> (Verdict, Bool) {
   plan_id = access.plan_for_event(edit tx, meter, event_id, usage.member_id)
     else fail charging.no_such_member()
-  now = database.now(edit tx)
+  now = begin(edit tx, plan_id)
   arrival = Arrival { plan_id, meter_id: meter.id, received_at: now }
 
   // The id has a lock of its own, so two plans can't both take it for a new one.
@@ -49,10 +49,17 @@ pub fn record_event(
       groups.add(db_group.key(["{plan_id}"]), edit books.plan, plan_tables, is_valid)
       groups.add(db_group.key([event_id]), edit books.event, event_tables, _ => true)
     },
-    books => books.record(usage, rules, arrival),
+    books => {
+      books.plan.reset_if_due(now)
+      books.record(usage, rules, arrival)
+    },
   )
 
   ((saved.event else panic("the event was just kept")).verdict, is_repeat)
+}
+
+pub fn reset_if_due(edit tx: Tx, plan_id: Int) {
+  _ = update(edit tx, plan_id, _ => {})
 }
 
 fn rearrange(edit plan: Plan, change: pure fn(edit Plan) fails error.Error) {
@@ -87,8 +94,23 @@ spec fn is_root(plan: Plan, id: Int) -> Bool {
 
 // ## Locking, loading and saving
 
+// Every change first makes a reset that's due, so it doesn't matter if the job is late.
 fn update(edit tx: Tx, plan_id: Int, change: pure fn(edit Plan) fails error.Error) -> Plan {
-  db_group.update(edit tx, db_group.key(["{plan_id}"]), unloaded(), plan_tables, is_valid, change).1
+  now = begin(edit tx, plan_id)
+  key = db_group.key(["{plan_id}"])
+  (_, saved) = db_group.update(edit tx, key, unloaded(), plan_tables, is_valid, plan => {
+    plan.reset_if_due(now)
+    change(edit plan)
+  })
+
+  saved
+}
+
+// Returns the time. The reset job has locked the plan's row before it asks for the group's lock, so
+// every other change takes them in that order too, or the two could deadlock.
+fn begin(edit tx: Tx, plan_id: Int) -> Moment {
+  access.lock_plan(edit tx, plan_id)
+  database.now(edit tx)
 }
 
 // The plan's own row is required, so loading always replaces this cycle.

@@ -103,6 +103,25 @@ pub fn Plan.root_of(self, allowance: Str) -> Int? {
   none
 }
 
+// ## The billing day
+
+pub fn Plan.reset_if_due(edit self, now: Moment) {
+  claim if now < (old self).cycle.resets_at { identical(self, old self) }
+
+  // A new cycle begins, and every quota's usage is cleared. The trees and their limits stay.
+  claim if now >= (old self).cycle.resets_at {
+    @cycle.number == (old self).cycle.number + 1
+      and identical(@members, old @members)
+      and every id: Int {
+        @quotas.get(id) == (old @quotas).get(id).map(quota => Quota { ..quota, used_bytes: 0 })
+      }
+  }
+
+  if now < @cycle.resets_at { return }
+  @cycle = @cycle.next(now)
+  for _, edit quota in @quotas { quota.used_bytes = 0 }
+}
+
 // ## What operator staff change
 
 pub fn Plan.set_allowance(edit self, allowance: Allowance, limit_bytes: ByteCount) {

@@ -1,0 +1,88 @@
+import tasks
+import time
+import server/db
+import server/scenarios { becomes_true, kill, start, wait }
+import server/test_db
+import ./balances { new_family }
+import ./events { adds_up, send, with_family }
+
+with scenarios
+
+// Time passes quickest while the server is off.
+pub fn restart_at(at: Str) {
+  kill()
+  wait((time.parse(at) else panic("not a time")) - Clock.now())
+  start([])
+}
+
+// Each plan's cycle, next billing date and total usage of its allowances, as they're stored.
+fn stored() -> List<Text> {
+  test_db.rows("""
+    select concat_ws(' ', cycle, (resets_at at time zone 'UTC')::date,
+      (select sum(used_bytes) from quota where plan_id = plan.id and parent_id is null))
+    from plan order by id
+    """)
+    .map(row => row[0] else panic("concat_ws is never null"))
+}
+
+test "usage is cleared on a plan's own billing day, and not before" {
+  with_family((family, meter) => {
+    other = new_family("bo", billing_day: 16)
+    _ = send(meter, "a", family.tam, 40)
+    _ = send(meter, "b", other.tam, 30)
+    restart_at("2027-03-14T23:59:50Z")
+    wait(5s)
+    expect stored() == ["1 2027-03-15 40", "1 2027-03-16 30"]
+    wait(10s)
+    expect stored() == ["2 2027-04-15 0", "1 2027-03-16 30"]
+    expect family.shown("remaining_bytes") == [100, 60, 40, 40, 70, 90, 30, 20]
+
+    // An id from the last cycle still isn't charged again.
+    expect send(meter, "a", family.tam, 40).text_at("outcome") == "charged"
+    expect send(meter, "c", family.tam, 39).text_at("outcome") == "charged"
+    expect family.used() == [39, 39, 39, 0, 0, 0, 0, 0] and adds_up()
+  })
+}
+
+test "after months away, a plan is reset once, until its next billing day" {
+  with_family((family, meter) => {
+    _ = send(meter, "a", family.tam, 40)
+    restart_at("2027-07-20T12:00:00Z")
+    expect becomes_true(10s, () => stored() == ["2 2027-08-15 0"])
+  })
+}
+
+test "a request that gets there before the job sees the new cycle, and the job doesn't undo it" {
+  with_family((family, meter) => {
+    _ = send(meter, "a", family.tam, 40)
+    wait(100ms)
+    with db.Pool = db.new_pool(), db.Db = test_db.of_scene() {
+      db.transaction(tx => tx.execute("update plan set resets_at = now()"))
+    }
+
+    expect family.used()[0] == 0
+    expect stored() == ["1 2027-03-01 40"]  // so the job hasn't run yet
+    expect send(meter, "b", family.tam, 7).text_at("outcome") == "charged"
+    wait(10s)
+    expect stored() == ["2 2027-03-15 7"] and adds_up()
+  })
+}
+
+test "charges that race with the reset all count in the new cycle" {
+  with_family((family, meter) => {
+    _ = send(meter, "a", family.tam, 40)
+    restart_at("2027-03-14T23:59:50Z")
+    wait((time.parse("2027-03-15T00:00:00Z") else panic("not a time")) - Clock.now())
+    simulate(only: [], () => {
+      outcomes = tasks.map_index(4, i => {
+        wait(250ms * i)
+        send(meter, "e{i}", family.tam, 10).text_at("outcome")
+      })
+
+      expect outcomes.all(outcome => outcome == "charged")
+    })
+
+    wait(10s)
+    expect stored() == ["2 2027-04-15 40"] and adds_up()
+  })
+}
