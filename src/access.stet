@@ -138,6 +138,12 @@ pub fn lock_plan(edit tx: Tx, id: Int) {
   _ = error.found(tx.find_for_update<PlanId>(Plans.whole().shared(), id))
 }
 
+// Fails with 404 if there's no such plan.
+pub fn events_of_plan(edit tx: Tx, staff: Staff<Text>, plan_id: Int) -> sql.Rows<Events> {
+  _ = error.found(tx.find<PlanId>(Plans.whole().for_staff(staff), plan_id))
+  Events.whole(Plans.whole()).for_staff(staff).read_only().where("plan_id = {plan_id}")
+}
+
 data OnPlan is sql.Row { plan_id: Int }
 
 // Returns the plan that already has this event id, or else the member's. It's one statement, so a

@@ -115,5 +115,9 @@ pub Migrations is db.Schema {
     ),
     jobs_sql.create_calls_table,
     db.step("index_plan_by_reset", "create index plan_by_reset on plan (resets_at, id)"),
+    db.step(
+      "index_usage_event_by_outcome",
+      "create index usage_event_by_outcome on usage_event (plan_id, outcome, position)",
+    ),
   ]
 }

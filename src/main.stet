@@ -19,6 +19,7 @@ import ./arranging
 import ./balances
 import ./database
 import ./events
+import ./history
 import ./meters
 import ./plans
 import ./resets
@@ -32,6 +33,7 @@ fn add_routes(edit router: http.Router<Text>) {
   saved_filters.add_routes(edit router)
   meters.add_routes(edit router)
   events.add_routes(edit router)
+  history.add_routes(edit router)
   router.background(resets.run)
   router.health("/healthz", () => true)
 }
