@@ -12,7 +12,8 @@ fn enter(path: Str, name: Str) -> Person {
 }
 
 pub fn new_holder(name: Str) -> Person { enter("/signup", name) }
-pub fn admin() -> TestClient { enter("/login", "admin").client }
+pub fn log_in_as(name: Str) -> TestClient { enter("/login", name).client }
+pub fn admin() -> TestClient { log_in_as("admin") }
 
 pub fn new_staff(name: Str, role: Role) -> TestClient {
   person = new_holder(name)
