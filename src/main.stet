@@ -24,6 +24,18 @@ import ./meters
 import ./plans
 import ./resets
 import ./saved_filters
+import ./store
+
+// Only these functions write to the app's tables. Keep the last three away from plans that exist.
+claim never uses Db.write except [
+  store.edit_as_holder,
+  store.edit_as_operator,
+  store.record_event,
+  store.reset_if_due,
+  plans.sell_plan,
+  saved_filters.add_routes,
+  meters.add_routes,
+]
 
 fn add_routes(edit router: http.Router<Text>) {
   accounts.add_routes(edit router)

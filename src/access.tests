@@ -1,0 +1,68 @@
+import server/access_test { Customer }
+import server/scenarios
+import server/test_db
+import ./accounts { admin, new_staff }
+import ./balances { new_family }
+import ./events { save_usual_filters, send }
+import ./main { with_server }
+import ./meters { new_meter }
+import ./plans
+import ./saved_filters { filter_json, save_filter }
+
+with scenarios
+
+fn with_filters(scene: fn()) {
+  with_server(() => {
+    save_usual_filters()
+    scene()
+  })
+}
+
+fn set_up_family(name: Str) -> Customer {
+  family = new_family(name)
+  account = family.account
+  spare = account.member("{name}'s guest")
+  pool = account.pool(family.household, "{name}'s pool", 5).int_at("id")
+  expect account.cap(pool, spare, 5).status() == 201
+  expect account.change(pool, "limit_bytes", 6).status() == 204
+  expect send(new_meter("North").client, "event-of-{name}", family.tam, 5).status() == 200
+
+  (operator, support) = (admin(), new_staff("support-for-{name}", :support))
+  expect account.allow(operator, "spare", 1).status() == 200
+  expect operator.delete(account.path("/allowances/spare")).status() == 204
+  expect account.allow(operator, "spare", 1).status() == 200
+  filter = save_filter(operator, 9, "false", none).int_at("id")
+  expect operator.put("/filters/{filter}", filter_json(8, "false", none)).status() == 204
+
+  holder_id = account.holder.get(account.path()).text_at("holder_id")
+  expect plans.sell(operator, holder_id).status() == 201
+  _ = account.holder.get("/plans?after={account.holder.get("/plans?limit=1").text_at("next")}")
+  Customer {
+    people: [account.holder],
+    staff: [operator, support],
+    staff_only: [
+      "POST /plans",
+      "/plans/:plan/allowances/*",
+      "/plans/:plan/events",
+      "/accounts/*",
+      "/filters/*",
+      "/meters/*",
+    ],
+    refused: [(support, "POST PUT PATCH DELETE /* except /login /logout /password /signup")],
+    never_changes: [
+      ([account.holder], "select * from quota where parent_id is null"),
+      ([account.holder], "select * from usage_event"),
+    ],
+  }
+}
+
+// This finds each route by itself, and fails if one holder can see or change another's data.
+test "each route keeps holders apart" {
+  set_time_limit(10m)
+  access_test.run(
+    with_filters,
+    set_up_family,
+    [:untested("POST /events")],  // Only a meter can call it, which events.tests shows.
+    read_rows: test_db.rows,
+  )
+}
