@@ -1,0 +1,140 @@
+#!/usr/bin/env python3
+# Runs two copies of the built server on one database: races charges between them, kills one, and
+# sends the largest plan and filters that the limits allow. It needs the program's path in PROGRAM,
+# two free ports from PORT, and an empty database in DATABASE_URL.
+import http.client
+import json
+import os
+import subprocess
+import time
+from concurrent.futures import ThreadPoolExecutor
+
+PORTS = [int(os.environ["PORT"]), int(os.environ["PORT"]) + 1]
+PASSWORD = "a password for tests"
+MOST_BYTES = 10**15
+servers = {}
+
+
+def call(token, method, path, body=None, port=PORTS[0]):
+    """Returns the reply's JSON, which has to be a success."""
+    headers = {"Content-Type": "application/json"}
+    if token:
+        headers["Authorization"] = f"Bearer {token}"
+    connection = http.client.HTTPConnection("127.0.0.1", port, timeout=60)
+    try:
+        connection.request(method, path, None if body is None else json.dumps(body), headers)
+        response = connection.getresponse()
+        text = response.read()
+    finally:
+        connection.close()
+    assert response.status < 300, (method, path, response.status, text)
+    return json.loads(text) if text.startswith(b"{") else None
+
+
+def start(port):
+    settings = {"PORT": str(port), "ADMIN_NAME": "admin", "ADMIN_PASSWORD": PASSWORD}
+    with open(f"server-{port}.log", "a") as log:
+        servers[port] = subprocess.Popen([os.environ["PROGRAM"]], env={**os.environ, **settings}, stderr=log)
+    while servers[port].poll() is None:
+        try:
+            return call(None, "GET", "/healthz", port=port)
+        except ConnectionRefusedError:
+            time.sleep(0.05)
+    raise AssertionError("the server didn't start: " + open(f"server-{port}.log").read())
+
+
+class Plan:
+    def __init__(self, limit):
+        new = {"holder_id": holder["id"], "billing_day": 1 if time.gmtime().tm_mday in range(5, 25) else 15}
+        self.path = f"/plans/{call(admin, 'POST', '/plans', new)['id']}"
+        self.root = call(admin, "PUT", f"{self.path}/allowances/domestic", {"limit_bytes": limit})["id"]
+
+    def add(self, kind, **fields):
+        return call(holder["token"], "POST", f"{self.path}/{kind}", fields)["id"]
+
+    def used(self):
+        return {quota["id"]: quota["used_bytes"] for quota in call(holder["token"], "GET", self.path)["quotas"]}
+
+    def events(self):
+        page = call(admin, "GET", f"{self.path}/events")
+        events = page["items"]
+        while page.get("next"):
+            page = call(admin, "GET", f"{self.path}/events?after={page['next']}")
+            events += page["items"]
+        return events
+
+
+def send(event_id, member, size, port=PORTS[0], traits={"roaming": False}):
+    return call(meter_key, "POST", "/events", {"id": event_id, "member_id": member, "bytes": size, "traits": traits}, port)
+
+
+def race_and_kill():
+    """Offers 4,000 bytes to a plan of 3,000. Each event goes to both servers, and one of them dies."""
+    plan = Plan(3000)
+    pool = plan.add("pools", parent_id=plan.root, name="Teens", limit_bytes=1200)
+    members = [plan.add("members", name=f"Member {i}") for i in range(4)]
+    for i, member in enumerate(members):
+        plan.add("caps", parent_id=pool if i < 2 else plan.root, member_id=member, limit_bytes=1000)
+
+    def attempt(n):
+        event, port = n // 2, PORTS[n % 2]
+        if n == 301:
+            servers[port].kill()
+        try:
+            return send(f"race-{event}", members[event % 4], 10, port)["outcome"]
+        except (OSError, http.client.HTTPException):
+            assert port == PORTS[1]
+            return send(f"race-{event}", members[event % 4], 10)["outcome"]
+
+    with ThreadPoolExecutor(16) as threads:
+        outcomes = list(threads.map(attempt, range(800)))
+    assert outcomes[0::2] == outcomes[1::2]
+    assert outcomes[0::2].count("charged") == 300
+
+    servers[PORTS[1]].wait()
+    start(PORTS[1])
+    assert send("race-0", members[0], 10, PORTS[1]) == {"outcome": "charged", "is_repeat": True}
+    used, events = plan.used(), plan.events()
+    assert len(events) == 400 and used[plan.root] == 3000 and used[pool] <= 1200
+    for quota, total in used.items():
+        assert total == sum(e["bytes"] for e in events if e["outcome"] == "charged" and quota in e["path"])
+
+
+def largest():
+    """Charges through 200 levels, after 99 filters of 1,000 characters, and is refused by them all."""
+    name = "😀" * 100
+    slow = ('app like "%😀%😀%😀%x" or ' * 60)[:1000].rsplit(" or ", 1)[0].ljust(1000)
+    for _ in range(99):
+        call(admin, "POST", "/filters", {"name": name, "priority": 0, "condition": slow, "effect": "exclude"})
+
+    plan = Plan(MOST_BYTES)
+    member = [plan.add("members", name=name) for _ in range(50)][-1]
+    parent = plan.root
+    for _ in range(198):
+        parent = plan.add("pools", parent_id=parent, name=name, limit_bytes=MOST_BYTES)
+    plan.add("caps", parent_id=parent, member_id=member, limit_bytes=MOST_BYTES)
+
+    traits = {"roaming": False, "app": name, "category": name, "country": name}
+    began = time.time()
+    assert send("x" * 128, member, MOST_BYTES, traits=traits)["outcome"] == "charged"
+    print(f"the largest charge took {time.time() - began:.3f} s")
+    assert list(plan.used().values()) == [MOST_BYTES] * 200
+    for i in range(100):
+        assert send(f"over-{i}", member, MOST_BYTES, traits=traits)["reason"] == "no_headroom"
+    assert [len(event["shortfalls"]) for event in plan.events()] == [200] * 100 + [0]
+
+
+try:
+    for port in PORTS:
+        start(port)
+    admin = call(None, "POST", "/login", {"name": "admin", "password": PASSWORD})["token"]
+    holder = call(None, "POST", "/signup", {"name": "ann", "password": PASSWORD})
+    meter = call(admin, "POST", "/meters", {"name": "North"})["id"]
+    meter_key = call(admin, "POST", f"/meters/{meter}/keys", {"password": PASSWORD})["key"]
+    everything = {"name": "All", "priority": 1, "condition": "true", "effect": "count", "allowance": "domestic"}
+    call(admin, "POST", "/filters", everything)
+    race_and_kill()
+    largest()
+finally:
+    for server in servers.values():
+        server.kill()
