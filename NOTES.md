@@ -21,7 +21,7 @@
 
 ## Rules that must always hold
 1. A charge is recorded against the member and every pool above them, or against none of them. It's
-   refused whole if any one lacks headroom, and only then or if the member has no cap.
+   refused whole if any one lacks headroom.
 2. No pool or cap is ever used past its limit.
 3. An event that fails every counting filter changes no balance.
 4. Each pool's usage is the sum of the accepted charges recorded against it this cycle. So only the
@@ -29,3 +29,26 @@
 5. An event id that's sent twice is charged once.
 6. A refused charge is kept, with what stopped it.
 7. A holder reaches only their own plans, and can't give themselves more data than they bought.
+
+## Other rules
+- A billing day that a month lacks falls on that month's last day. A plan's first cycle runs from
+  its sale to the next billing day, with the full allowance. If several billing days pass while the
+  service is down, there's one reset.
+- A plan's holder and billing day don't change, and a plan isn't closed. The spec asks for neither.
+- A pool or a cap may have a larger limit than the pool that holds it. The smaller one then decides.
+- A member has at most one cap in each allowance, and a quota moves only within its allowance.
+- A pool or an allowance has to be empty to be removed. Removing a member removes their caps. A cap
+  that's removed and added again starts from nothing, but the pools above it keep what it used.
+- An event for a member who isn't on any plan gets 404 `unknown_member`, and isn't kept.
+- A repeat gets its first outcome for ever, even a refusal, and even after a reset. An id that comes
+  with another member, size or traits gets 409 `id_reused`. Events are never deleted.
+- Filters apply to every plan, from the next event on. With the same priority, the older goes first.
+- A filter may name an allowance that a plan lacks. Its events are then refused with `no_cap`.
+- A trait that's left out is `null` to a filter. Text is compared exactly by `=` and `in`.
+- A filter that names an unknown trait, or compares unlike values, is refused when it's saved.
+- Only staff see events, since those say which apps a member used, and where.
+- Anyone may sign up, but has nothing until they're sold a plan. A session lasts 30 days.
+- A meter's key can charge any member, and works until it's revoked, even if its maker has left.
+- Limits: 50 members and 200 quotas in a plan, 100 filters of 1,000 characters, and 10^15 bytes in a
+  limit or an event. A name or a trait has 1 to 100 characters, an allowance's name 1 to 40
+  lower-case letters, digits and hyphens, and an event id 1 to 128 visible ASCII characters.

@@ -1,4 +1,111 @@
 # Family Plan Quota Trees
 
-An HTTP service on Postgres that charges data usage through a family plan's nested pools. SPEC.md
-describes it.
+An HTTP service on Postgres that charges data usage through a family plan's nested pools. Network
+meters post events, staff's filters decide which of them count, and each charge goes to the member's
+cap and every pool above it, or is refused whole. Usage is cleared on each plan's billing day.
+
+A plan has one tree for each *allowance* that it was sold, such as `domestic` or `roaming`. Operator
+staff set the root's limit, and the holder arranges the pools and caps below it. Pools and caps are
+both called *quotas*. NOTES.md has the open questions and the finer rules.
+
+## Running it
+Build it with `stet build`, and give it a database on Postgres 14 or later. It makes its own tables,
+and any number of copies can share them. It listens on 127.0.0.1:8080, unless you set HOST or PORT.
+
+    DATABASE_URL=postgres://… ADMIN_NAME=admin ADMIN_PASSWORD='choose a password' tmp/main
+
+With no database at hand, leave out DATABASE_URL and run `kit/bin/with-database tmp/main`. Then, on
+an empty database:
+
+```sh
+api() { curl -s -X "$2" "127.0.0.1:8080$3" -H "Authorization: Bearer $1" ${4:+--json} ${4:+"$4"}; echo; }
+field() { python3 -c "import json, sys; print(json.load(sys.stdin)['$1'])"; }
+
+admin=$(curl -s 127.0.0.1:8080/login --json '{"name":"admin","password":"choose a password"}' | field token)
+signup=$(curl -s 127.0.0.1:8080/signup --json '{"name":"ann","password":"a password for ann"}')
+ann=$(echo "$signup" | field token)
+
+# Staff sell a plan, say what counts, and give a meter its key. With no filters, nothing counts.
+api $admin POST /plans '{"holder_id":"'$(echo "$signup" | field id)'","billing_day":15}'
+api $admin PUT /plans/1/allowances/domestic '{"limit_bytes":1000}'
+api $admin POST /filters '{"name":"Roaming","priority":1,"condition":"roaming","effect":"count","allowance":"roaming"}'
+api $admin POST /filters '{"name":"Free music","priority":2,"condition":"category = \"music\"","effect":"exclude"}'
+api $admin POST /filters '{"name":"The rest","priority":3,"condition":"true","effect":"count","allowance":"domestic"}'
+api $admin POST /meters '{"name":"North"}'
+meter=$(api $admin POST /meters/1/keys '{"password":"choose a password"}' | field key)
+
+# The holder puts a teen's cap in a pool of its own.
+api $ann POST /plans/1/members '{"name":"Tam"}'
+api $ann POST /plans/1/pools '{"parent_id":1,"name":"Teens","limit_bytes":300}'
+api $ann POST /plans/1/caps '{"parent_id":2,"member_id":1,"limit_bytes":500}'
+
+# The first event is charged. The second fits the cap but not the pool, so it's refused.
+api $meter POST /events '{"id":"e1","member_id":1,"bytes":200,"traits":{"roaming":false,"category":"video"}}'
+api $meter POST /events '{"id":"e2","member_id":1,"bytes":200,"traits":{"roaming":false}}'
+api $ann GET /plans/1
+api $admin GET '/plans/1/events?outcome=refused'
+```
+
+## Routes
+Send a session's token or a meter's key as a bearer token. The roles are `holder`, `support`,
+`operator` and `admin`, and each kind of staff may do what those before it may. A route that says
+"its holder" is for nobody else. Lists of plans, events and meters take `limit` and `after`.
+
+| Route | Who | Takes |
+|-|-|-|
+| `POST /signup`, `POST /login` | anyone | `name`, `password` |
+| `POST /logout` | any person | |
+| `POST /password` | any person | `password`, `new_password` |
+| `GET /accounts` | support | `?name` |
+| `PUT /accounts/:id/role` | admin | `role` |
+| `POST /plans` | operator | `holder_id`, `billing_day` |
+| `PUT`, `DELETE /plans/:plan/allowances/:name` | operator | `limit_bytes` for a PUT |
+| `GET /plans`, `GET /plans/:plan` | its holder, support | `?holder_id` for the list |
+| `POST /plans/:plan/members` | its holder | `name` |
+| `PATCH`, `DELETE /plans/:plan/members/:id` | its holder | `name` for a PATCH |
+| `POST /plans/:plan/pools` | its holder | `parent_id`, `name`, `limit_bytes` |
+| `POST /plans/:plan/caps` | its holder | `parent_id`, `member_id`, `limit_bytes` |
+| `PATCH`, `DELETE /plans/:plan/quotas/:id` | its holder | any of `parent_id`, `name` and `limit_bytes` for a PATCH |
+| `GET /plans/:plan/events` | support | `?outcome`, `?member_id`, `?id` |
+| `GET /filters`, `GET /meters` | support | |
+| `POST /filters`, `PUT /filters/:id` | operator | `name`, `priority`, `condition`, `effect`, `allowance` |
+| `DELETE /filters/:id` | operator | |
+| `POST /meters` | operator | `name` |
+| `GET`, `POST /meters/:id/keys` | operator | the operator's `password` for a POST |
+| `DELETE /meters/:id/keys/:key` | operator | |
+| `POST /events` | a meter | `id`, `member_id`, `bytes`, `traits` |
+| `GET /healthz` | anyone | |
+
+- **An event's** `traits` are `roaming`, and optionally `category`, `app` and `country`. The reply is
+  a 200 with `is_repeat` and an `outcome`: `charged`, `not_counted` or `refused`. A refusal's `reason`
+  is `no_headroom` or `no_cap`. If there's no reply, or a 5xx, send the same event again.
+- **Filters** are tried from the lowest `priority` up, and the first that an event passes decides.
+  Its `effect` is to `count` the event against an `allowance`, or to `exclude` it. A `condition`
+  tests the traits and `bytes`, as in `not roaming and category in ("music", "chat")`.
+- **A plan** shows each quota's `remaining_bytes`, and its `available_bytes`, which is the least
+  that remains from there up to the root.
+- **A kept event** has its filter, its `path` of quotas, and its `shortfalls`: each level that lacked
+  headroom, with its name, limit and usage at the time.
+
+## What's proved, and what isn't
+These are proved of the code that changes a plan once it's loaded:
+- A counted event adds its bytes to the member's cap and to every pool up to the root, or changes
+  nothing. It's refused just when the member has no cap or some level lacks headroom.
+- No charge or rearrangement takes a quota past its limit.
+- An event that fails every counting filter changes no balance. One that passes a filter goes to the
+  allowance of the first that it passes, if that names one.
+- A charge changes usage by just what its kept event says. Rearranging changes no quota's usage, and
+  a reset clears it all, and never before the cycle's end.
+- Every event that gets an outcome is kept, and one whose id is already kept charges nothing.
+- A holder's edits never add, change or remove an allowance's root.
+- The next billing date is the first one after today.
+
+Checked on every change, before it's saved: no quota is over its limit, and each leads up to a root.
+
+Only tested:
+- Locking, loading and saving, and finding the event that already has an id. So "charged once" and
+  "usage is the sum of this cycle's accepted charges" rest on tests as well as on the proofs. Those
+  race requests and two real servers, inject crashes and lost replies, and compare with a plain model.
+- What a filter's condition means, the values that it's given, and the order of the filters.
+- That resets happen on time, at midnight of the billing date.
+- Who may call each route, and what replies show, including balances and shortfalls.
