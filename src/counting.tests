@@ -11,6 +11,12 @@ test "the first filter that an event passes decides" {
   expect first_passed([], fields_of(9, Traits { roaming: false })) is none
 }
 
+test "a filter sees each trait under its own name" {
+  fields = fields_of(7, Traits { roaming: true, category: "video", app: "clips", country: "FR" })
+  condition = `bytes = 7 and roaming and category = "video" and app = "clips" and country = "FR"`
+  expect rule(condition, none).passes(fields)
+}
+
 test "a trait that's left out isn't equal to any text" {
   fields = fields_of(1, Traits { roaming: false })
   expect rule(`category not in ("music", "chat") and app = null`, none).passes(fields)
