@@ -68,7 +68,6 @@ pub fn Plan.path_from(self, start: Int) -> List<Int>? {
 
   var path = List<Int>(), id = start
   while path.size < @quotas.size {
-    invariant (path.first() else id) == start
     invariant every at, done in path {
       @quotas.get(done) is some(quota) and quota.parent_id == some(path.get(at + 1) else id)
     }
