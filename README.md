@@ -94,6 +94,8 @@ These are proved of the code that changes a plan once it's loaded:
 - No charge or rearrangement takes a quota past its limit.
 - An event that fails every counting filter changes no balance. One that passes a filter goes to the
   allowance of the first that it passes, if that names one.
+- A refusal is kept with its reason, the filter that counted it, and just the levels that lacked
+  headroom, each with its name, limit and usage.
 - A charge changes usage by just what its kept event says. Rearranging changes no quota's usage, and
   a reset clears it all, and never before the cycle's end.
 - Every event that gets an outcome is kept, and one whose id is already kept charges nothing.

@@ -56,7 +56,8 @@ pub fn Books.record(edit self, usage: Usage, rules: [Rule], arrival: Arrival) ->
 
   // Whatever the outcome, the event is kept, and a second one under its id changes nothing.
   claim if succeeds { @event is some(kept) and kept.usage == usage }
-  claim if (old self).event is not none { identical(self, old self) }
+  claim if fails or (old self).event is not none { identical(self, old self) }
+  claim if succeeds { result == ((old self).event is not none) }
 
   // An event that fails every counting filter changes no balance.
   spec fields = counting.fields_of(usage.bytes, usage.traits)
@@ -66,21 +67,35 @@ pub fn Books.record(edit self, usage: Usage, rules: [Rule], arrival: Arrival) ->
 
   claim if fails_all { identical(@plan, (old self).plan) }
 
-  // Otherwise it counts against the allowance of the first filter that it passes.
+  // What's kept names the first filter that the event passes, and that filter's allowance.
   claim every at, rule in rules {
     if (old self).event is none and @event is some(kept) and is_first_passed(rules, at, fields) {
-      kept.allowance == rule.allowance
+      kept.filter_id == rule.id
+        and kept.filter_name == rule.name
+        and kept.allowance == rule.allowance
     }
   }
 
-  // What's kept says what was done to the plan.
+  spec passes_none = every rule in rules { rule.condition.matches(fields) == false }
+  claim if (old self).event is none and @event is some(kept) and passes_none {
+    kept.filter_id is none and kept.filter_name is none and kept.allowance is none
+  }
+
+  // It also says what was done to the plan, and why.
   claim if (old self).event is none and @event is some(kept) {
-    kept.cycle == @plan.cycle.number
+    kept.arrival == arrival
+      and kept.cycle == @plan.cycle.number
       and is_applied(kept.verdict, usage.bytes, (old self).plan, @plan)
       and match kept.allowance {
         some(allowance) => is_fair(kept.verdict, (old self).plan, usage, allowance)
-        none => kept.verdict.outcome is :not_counted
+        none => kept.verdict == Verdict { outcome: :not_counted }
       }
+  }
+
+  // Support staff never find a cut-off that they can't explain.
+  claim if (old self).event is none and @event is some(kept) and kept.verdict.outcome is :refused {
+    kept.filter_name is not none
+      and (kept.verdict.reason is some(:no_cap) or kept.verdict.shortfalls.value.value.size > 0)
   }
 
   claim if (old self).plan.is_within_limits() { @plan.is_within_limits() }
@@ -158,20 +173,45 @@ spec fn is_first_passed(rules: [Rule], at: Int, fields: filters.Record) -> Bool 
 }
 
 // The path goes from the member's cap to the root, and the charge is accepted just when every level
-// of it has headroom.
+// of it has headroom. A refusal says what stopped it.
 spec fn is_fair(verdict: Verdict, plan: Plan, usage: Usage, allowance: Allowance) -> Bool {
   if verdict.reason is some(:no_cap) {
-    return verdict.outcome is :refused
+    return verdict == Verdict { outcome: :refused, reason: :no_cap }
       and every id, _ in plan.quotas { not is_cap(plan, id, usage.member_id, allowance) }
   }
 
-  has_headroom = every id in verdict.path.value {
-    plan.quotas.get(id) is some(quota) and quota.used_bytes + usage.bytes <= quota.limit_bytes
-  }
+  path = verdict.path.value
+  tree.leads_to_root(plan.quotas, path)
+    and is_cap(plan, path[0], usage.member_id, allowance)
+    and lists_shortfalls(verdict, plan, usage.bytes)
+    and if every id in path { has_headroom(plan, id, usage.bytes) } {
+      verdict.outcome is :charged and verdict.reason is none
+    } else {
+      verdict.outcome is :refused and verdict.reason is some(:no_headroom)
+    }
+}
 
-  tree.leads_to_root(plan.quotas, verdict.path.value)
-    and is_cap(plan, verdict.path.value[0], usage.member_id, allowance)
-    and if has_headroom { verdict.outcome is :charged } else { verdict.outcome is :refused }
+spec fn has_headroom(plan: Plan, id: Int, bytes: Int) -> Bool {
+  plan.quotas.get(id) is some(quota) and quota.used_bytes + bytes <= quota.limit_bytes
+}
+
+// The shortfalls are just the levels of the path that lack headroom, from the cap outwards.
+spec fn lists_shortfalls(verdict: Verdict, plan: Plan, bytes: Int) -> Bool {
+  listed = verdict.shortfalls.value.value
+  short = verdict.path.value.filter(id => not has_headroom(plan, id, bytes))
+  listed.size == short.size and every at, id in short { describes(listed[at], plan, id) }
+}
+
+// A cap goes by its member's name.
+spec fn describes(listed: Shortfall, plan: Plan, id: Int) -> Bool {
+  plan.quotas.get(id) is some(quota)
+    and listed.quota_id == id
+    and listed.limit_bytes == quota.limit_bytes
+    and listed.used_bytes == quota.used_bytes
+    and match quota.member_id {
+      some(member_id) => plan.members.get(member_id) is some(member) and listed.name == member.name
+      none => quota.name is some(name) and listed.name == name
+    }
 }
 
 spec fn is_cap(plan: Plan, id: Int, member_id: Int, allowance: Allowance) -> Bool {
