@@ -100,7 +100,8 @@ These are proved of the code that changes a plan once it's loaded:
   a reset clears it all, and never before the cycle's end.
 - Every event that gets an outcome is kept, and one whose id is already kept charges nothing.
 - A holder's edits never add, change or remove an allowance's root.
-- The next billing date is the first one after today.
+- A new or reset cycle ends at midnight UTC on the first billing date after that moment, and a reset
+  keeps the billing day.
 
 Checked on every change, before it's saved: no quota is over its limit, and each leads up to a root.
 
@@ -109,5 +110,5 @@ Only tested:
   "usage is the sum of this cycle's accepted charges" rest on tests as well as on the proofs. Those
   race requests and two real servers, inject crashes and lost replies, and compare with a plain model.
 - What a filter's condition means, the values that it's given, and the order of the filters.
-- That resets happen on time, at midnight of the billing date.
+- That the job makes each reset on time.
 - Who may call each route, and what replies show, including balances and shortfalls.

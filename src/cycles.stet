@@ -9,16 +9,54 @@ pub data Cycle { billing_day: BillingDay, number: Int, resets_at: Moment }
 pub Cycle is Row { number as "cycle" }
 
 pub fn first(billing_day: BillingDay, now: Moment) -> Cycle {
+  claim result.billing_day == billing_day and result.number == 1 and ends_next(result, now)
+
   Cycle { billing_day, number: 1, resets_at: next_reset(billing_day, now) }
 }
 
 // However many billing days have passed, one reset catches up with them.
 pub fn Cycle.next(self, now: Moment) -> Cycle {
+  claim result.billing_day == @billing_day and result.number == @number + 1
+  claim ends_next(result, now)
+
   Cycle { ..self, number: @number + 1, resets_at: next_reset(@billing_day, now) }
 }
 
+// Whether the cycle ends at the first midnight after `now` that begins one of its billing dates.
+pub spec fn ends_next(cycle: Cycle, now: Moment) -> Bool {
+  is_next_reset(cycle.billing_day, now, cycle.resets_at)
+}
+
+spec fn is_next_reset(billing_day: Int, now: Moment, at: Moment) -> Bool {
+  now < at
+    and (any date: Date {
+      is_billed_on(billing_day, date) and at == date.start_of_day()
+    })
+    and every date: Date {
+      // The calendar begins with the year 0.
+      if now.ms() >= time.min_millis and now < date.start_of_day() < at {
+        not is_billed_on(billing_day, date)
+      }
+    }
+}
+
 fn next_reset(billing_day: BillingDay, now: Moment) -> Moment {
-  next_billing_date(billing_day, time.date(now)).start_of_day()
+  claim is_next_reset(billing_day, now, result)
+
+  today = time.date(now)
+  next = next_billing_date(billing_day, today)
+  proof time.date_round_trip_from_day(now.micros().floor_div(86_400_000_000))
+  proof time.epoch_day_is_monotonic(today, next)
+  proof time.epoch_day_round_trip(next)
+  prove every date: Date {
+    is_earlier(today, date) == (today.day_number() < date.day_number())
+      and is_earlier(date, next) == (date.day_number() < next.day_number())
+  } by {
+    time.epoch_day_is_monotonic(today, date)
+    time.epoch_day_is_monotonic(date, next)
+  }
+
+  next.start_of_day()
 }
 
 // A month that's too short for the billing day is billed on its last day.

@@ -116,6 +116,13 @@ pub fn Plan.reset_if_due(edit self, now: Moment) {
       }
   }
 
+  // The billing day stays, and the new cycle runs until the next one.
+  claim @cycle.billing_day == (old self).cycle.billing_day
+  claim if now >= (old self).cycle.resets_at { cycles.ends_next(@cycle, now) }
+
+  // So a job that runs again, or races with a request, can't clear the new cycle's usage.
+  claim now < @cycle.resets_at
+
   if now < @cycle.resets_at { return }
   @cycle = @cycle.next(now)
   for _, edit quota in @quotas { quota.used_bytes = 0 }
