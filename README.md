@@ -99,6 +99,8 @@ These are proved of the code that changes a plan once it's loaded:
 - A charge changes usage by just what its kept event says. Rearranging changes no quota's usage, and
   a reset clears it all, and never before the cycle's end.
 - Every event that gets an outcome is kept, and one whose id is already kept charges nothing.
+- Every change leaves one tree for each allowance, with no circles, in which a member has at most
+  one cap. A quota never passes to another allowance or member.
 - A holder's edits never add, change or remove an allowance's root.
 - A new or reset cycle ends at midnight UTC on the first billing date after that moment, and a reset
   keeps the billing day.

@@ -4,6 +4,7 @@ import filters
 import json { Json }
 import sql { Row }
 import ./counting { Rule, Traits }
+import ./shape
 import ./tree { Allowance, ByteCount, Name, Plan, Quota }
 
 // What a meter says happened. Sending an event id again is a repeat only if all of this is the
@@ -99,6 +100,7 @@ pub fn Books.record(edit self, usage: Usage, rules: [Rule], arrival: Arrival) ->
   }
 
   claim if (old self).plan.is_within_limits() { @plan.is_within_limits() }
+  claim if shape.is_sound((old self).plan) { shape.is_sound(@plan) }
 
   if @event is some(first) {
     if first.usage != usage {
@@ -115,6 +117,8 @@ pub fn Books.record(edit self, usage: Usage, rules: [Rule], arrival: Arrival) ->
     some(allowance) => charge(edit @plan, usage, allowance)
     none => Verdict { outcome: :not_counted }
   }
+
+  proof shape.usage_is_ignored((old self).plan, @plan)
 
   @event = Event {
     usage,

@@ -8,6 +8,7 @@ import ./charging { Arrival, Books, Event, Usage, Verdict }
 import ./counting { Rule }
 import ./cycles
 import ./database
+import ./shape
 import ./tree { Plan }
 
 // Returns the plan as it's now stored.
@@ -73,6 +74,14 @@ fn rearrange(edit plan: Plan, change: pure fn(edit Plan) fails error.Error) {
   }
 
   claim if succeeds { plan.cycle == (old plan).cycle }
+
+  // The trees stay trees, and what a quota has used never passes to another allowance or member.
+  claim if succeeds and shape.is_sound(old plan) { shape.is_sound(plan) }
+  claim every id: Int {
+    if succeeds and plan.quotas.get(id) is some(quota) and (old plan).quotas.get(id) is some(was) {
+      quota.allowance == was.allowance and quota.member_id == was.member_id
+    }
+  }
 
   change(edit plan)
 }

@@ -4,6 +4,7 @@ import error
 import maps
 import sql { Row }
 import ./cycles { Cycle }
+import ./shape
 
 // A petabyte at most, so that any JSON reader keeps it exact.
 pub type ByteCount = Int where 0 <= it <= 1_000_000_000_000_000
@@ -93,7 +94,13 @@ pub fn Plan.cap_of(self, member_id: Int, allowance: Str) -> Int? {
 }
 
 pub fn Plan.root_of(self, allowance: Str) -> Int? {
-  claim if result is some(id) { @quotas.get(id) is some(root) and root.parent_id is none }
+  claim if result is some(id) {
+    @quotas.get(id) is some(root) and root.parent_id is none and root.allowance == allowance
+  }
+
+  claim if result is none {
+    every _, quota in @quotas { quota.parent_id is not none or quota.allowance != allowance }
+  }
 
   for id, quota in @quotas {
     if quota.parent_id is none and quota.allowance == allowance { return id }
@@ -123,14 +130,19 @@ pub fn Plan.reset_if_due(edit self, now: Moment) {
   // So a job that runs again, or races with a request, can't clear the new cycle's usage.
   claim now < @cycle.resets_at
 
+  claim if shape.is_sound(old self) { shape.is_sound(self) }
+
   if now < @cycle.resets_at { return }
   @cycle = @cycle.next(now)
   for _, edit quota in @quotas { quota.used_bytes = 0 }
+  proof shape.usage_is_ignored(old self, self)
 }
 
 // ## What operator staff change
 
 pub fn Plan.set_allowance(edit self, allowance: Allowance, limit_bytes: ByteCount) {
+  claim if shape.is_sound(old self) { shape.is_sound(self) }
+
   if @root_of(allowance) is some(id) { return @quotas[id].set_limit(limit_bytes) }
   @add_quota(Quota { allowance, parent_id: none, name: allowance, limit_bytes })
 }
@@ -187,6 +199,8 @@ pub fn Plan.rename_pool(edit self, id: Int, name: Name) {
 
 // What the quota has used stays recorded against the pools that held it at the time.
 pub fn Plan.move_quota(edit self, id: Int, parent_id: Int) {
+  claim if shape.is_sound(old self) { shape.is_sound(self) }
+
   @check_below_root(id)
   if @allowance_of_pool(parent_id) != @quotas[id].allowance {
     fail error.conflict("that pool is in another allowance", code: "other_allowance")
@@ -198,6 +212,14 @@ pub fn Plan.move_quota(edit self, id: Int, parent_id: Int) {
   }
 
   @quotas[id].parent_id = parent_id
+
+  // A new circle would go through the new parent, which still leads to a root.
+  prove leads_to_root(@quotas, above)
+  prove every ids: List<Int> {
+    if shape.is_circle(@quotas, ids) { shape.is_circle(old @quotas, ids) }
+  } by {
+    shape.path_is_outside_circle(@quotas, above, ids)
+  }
 }
 
 pub fn Plan.remove_quota(edit self, id: Int) {
@@ -220,11 +242,21 @@ fn Plan.allowance_of_pool(self, id: Int) -> Allowance {
 }
 
 fn Plan.add_quota(edit self, quota: Quota) {
+  spec fits = shape.is_sound(old self) and shape.has_place_for(old self, quota)
+  claim if fits { shape.is_sound(self) }
+
   if @quotas.size >= max_quotas {
     fail error.conflict("the plan has no room for another pool or cap", code: "too_many_quotas")
   }
 
   maps.add(edit @quotas, quota)
+
+  // Nothing is inside the new quota, so a circle would still be one without it.
+  prove every ids: List<Int> {
+    if fits and shape.is_circle(@quotas, ids) {
+      shape.is_circle(old @quotas, ids.filter(id => (old @quotas).has(id)))
+    }
+  }
 }
 
 fn Plan.remove_if_empty(edit self, id: Int) {

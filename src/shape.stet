@@ -1,0 +1,81 @@
+// What it means for a plan's quotas to be trees. Only claims use this.
+import ./tree { Plan, Quota }
+
+// A plan is sold with no quotas, so it starts out sound, and src/store.stet proves that it stays
+// so. Each allowance then has one tree, in which a member has at most one cap.
+pub spec fn is_sound(plan: Plan) -> Bool {
+  (every _, quota in plan.quotas { is_in_place(plan, quota) })
+    and has_no_twins(plan.quotas)
+    and has_no_circle(plan.quotas)
+}
+
+// A quota is a named pool or the cap of one of the plan's members. It's inside a pool of its own
+// allowance, unless it's a root.
+pub spec fn is_in_place(plan: Plan, quota: Quota) -> Bool {
+  is_pool_or_cap = match quota.member_id {
+    some(member_id) => plan.members.has(member_id) and quota.parent_id is not none
+    none => quota.name is not none
+  }
+
+  parent_id = quota.parent_id else return is_pool_or_cap
+  is_pool_or_cap
+    and plan.quotas.get(parent_id) is some(pool)
+    and pool.member_id is none
+    and pool.allowance == quota.allowance
+}
+
+pub spec fn has_place_for(plan: Plan, new: Quota) -> Bool {
+  is_in_place(plan, new) and every _, quota in plan.quotas { not are_twins(quota, new) }
+}
+
+// Two roots of one allowance, or two caps that a member has in it.
+pub spec fn are_twins(a: Quota, b: Quota) -> Bool {
+  a.allowance == b.allowance
+    and ((a.parent_id is none and b.parent_id is none)
+      or (a.member_id is not none and a.member_id == b.member_id))
+}
+
+pub spec fn has_no_twins(quotas: Map<Int, Quota>) -> Bool {
+  every id, quota in quotas {
+    every other_id, other in quotas { id == other_id or not are_twins(quota, other) }
+  }
+}
+
+// Going up from any of these quotas only ever reaches another of them.
+pub spec fn is_circle(quotas: Map<Int, Quota>, ids: [Int]) -> Bool {
+  ids.size > 0 and every id in ids {
+    quotas.get(id) is some(quota) and quota.parent_id is some(parent_id) and ids.has(parent_id)
+  }
+}
+
+pub spec fn has_no_circle(quotas: Map<Int, Quota>) -> Bool {
+  every ids: List<Int> { not is_circle(quotas, ids) }
+}
+
+// ## Lemmas
+
+// A circle that has the start of a path would have its root too.
+pub proof fn path_is_outside_circle(quotas: Map<Int, Quota>, path: [Int], ids: [Int]) {
+  require tree.leads_to_root(quotas, path), is_circle(quotas, ids)
+  claim not ids.has(path[0])
+
+  if path.size > 1 { path_is_outside_circle(quotas, path[1..], ids) }
+}
+
+// Whether two plans have the same members and trees, whatever they've used.
+pub spec fn differ_only_in_usage(before: Plan, after: Plan) -> Bool {
+  identical(after.members, before.members)
+    and (every id, _ in after.quotas { before.quotas.has(id) })
+    and every id, was in before.quotas {
+      after.quotas.get(id) is some(quota) and Quota { ..quota, used_bytes: was.used_bytes } == was
+    }
+}
+
+pub proof fn usage_is_ignored(before: Plan, after: Plan) {
+  require differ_only_in_usage(before, after)
+  claim if is_sound(before) { is_sound(after) }
+
+  prove every ids: List<Int> {
+    if is_circle(after.quotas, ids) { is_circle(before.quotas, ids) }
+  }
+}
