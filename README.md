@@ -91,6 +91,7 @@ Send a session's token or a meter's key as a bearer token. The roles are `holder
 These are proved of the code that changes a plan once it's loaded:
 - A counted event adds its bytes to the member's cap and to every pool up to the root, or changes
   nothing. It's refused just when the member has no cap or some level lacks headroom.
+- A charge always comes out of its own allowance's root, and never touches another allowance.
 - No charge or rearrangement takes a quota past its limit.
 - An event that fails every counting filter changes no balance. One that passes a filter goes to the
   allowance of the first that it passes, if that names one.

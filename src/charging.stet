@@ -93,6 +93,14 @@ pub fn Books.record(edit self, usage: Usage, rules: [Rule], arrival: Arrival) ->
       }
   }
 
+  // However the holder has arranged things, a charge comes out of the allowance that they bought
+  // for it, and leaves the others alone.
+  claim if (old self).event is none and @event is some(kept) and shape.is_sound((old self).plan) {
+    kept.verdict.outcome is not :charged
+      or kept.allowance is some(allowance)
+        and shape.is_in_tree_of((old self).plan, kept.verdict.path.value, allowance)
+  }
+
   // Support staff never find a cut-off that they can't explain.
   claim if (old self).event is none and @event is some(kept) and kept.verdict.outcome is :refused {
     kept.filter_name is not none
@@ -141,6 +149,9 @@ fn charge(edit plan: Plan, usage: Usage, allowance: Allowance) -> Verdict {
   claim is_fair(result, old plan, usage, allowance)
   claim is_applied(result, usage.bytes, old plan, plan)
   claim if (old plan).is_within_limits() { plan.is_within_limits() }
+  claim if shape.is_sound(old plan) and result.outcome is :charged {
+    shape.is_in_tree_of(old plan, result.path.value, allowance)
+  }
 
   cap = plan.cap_of(usage.member_id, allowance)
     else return Verdict { outcome: :refused, reason: :no_cap }
@@ -149,6 +160,10 @@ fn charge(edit plan: Plan, usage: Usage, allowance: Allowance) -> Verdict {
   if not short.is_empty() {
     shortfalls = json.AsText(Shortfalls(short.map(id => shortfall(plan, id))))
     return Verdict { outcome: :refused, reason: :no_headroom, path: json.AsText(path), shortfalls }
+  }
+
+  prove if shape.is_sound(plan) { shape.is_in_tree_of(plan, path, allowance) } by {
+    shape.path_is_in_one_tree(plan, path)
   }
 
   for id, edit quota in plan.quotas {

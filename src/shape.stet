@@ -1,5 +1,5 @@
 // What it means for a plan's quotas to be trees. Only claims use this.
-import ./tree { Plan, Quota }
+import ./tree { Allowance, Plan, Quota }
 
 // A plan is sold with no quotas, so it starts out sound, and src/store.stet proves that it stays
 // so. Each allowance then has one tree, in which a member has at most one cap.
@@ -52,6 +52,24 @@ pub spec fn has_no_circle(quotas: Map<Int, Quota>) -> Bool {
   every ids: List<Int> { not is_circle(quotas, ids) }
 }
 
+// The path has the allowance's root, and no quota of another allowance.
+pub spec fn is_in_tree_of(plan: Plan, path: [Int], allowance: Allowance) -> Bool {
+  every id, quota in plan.quotas {
+    if quota.allowance != allowance {
+      not path.has(id)
+    } else {
+      quota.parent_id is not none or path.has(id)
+    }
+  }
+}
+
+// Each quota in `walked` is followed by its parent, and the last one's is `next`.
+pub spec fn is_walk(quotas: Map<Int, Quota>, walked: [Int], next: Int) -> Bool {
+  every at, id in walked {
+    quotas.get(id) is some(quota) and quota.parent_id == some(walked.get(at + 1) else next)
+  }
+}
+
 // ## Lemmas
 
 // A circle that has the start of a path would have its root too.
@@ -78,4 +96,39 @@ pub proof fn usage_is_ignored(before: Plan, after: Plan) {
   prove every ids: List<Int> {
     if is_circle(after.quotas, ids) { is_circle(before.quotas, ids) }
   }
+}
+
+proof fn repeat_is_circle(
+  quotas: Map<Int, Quota>,
+  walked: [Int],
+  next: Int,
+  first: Int,
+  last: Int,
+) {
+  require is_walk(quotas, walked, next), 0 <= first < last <= walked.size
+  claim if walked[first] == (walked.get(last) else next) { is_circle(quotas, walked[first..last]) }
+}
+
+// If going up from parent to parent takes as many steps as there are quotas, it has gone round.
+pub proof fn long_walk_is_circle(quotas: Map<Int, Quota>, walked: [Int], next: Int) {
+  require is_walk(quotas, walked, next), walked.size >= quotas.size
+  claim if quotas.has(next) { not has_no_circle(quotas) }
+
+  if quotas.has(next) and has_no_circle(quotas) {
+    all = walked + [next]
+    prove every last in 0..all.size {
+      every first in 0..last { all[first] != all[last] }
+    } by {
+      repeat_is_circle(quotas, walked, next, first, last)
+    }
+
+    pigeonhole(all, id => id, quotas.keys())
+  }
+}
+
+pub proof fn path_is_in_one_tree(plan: Plan, path: [Int]) {
+  require is_sound(plan), tree.leads_to_root(plan.quotas, path)
+  claim is_in_tree_of(plan, path, plan.quotas[path[0]].allowance)
+
+  if path.size > 1 { path_is_in_one_tree(plan, path[1..]) }
 }

@@ -43,6 +43,8 @@ pub fn Plan.is_within_limits(self) -> Bool {
 
 // Whether every quota leads up to a root, through pools of its own allowance.
 pub fn Plan.is_well_formed(self) -> Bool {
+  claim if shape.is_sound(self) { result }  // So this check never refuses one of our own changes.
+
   @quotas.all((id, quota) => {
     if quota.parent_id is some(parent_id) and not @can_hold(parent_id, quota.allowance) {
       return false
@@ -66,17 +68,17 @@ pub spec fn leads_to_root(quotas: Map<Int, Quota>, path: [Int]) -> Bool {
 // Returns a quota's id, and then those of the pools that enclose it, from the inside out.
 pub fn Plan.path_from(self, start: Int) -> List<Int>? {
   claim if result is some(path) { leads_to_root(@quotas, path) and path[0] == start }
+  claim if shape.is_sound(self) and @quotas.has(start) { result is not none }
 
   var path = List<Int>(), id = start
   while path.size < @quotas.size {
-    invariant every at, done in path {
-      @quotas.get(done) is some(quota) and quota.parent_id == some(path.get(at + 1) else id)
-    }
+    invariant shape.is_walk(@quotas, path, id)
 
     path.push(id)
     id = (try @quotas.get(id)).parent_id else return path
   }
 
+  proof shape.long_walk_is_circle(@quotas, path, id)
   none  // The parents go round in a circle.
 }
 
