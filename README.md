@@ -92,6 +92,8 @@ These are proved of the code that changes a plan once it's loaded:
 - A counted event adds its bytes to the member's cap and to every pool up to the root, or changes
   nothing. It's refused just when the member has no cap or some level lacks headroom.
 - A charge always comes out of its own allowance's root, and never touches another allowance.
+- A cap's `available_bytes` is the largest charge that would be accepted, and a quota's
+  `remaining_bytes` is its limit less its usage.
 - No charge or rearrangement takes a quota past its limit.
 - An event that fails every counting filter changes no balance. One that passes a filter goes to the
   allowance of the first that it passes, if that names one.
@@ -114,4 +116,4 @@ Only tested:
   race requests and two real servers, inject crashes and lost replies, and compare with a plain model.
 - What a filter's condition means, the values that it's given, and the order of the filters.
 - That the job makes each reset on time.
-- Who may call each route, and what replies show, including balances and shortfalls.
+- Who may call each route, and how the rest of each reply is put together.

@@ -70,7 +70,11 @@ fn show_plan(user: MaybeStaff<Text>, edit tx: Tx, plan: Int) -> PlanView {
 }
 
 fn view_quota(plan: Plan, id: Int, quota: Quota) -> QuotaView {
-  path = plan.path_from(id) else panic("a saved plan is well formed")
+  claim result.id == id
+  claim if plan.available_bytes(id) returns available { result.available_bytes == available }
+  claim result.limit_bytes == quota.limit_bytes and result.used_bytes == quota.used_bytes
+  claim result.used_bytes + result.remaining_bytes == result.limit_bytes
+
   QuotaView {
     id,
     allowance: quota.allowance,
@@ -80,7 +84,6 @@ fn view_quota(plan: Plan, id: Int, quota: Quota) -> QuotaView {
     limit_bytes: quota.limit_bytes,
     used_bytes: quota.used_bytes,
     remaining_bytes: quota.remaining_bytes(),
-    available_bytes: path.map(level => plan.quotas[level].remaining_bytes()).min()
-      else panic("a path is never empty"),
+    available_bytes: plan.available_bytes(id),
   }
 }

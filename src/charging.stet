@@ -185,6 +185,23 @@ fn shortfall(plan: Plan, id: Int) -> Shortfall {
 
 // ## The rules, for the claims
 
+// What a holder is shown of a cap is the largest charge that `Books.record` would accept.
+pub proof fn available_is_largest_charge(
+  plan: Plan,
+  cap: Int,
+  usage: Usage,
+  allowance: Allowance,
+  verdict: Verdict,
+) {
+  require shape.is_sound(plan), is_cap(plan, cap, usage.member_id, allowance)
+  require is_fair(verdict, plan, usage, allowance)
+  claim if plan.available_bytes(cap) returns available {
+    (verdict.outcome is :charged) == (usage.bytes <= available)
+  }
+
+  prove tree.leads_to_root(plan.quotas, verdict.path.value) and verdict.path.value[0] == cap
+}
+
 spec fn is_first_passed(rules: [Rule], at: Int, fields: filters.Record) -> Bool {
   rules.get(at) is some(rule)
     and rule.condition.matches(fields) == true

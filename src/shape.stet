@@ -132,3 +132,10 @@ pub proof fn path_is_in_one_tree(plan: Plan, path: [Int]) {
 
   if path.size > 1 { path_is_in_one_tree(plan, path[1..]) }
 }
+
+pub proof fn path_is_unique(quotas: Map<Int, Quota>, a: [Int], b: [Int]) {
+  require tree.leads_to_root(quotas, a), tree.leads_to_root(quotas, b), a[0] == b[0]
+  claim a == b
+
+  if a.size > 1 and b.size > 1 { path_is_unique(quotas, a[1..], b[1..]) }
+}

@@ -82,6 +82,31 @@ pub fn Plan.path_from(self, start: Int) -> List<Int>? {
   none  // The parents go round in a circle.
 }
 
+pub spec fn is_least_headroom(quotas: Map<Int, Quota>, path: [Int], bytes: Int) -> Bool {
+  (every id in path {
+    quotas.get(id) is some(quota) and quota.used_bytes + bytes <= quota.limit_bytes
+  })
+    and any id in path {
+      quotas.get(id) is some(quota) and quota.used_bytes + bytes == quota.limit_bytes
+    }
+}
+
+// Returns the least headroom from this quota up to the root.
+pub fn Plan.available_bytes(self, id: Int) -> Int {
+  claim every path: List<Int> {
+    if leads_to_root(@quotas, path) and path[0] == id { is_least_headroom(@quotas, path, result) }
+  }
+
+  levels = @path_from(id) else panic("a saved plan is well formed")
+  prove every path: List<Int> {
+    if leads_to_root(@quotas, path) and path[0] == id { path == levels }
+  } by {
+    shape.path_is_unique(@quotas, path, levels)
+  }
+
+  levels.map(level => @quotas[level].remaining_bytes()).min() else panic("a path is never empty")
+}
+
 pub fn Plan.name_of(self, quota: Quota) -> Text {
   if quota.member_id is some(member_id) { return @members[member_id].name }
   quota.name else panic("a saved pool has a name")
