@@ -101,6 +101,8 @@ These are proved of the code that changes a plan once it's loaded:
   headroom, each with its name, limit and usage.
 - A charge changes usage by just what its kept event says. Rearranging changes no quota's usage, and
   a reset clears it all, and never before the cycle's end.
+- So after any run of changes, each quota's usage is the sum of this cycle's accepted charges against
+  it. That takes it as given that the database never gives two quotas the same id.
 - Every event that gets an outcome is kept, and one whose id is already kept charges nothing.
 - Every change leaves one tree for each allowance, with no circles, in which a member has at most
   one cap. A quota never passes to another allowance or member.

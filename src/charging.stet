@@ -257,7 +257,7 @@ spec fn is_cap(plan: Plan, id: Int, member_id: Int, allowance: Allowance) -> Boo
 }
 
 // An accepted charge adds its bytes, once, to each level of its path. Nothing else changes.
-spec fn is_applied(verdict: Verdict, bytes: Int, before: Plan, after: Plan) -> Bool {
+pub spec fn is_applied(verdict: Verdict, bytes: Int, before: Plan, after: Plan) -> Bool {
   if verdict.outcome is not :charged { return identical(after, before) }
   identical(after, Plan { ..before, quotas: after.quotas })
     and (every id, _ in after.quotas { before.quotas.has(id) })

@@ -9,6 +9,7 @@ import ./counting { Rule }
 import ./cycles
 import ./database
 import ./shape
+import ./totals
 import ./tree { Plan }
 
 // Returns the plan as it's now stored.
@@ -17,7 +18,7 @@ pub fn edit_as_holder(
   holder: Holder,
   change: pure fn(edit Plan) fails error.Error,
 ) -> Plan {
-  update(edit tx, holder.plan_id, plan => rearrange_below_roots(edit plan, change))
+  update(edit tx, holder.plan_id, plan => keep_roots(edit plan, change))
 }
 
 pub fn edit_as_operator(
@@ -26,7 +27,7 @@ pub fn edit_as_operator(
   plan_id: Int,
   change: pure fn(edit Plan) fails error.Error,
 ) -> Plan {
-  update(edit tx, plan_id, plan => rearrange(edit plan, change))
+  update(edit tx, plan_id, change)
 }
 
 // Returns the event's verdict, and whether it's a repeat.
@@ -50,10 +51,7 @@ pub fn record_event(
       groups.add(db_group.key(["{plan_id}"]), edit books.plan, plan_tables, is_valid)
       groups.add(db_group.key([event_id]), edit books.event, event_tables, _ => true)
     },
-    books => {
-      books.plan.reset_if_due(now)
-      books.record(usage, rules, arrival)
-    },
+    books => reset_and_record(edit books, usage, rules, arrival),
   )
 
   ((saved.event else panic("the event was just kept")).verdict, is_repeat)
@@ -61,6 +59,55 @@ pub fn record_event(
 
 pub fn reset_if_due(edit tx: Tx, plan_id: Int) {
   _ = update(edit tx, plan_id, _ => {})
+}
+
+// ## The rules of each change
+
+// Every change first makes a reset that's due, so it doesn't matter if the job is late. These two
+// functions are all that happens to a plan between loading and saving it.
+fn reset_and_record(edit books: Books, usage: Usage, rules: [Rule], arrival: Arrival) -> Bool {
+  claim if shape.is_sound((old books).plan) { shape.is_sound(books.plan) }
+  claim if (old books).plan.is_within_limits() { books.plan.is_within_limits() }
+  claim if succeeds { arrival.received_at < books.plan.cycle.resets_at }
+
+  // Usage still adds up, once the event is among those kept. A repeat is there already.
+  claim every kept: List<Event> {
+    if succeeds and totals.adds_up((old books).plan, kept) {
+      books.event is some(event)
+        and totals.adds_up(
+          books.plan,
+          if (old books).event is none { kept + [event] } else { kept },
+        )
+    }
+  }
+
+  books.plan.reset_if_due(arrival.received_at)
+  spec reset = books.plan
+  is_repeat = books.record(usage, rules, arrival)
+  prove every kept: List<Event> {
+    if not is_repeat and totals.adds_up(reset, kept) and books.event is some(event) {
+      totals.adds_up(books.plan, kept + [event])
+    }
+  } by {
+    if books.event is some(event) { totals.one_more(reset, books.plan, kept, event) }
+  }
+
+  is_repeat
+}
+
+fn reset_and_rearrange(edit plan: Plan, now: Moment, change: pure fn(edit Plan) fails error.Error) {
+  claim if succeeds and shape.is_sound(old plan) { shape.is_sound(plan) }
+  claim if succeeds and (old plan).is_within_limits() { plan.is_within_limits() }
+  claim if succeeds { now < plan.cycle.resets_at }
+
+  claim every kept: List<Event> {
+    if succeeds and totals.adds_up(old plan, kept) and totals.has_fresh_ids(old plan, plan, kept) {
+      totals.adds_up(plan, kept)
+    }
+  }
+
+  plan.reset_if_due(now)
+  rearrange(edit plan, change)
 }
 
 fn rearrange(edit plan: Plan, change: pure fn(edit Plan) fails error.Error) {
@@ -86,7 +133,7 @@ fn rearrange(edit plan: Plan, change: pure fn(edit Plan) fails error.Error) {
   change(edit plan)
 }
 
-fn rearrange_below_roots(edit plan: Plan, change: pure fn(edit Plan) fails error.Error) {
+fn keep_roots(edit plan: Plan, change: pure fn(edit Plan) fails error.Error) {
   // A holder doesn't add, change or remove an allowance, or take a quota out from under one.
   claim every id: Int {
     if succeeds and (is_root(old plan, id) or is_root(plan, id)) {
@@ -94,7 +141,7 @@ fn rearrange_below_roots(edit plan: Plan, change: pure fn(edit Plan) fails error
     }
   }
 
-  rearrange(edit plan, change)
+  change(edit plan)
 }
 
 spec fn is_root(plan: Plan, id: Int) -> Bool {
@@ -103,13 +150,11 @@ spec fn is_root(plan: Plan, id: Int) -> Bool {
 
 // ## Locking, loading and saving
 
-// Every change first makes a reset that's due, so it doesn't matter if the job is late.
 fn update(edit tx: Tx, plan_id: Int, change: pure fn(edit Plan) fails error.Error) -> Plan {
   now = begin(edit tx, plan_id)
   key = db_group.key(["{plan_id}"])
   (_, saved) = db_group.update(edit tx, key, unloaded(), plan_tables, is_valid, plan => {
-    plan.reset_if_due(now)
-    change(edit plan)
+    reset_and_rearrange(edit plan, now, change)
   })
 
   saved

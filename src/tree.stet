@@ -3,8 +3,10 @@
 import error
 import maps
 import sql { Row }
+import ./charging { Event }
 import ./cycles { Cycle }
 import ./shape
+import ./totals
 
 // A petabyte at most, so that any JSON reader keeps it exact.
 pub type ByteCount = Int where 0 <= it <= 1_000_000_000_000_000
@@ -158,6 +160,9 @@ pub fn Plan.reset_if_due(edit self, now: Moment) {
   claim now < @cycle.resets_at
 
   claim if shape.is_sound(old self) { shape.is_sound(self) }
+  claim every kept: List<Event> {
+    if totals.adds_up(old self, kept) { totals.adds_up(self, kept) }
+  }
 
   if now < @cycle.resets_at { return }
   @cycle = @cycle.next(now)
@@ -200,10 +205,14 @@ pub fn Plan.remove_member(edit self, id: Int) {
 }
 
 pub fn Plan.add_pool(edit self, parent_id: Int, name: Name, limit_bytes: ByteCount) {
+  claim if shape.is_sound(old self) { shape.is_sound(self) }
+
   @add_quota(Quota { allowance: @allowance_of_pool(parent_id), parent_id, name, limit_bytes })
 }
 
 pub fn Plan.add_cap(edit self, parent_id: Int, member_id: Int, limit_bytes: ByteCount) {
+  claim if shape.is_sound(old self) { shape.is_sound(self) }
+
   allowance = @allowance_of_pool(parent_id)
   if not @members.has(member_id) { fail error.not_found("there's no such member") }
   if @cap_of(member_id, allowance) is not none {
@@ -214,11 +223,15 @@ pub fn Plan.add_cap(edit self, parent_id: Int, member_id: Int, limit_bytes: Byte
 }
 
 pub fn Plan.set_limit(edit self, id: Int, limit_bytes: ByteCount) {
+  claim if shape.is_sound(old self) { shape.is_sound(self) }
+
   @check_below_root(id)
   @quotas[id].set_limit(limit_bytes)
 }
 
 pub fn Plan.rename_pool(edit self, id: Int, name: Name) {
+  claim if shape.is_sound(old self) { shape.is_sound(self) }
+
   @check_below_root(id)
   error.check(@quotas[id].member_id is none, "a cap goes by its member's name")
   @quotas[id].name = name
