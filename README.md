@@ -112,6 +112,11 @@ These are proved of the code that changes a plan once it's loaded:
 
 Checked on every change, before it's saved: no quota is over its limit, and each leads up to a root.
 
+Checked by Postgres at every commit, whichever program made the change:
+- No quota is over its limit.
+- A kept event is never changed or deleted.
+- A plan's cycle only goes up by one, and only once its stored end has come.
+
 Only tested:
 - Locking, loading and saving, and finding the event that already has an id. So "charged once" and
   "usage is the sum of this cycle's accepted charges" rest on tests as well as on the proofs. Those

@@ -119,5 +119,13 @@ pub Migrations is db.Schema {
       "index_usage_event_by_outcome",
       "create index usage_event_by_outcome on usage_event (plan_id, outcome, position)",
     ),
+    // Changing or losing an event would hide a cut-off, or let its id be charged again.
+    db_rules.on_update("event_is_final", "usage_event", "false"),
+    db_rules.on_delete("event_is_kept", "usage_event", "false"),
+    db_rules.on_update(
+      "reset_is_due",
+      "plan",
+      "new.cycle = old.cycle or (new.cycle = old.cycle + 1 and old.resets_at <= now())",
+    ),
   ]
 }

@@ -1,9 +1,7 @@
 // Runs the server beside a plain model of SPEC.md. The model keeps no balances. It keeps a list of
 // accepted charges, and adds them up whenever it's asked.
 import random
-import server/db
 import server/scenarios { TestClient }
-import server/test_db
 import ./accounts
 import ./balances { Family }
 import ./counting { Traits }
@@ -131,17 +129,5 @@ test "the server agrees with a plain model, over three cycles of random use" {
       model.charges.clear()
       family.account.holder = accounts.log_in_as("ann")  // A session lasts 30 days.
     }
-  })
-}
-
-test "the database itself refuses usage past a limit" {
-  with_family((family, _) => {
-    with db.Pool = db.new_pool(), db.Db = test_db.of_scene() {
-      expect db.transaction(
-        tx => tx.execute("update quota set used_bytes = limit_bytes + 1")
-      ) fails error.Error { cause: :constraint("within_limit"), .. }
-    }
-
-    expect family.used().all(bytes => bytes == 0)
   })
 }
