@@ -114,6 +114,8 @@ Checked on every change, before it's saved: no quota is over its limit, and each
 
 Checked by Postgres at every commit, whichever program made the change:
 - No quota is over its limit.
+- Each quota's usage is the sum of this cycle's accepted charges against it. A trigger keeps those
+  sums from the events alone, in `charged_total`, and the check trusts that nobody edits that table.
 - A kept event is never changed or deleted.
 - A plan's cycle only goes up by one, and only once its stored end has come.
 

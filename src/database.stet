@@ -8,6 +8,7 @@ import server/jobs_sql
 import server/members_sql
 import server/row
 import server/session_sql
+import ./usage_check
 
 pub const accounts: members_sql.Accounts = members_sql.Accounts {}
 
@@ -127,5 +128,12 @@ pub Migrations is db.Schema {
       "plan",
       "new.cycle = old.cycle or (new.cycle = old.cycle + 1 and old.resets_at <= now())",
     ),
+    usage_check.create_totals,
+    usage_check.fill_totals,
+    usage_check.end_fill,
+    usage_check.create_check,
+    usage_check.check_quotas,
+    usage_check.check_charges,
+    usage_check.check_resets,
   ]
 }

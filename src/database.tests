@@ -2,9 +2,10 @@
 // another program might.
 import error
 import sql
-import server/scenarios
+import server/scenarios { kill }
 import server/test_db
 import ./events { send, with_family }
+import ./main { with_upgraded_server }
 
 with scenarios
 
@@ -45,5 +46,76 @@ test "a cycle can't end early, or go back to an earlier one" {
   with_family((_, _) => {
     expect stopped_by("update plan set cycle = cycle + 1") == "reset_is_due"
     expect stopped_by("update plan set cycle = cycle - 1") == "reset_is_due"
+  })
+}
+
+// Keeps a copy of the event "a" under another id, as if it had ended with this outcome.
+fn copy_of_event(outcome: Str) -> sql.Statement {
+  """
+    insert into usage_event (id, plan_id, member_id, bytes, roaming, meter_id, received_at, cycle,
+      outcome, path, shortfalls)
+    select 'copy', plan_id, member_id, bytes, roaming, meter_id, received_at, cycle,
+      {outcome}, path, shortfalls
+    from usage_event where id = 'a'
+    """
+}
+
+test "usage can't be saved unless it's the sum of this cycle's accepted charges" {
+  with_family((family, meter) => {
+    expect send(meter, "a", family.tam, 5).text_at("outcome") == "charged"
+    expect stopped_by("update quota set used_bytes = 6 where id = {family.teens}")
+      == "usage_adds_up"
+    expect stopped_by("update quota set used_bytes = 0") == "usage_adds_up"
+    expect stopped_by(copy_of_event("charged")) == "usage_adds_up"
+    expect stopped_by(copy_of_event("refused")) is none
+    expect stopped_by("""
+      insert into quota (plan_id, allowance, name, limit_bytes, used_bytes)
+      values ({family.account.plan_id}, 'spare', 'spare', 9, 1)
+      """)
+      == "usage_adds_up"
+    expect family.used() == [5, 5, 5, 0, 0, 0, 0, 0]
+  })
+}
+
+test "a new cycle can't begin with the last one's usage" {
+  with_family((family, meter) => {
+    expect send(meter, "a", family.tam, 5).text_at("outcome") == "charged"
+    kill()  // or the job would make the reset
+    expect stopped_by("update plan set resets_at = now()") is none
+    expect stopped_by("update plan set cycle = cycle + 1") == "usage_adds_up"
+  })
+}
+
+test "a charge that wouldn't add up gets a 500, so that the meter sends it again" {
+  with_family((family, meter) => {
+    expect send(meter, "a", family.tam, 5).text_at("outcome") == "charged"
+    expect stopped_by("update charged_total set bytes = 4") is none
+    expect send(meter, "b", family.tam, 5).status() == 500
+    expect stopped_by("update charged_total set bytes = 5") is none
+    expect send(meter, "b", family.tam, 5).body == `{"outcome":"charged","is_repeat":false}`
+    expect family.used() == [10, 10, 10, 0, 0, 0, 0, 0]
+  })
+}
+
+// The events take three batches. Half of them are refused, and half are from the last cycle.
+const old_rows: Sql = """
+  insert into st_member (id, name, stamp) values ('ann', 'ann', '');
+  insert into plan values (1, 'ann', 15, 2, '2027-03-15T00:00:00Z');
+  insert into quota (id, plan_id, allowance, parent_id, name, limit_bytes, used_bytes)
+  values (1, 1, 'home', null, 'home', 9000, 1800), (2, 1, 'home', 1, 'teens', 9000, 1800),
+    (3, 1, 'home', 1, 'elders', 9000, 0);
+  insert into usage_event (id, plan_id, member_id, bytes, roaming, meter_id, received_at, cycle,
+    outcome, path, shortfalls)
+  select 'e' || n, 1, 1, 3, false, 1, now(), 1 + n % 2,
+    case when n % 4 < 2 then 'charged' else 'refused' end, '[2,1]', '[]'
+  from generate_series(1, 2400) n
+  """
+
+test "a database that's already in use gets the totals of its events" {
+  with_upgraded_server(15, old_rows, () => {
+    totals =
+      test_db.rows("select concat_ws(' ', quota_id, cycle, bytes) from charged_total order by 1")
+    expect totals.map(row => row[0] else "") == ["1 1 1800", "1 2 1800", "2 1 1800", "2 2 1800"]
+    expect stopped_by("update quota set used_bytes = 0") == "usage_adds_up"
   })
 }

@@ -1,12 +1,20 @@
 // Scenes run the real server beside an empty database, on a simulated network and clock. Each
 // begins on 2027-03-01, just after 09:00 UTC. Every module's scenes start here.
+import sql
 import server/db { Schema }
 import server/scenarios { anonymous }
 import server/test_db
 
+const first_admin: [Str] = ["ADMIN_NAME=admin", "ADMIN_PASSWORD=password of admin"]
+
 pub fn with_server(scene: fn()) {
-  settings: [Str] = ["ADMIN_NAME=admin", "ADMIN_PASSWORD=password of admin"]
-  test_db.run(main, database.Migrations.steps, settings: settings, scene)
+  test_db.run(main, database.Migrations.steps, settings: first_admin, scene)
+}
+
+// The server finds these rows in a database that has had only the first few migrations.
+pub fn with_upgraded_server(steps_done: Int, rows: Sql, scene: fn()) {
+  steps = database.Migrations.steps[..steps_done]
+  test_db.run(main, steps, settings: first_admin, inserts: [rows], scene)
 }
 
 test "the server says when it's ready" with scenarios {
