@@ -1,14 +1,18 @@
 // Runs the server beside a plain model of SPEC.md. The model keeps no balances. It keeps a list of
 // accepted charges, and adds them up whenever it's asked.
+import json { Json }
 import random
 import server/scenarios { Reply, TestClient }
 import ./accounts { admin }
 import ./arranging { Account }
-import ./balances { Family }
+import ./balances { Family, new_family }
 import ./counting { Traits }
-import ./events { send, with_family }
+import ./events { send }
+import ./main { with_server }
+import ./meters { new_meter }
 import ./resets { restart_at }
-import ./tree { ByteCount }
+import ./saved_filters { filter_json }
+import ./tree { Allowance, ByteCount }
 
 with scenarios
 
@@ -18,11 +22,44 @@ data Level { allowance: Text, parent: Int?, member: Int? = none, limit: Int }
 data Charge { bytes: Int, against: List<Int> }
 data Sent { member: Int, bytes: ByteCount, traits: Traits }
 
+table Condition | text: Str {
+  always        | "true"
+  is_roaming    | "roaming"
+  is_music      | `category = "music"`
+  not_music     | `category != "music"`
+  is_large      | "bytes > 15 and not roaming"
+}
+
+fn Condition.passes(self, sent: Sent) -> Bool {
+  match self {
+    :always => true
+    :is_roaming => sent.traits.roaming
+    :is_music => sent.traits.category == "music"
+    :not_music => sent.traits.category != "music"
+    :is_large => sent.bytes > 15 and not sent.traits.roaming
+  }
+}
+
+data Filter { id: Int = 0, priority: i32, condition: Condition, allowance: Allowance? }
+
+// What support staff should find out about an event.
+data Answer is Json {
+  outcome: Text,
+  reason: Text? = none,
+  filter_id: Int? = none,
+  allowance: Text? = none,
+  path: List<Int> = [],
+  shortfalls: List<Short> = [],
+}
+
+data Short is Json { quota_id: Int, limit_bytes: Int, used_bytes: Int }
+
 data Model {
   members: List<Int>,
   levels: Map<Int, Level>,
+  filters: List<Filter> = [],
   charges: List<Charge> = [],
-  answers: Map<Text, (Sent, Text)> = Map(),
+  answers: Map<Text, (Sent, Answer)> = Map(),
 }
 
 fn model_of(family: Family) -> Model {
@@ -74,13 +111,24 @@ fn Model.is_below_root(self, id: Int) -> Bool {
 
 fn Model.is_empty(self, id: Int) -> Bool { @ids_where(level => level.parent == id).is_empty() }
 
-fn Model.charge(edit self, sent: Sent) -> Text {
-  if not sent.traits.roaming and sent.traits.category == "music" { return "not_counted" }
-  allowance = if sent.traits.roaming { "roaming" } else { "domestic" }
-  against = @and_above(@cap(sent.member, allowance) else return "refused")
-  if against.any(id => @used(id) + sent.bytes > @levels[id].limit) { return "refused" }
-  @charges.push(Charge { bytes: sent.bytes, against })
-  "charged"
+fn Model.charge(edit self, sent: Sent) -> Answer {
+  passed = @filters.filter(filter => filter.condition.passes(sent))
+  first = passed.min_by(filter => (filter.priority, filter.id))
+    else return Answer { outcome: "not_counted" }
+  allowance = first.allowance else return Answer { outcome: "not_counted", filter_id: first.id }
+
+  refused = Answer { outcome: "refused", filter_id: first.id, allowance }
+  cap = @cap(sent.member, allowance) else return Answer { ..refused, reason: "no_cap" }
+  path = @and_above(cap)
+  shortfalls = path
+    .filter(id => @used(id) + sent.bytes > @levels[id].limit)
+    .map(id => Short { quota_id: id, limit_bytes: @levels[id].limit, used_bytes: @used(id) })
+  if not shortfalls.is_empty() {
+    return Answer { ..refused, reason: "no_headroom", path, shortfalls }
+  }
+
+  @charges.push(Charge { bytes: sent.bytes, against: path })
+  Answer { outcome: "charged", filter_id: first.id, allowance, path }
 }
 
 // ## Steps, each taken on both the server and the model
@@ -93,7 +141,7 @@ data Run {
   meter: TestClient,
 }
 
-const allowances: List<Text> = ["domestic", "roaming", "extra"]
+const allowances: List<Allowance> = ["domestic", "roaming", "extra"]
 
 // Now and then this is any small id, such as one that's been removed.
 fn Run.pick_id(edit self, from: List<Int>) -> Int {
@@ -103,7 +151,7 @@ fn Run.pick_id(edit self, from: List<Int>) -> Int {
 fn Run.pick_member(edit self) -> Int { @pick_id(@model.members) }
 fn Run.pick_level(edit self) -> Int { @pick_id(@model.levels.keys()) }
 fn Run.pick_pool(edit self) -> Int { @pick_id(@model.ids_where(level => level.member is none)) }
-fn Run.pick_allowance(edit self) -> Text { allowances[@rng.below(allowances.size)] }
+fn Run.pick_allowance(edit self) -> Allowance { allowances[@rng.below(allowances.size)] }
 
 fn Run.pick_limit(edit self, used: Int) -> ByteCount {
   max(0, used + [-1, 0, 1, 30, 60, 90, 120, 150][@rng.below(8)])
@@ -115,6 +163,12 @@ fn agrees(reply: Reply, is_allowed: Bool) -> Bool {
   is_allowed
 }
 
+fn expect_receipt(reply: Reply, answer: Answer, is_repeat: Bool) {
+  expect json.decode<Answer>(reply.body)
+    == Answer { outcome: answer.outcome, reason: answer.reason }
+  expect reply.json_at("is_repeat") == "{is_repeat}"
+}
+
 fn Run.send_new(edit self) {
   id = "e{@model.answers.size}"
   sent = Sent {
@@ -122,21 +176,25 @@ fn Run.send_new(edit self) {
     bytes: @rng.below(21),
     traits: Traits {
       roaming: @rng.below(5) == 0,
-      category: if @rng.below(5) == 0 { "music" } else { "web" },
+      category: match @rng.below(5) {
+        0 => "music"
+        1 => none
+        else => "web"
+      },
     },
   }
 
   reply = send(@meter, id, sent.member, sent.bytes, sent.traits)
   if not agrees(reply, @model.members.has(sent.member)) { return }
-  outcome = @model.charge(sent)
-  expect reply.text_at("outcome") == outcome
-  @model.answers[id] = (sent, outcome)
+  answer = @model.charge(sent)
+  expect_receipt(reply, answer, is_repeat: false)
+  @model.answers[id] = (sent, answer)
 }
 
 fn Run.send_again(edit self) {
   id = "e{@rng.below(@model.answers.size + 1)}"
-  (sent, outcome) = @model.answers.get(id) else return
-  expect send(@meter, id, sent.member, sent.bytes, sent.traits).text_at("outcome") == outcome
+  (sent, answer) = @model.answers.get(id) else return
+  expect_receipt(send(@meter, id, sent.member, sent.bytes, sent.traits), answer, is_repeat: true)
   expect send(@meter, id, sent.member, sent.bytes + 1, sent.traits).status() == 409
 }
 
@@ -159,11 +217,18 @@ fn Run.move(edit self) {
   if agrees(@account.change(id, "parent_id", to), is_allowed) { @model.levels[id].parent = to }
 }
 
-// A new member starts with a domestic cap, or a long run would have nobody left to charge.
 fn Run.add_member(edit self) {
   member = @account.member("Another")
   @model.members.push(member)
-  if @model.root("domestic") is some(root) { @add_cap(root, member) }
+  @add_caps(member)
+}
+
+// Tries each allowance, or most of a long run's events would be refused for want of a cap.
+fn Run.add_caps(edit self, member: Int) {
+  for allowance in allowances {
+    pools = @model.ids_where(level => level.member is none and level.allowance == allowance)
+    @add_cap(@pick_id(pools), member)
+  }
 }
 
 fn Run.remove_member(edit self) {
@@ -220,8 +285,55 @@ fn Run.remove_allowance(edit self) {
   }
 }
 
+// There are few priorities, so that they often tie.
+fn Run.pick_filter(edit self) -> Filter {
+  Filter {
+    priority: i32(1 + @rng.below(4)),
+    condition: Condition.all[@rng.below(Condition.all.size)],
+    allowance: match @rng.below(4) {
+      0 => none
+      1 => "domestic"
+      else => @pick_allowance()
+    },
+  }
+}
+
+fn Filter.to_json(self) -> Text { filter_json(@priority, @condition.text, @allowance) }
+
+fn Run.add_filter(edit self, filter: Filter) {
+  @model.filters.push(Filter {
+    ..filter,
+    id: @operator.post("/filters", filter.to_json()).int_at("id"),
+  })
+}
+
+fn Run.replace_or_remove_filter(edit self) {
+  id = @pick_id(@model.filters.map(filter => filter.id))
+  at = @model.filters.find_where(filter => filter.id == id)
+  if @rng.below(2) == 0 {
+    _ = agrees(@operator.delete("/filters/{id}"), at is not none)
+    _ = @model.filters.remove(at else return)
+  } else {
+    new = Filter { ..@pick_filter(), id }
+    _ = agrees(@operator.put("/filters/{id}", new.to_json()), at is not none)
+    @model.filters[at else return] = new
+  }
+}
+
+// Each cycle starts with these, since random changes soon leave filters that count almost nothing.
+fn Run.restore_filters(edit self) {
+  for filter in @model.filters {
+    expect @operator.delete("/filters/{filter.id}").status() == 204
+  }
+
+  @model.filters.clear()
+  @add_filter(Filter { priority: 1, condition: :is_roaming, allowance: "roaming" })
+  @add_filter(Filter { priority: 2, condition: :is_music, allowance: none })
+  @add_filter(Filter { priority: 3, condition: :always, allowance: "domestic" })
+}
+
 fn Run.step(edit self) {
-  match @rng.below(40) {
+  match @rng.below(44) {
     0..=15 => @send_new()
     16..=17 => @send_again()
     18..=20 => @change_limit()
@@ -229,10 +341,12 @@ fn Run.step(edit self) {
     26 => @add_member()
     27 => @remove_member()
     28..=29 => @add_pool()
-    30..=34 => @add_cap(@pick_pool(), @pick_member())
+    30..=34 => @add_caps(@pick_member())
     35..=36 => @remove_quota()
     37..=38 => @set_allowance()
-    else => @remove_allowance()
+    39 => @remove_allowance()
+    40..=41 => @add_filter(@pick_filter())
+    else => @replace_or_remove_filter()
   }
 }
 
@@ -248,19 +362,29 @@ fn Run.compare_balances(self) {
   }
 }
 
+// Every event is still kept as it was decided, whatever has been changed or removed since.
+fn Run.compare_history(self) {
+  for id, (_, answer) in @model.answers {
+    kept = @operator.get(@account.path("/events?id={id}"))
+    expect json.decode<Answer>(kept.json_at("items.0")) == answer
+  }
+}
+
 test "the server agrees with a plain model, over three cycles of random use" {
   set_time_limit(5m)
   rng = random.new(u64(each(1..5)))
-  with_family((family, meter) => {
+  with_server(() => {
+    family = new_family("ann")
     var run = Run {
       model: model_of(family),
       rng,
       account: family.account,
       operator: admin(),
-      meter,
+      meter: new_meter("North").client,
     }
 
     for billing_date in ["2027-03-15", "2027-04-15", "2027-05-15"] {
+      run.restore_filters()
       for _ in 0..80 {
         run.step()
         run.compare_balances()
@@ -272,7 +396,9 @@ test "the server agrees with a plain model, over three cycles of random use" {
       run.operator = admin()
     }
 
+    run.compare_history()
+
     // A run that charged little would show little.
-    expect run.model.answers.count((_, answer) => answer.1 == "charged") >= 15
+    expect run.model.answers.count((_, answer) => answer.1.outcome == "charged") >= 15
   })
 }
