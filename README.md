@@ -106,6 +106,7 @@ These are proved of the code that changes a plan once it's loaded:
 - Every event that gets an outcome is kept, and one whose id is already kept charges nothing.
 - Every change leaves one tree for each allowance, with no circles, in which a member has at most
   one cap. A quota never passes to another allowance or member.
+- An event's app, category and country change nothing in a plan but which allowance pays, if any.
 - A holder's edits never add, change or remove an allowance's root.
 - A new or reset cycle ends at midnight UTC on the first billing date after that moment, and a reset
   keeps the billing day.

@@ -1,7 +1,10 @@
-import server/scenarios { TestClient }
+import server/scenarios { TestClient, anonymous }
+import server/two_worlds
 import ./accounts { admin, new_holder, new_staff }
 import ./arranging { Account, new_account }
+import ./events { save_usual_filters, send }
 import ./main { with_server }
+import ./meters { new_meter }
 
 with scenarios
 
@@ -76,5 +79,22 @@ test "support staff see a plan but can't change it, and another holder can do ne
     expect support.get(ann.path()).status() == 200
     expect support.post(ann.path("/members"), `{"name":"Eve"}`).status() == 404
     expect new_holder("bo").client.get(ann.path()).status() == 404
+  })
+}
+
+test "another holder can't tell what a family uses, or what it has named and limited" {
+  set_time_limit(10m)
+  two_worlds.run(with_server, worlds => {
+    save_usual_filters()
+    (ann, bo, meter) = (new_family("ann"), new_family("bo"), new_meter("North").client)
+    _ = worlds.secretly(
+      owner: ann.account.holder,
+      outsiders: [bo.account.holder, anonymous()],
+      () => {
+        expect send(meter, "a", ann.tam, 5).text_at("outcome") == "charged"
+        expect ann.account.change(ann.teens, "limit_bytes", 7).status() == 204
+        ann.account.holder.patch(ann.account.path("/members/{ann.tam}"), `{"name":"Tom"}`)
+      },
+    )
   })
 }

@@ -185,6 +185,60 @@ fn shortfall(plan: Plan, id: Int) -> Shortfall {
 
 // ## The rules, for the claims
 
+// A holder is only ever shown the plan, and all that an event's traits decide about that is which
+// allowance pays. So it doesn't give away which app a member used, or where. Nothing calls this.
+pub fn hides_traits(
+  plan: Plan,
+  usage: Usage,
+  other: Traits,
+  rules: [Rule],
+  arrival: Arrival,
+) -> ProofOnly<Bool> fails nothing {
+  claim result
+
+  var first = Books { plan }, second = Books { plan }
+  _ = first.record(usage, rules, arrival) catch _ { false }
+  _ = second.record(Usage { ..usage, traits: other }, rules, arrival) catch _ { false }
+  if first.event is some(a) and second.event is some(b) and a.allowance is some(allowance) {
+    prove if shape.is_sound(plan) and b.allowance == allowance {
+      is_same_charge(a.verdict, b.verdict)
+    } by {
+      fair_verdicts_agree(
+        plan,
+        usage,
+        Usage { ..usage, traits: other },
+        allowance,
+        a.verdict,
+        b.verdict,
+      )
+    }
+  }
+
+  is_same_allowance = first.event?.allowance == second.event?.allowance
+  proof_only(if shape.is_sound(plan) and is_same_allowance { first.plan == second.plan })
+}
+
+spec fn is_same_charge(a: Verdict, b: Verdict) -> Bool {
+  a.outcome == b.outcome and a.path.value == b.path.value
+}
+
+proof fn fair_verdicts_agree(
+  plan: Plan,
+  usage: Usage,
+  other: Usage,
+  allowance: Allowance,
+  a: Verdict,
+  b: Verdict,
+) {
+  require shape.is_sound(plan), usage.member_id == other.member_id, usage.bytes == other.bytes
+  require is_fair(a, plan, usage, allowance), is_fair(b, plan, other, allowance)
+  claim is_same_charge(a, b)
+
+  if a.reason is not some(:no_cap) and b.reason is not some(:no_cap) {
+    shape.path_is_unique(plan.quotas, a.path.value, b.path.value)
+  }
+}
+
 // What a holder is shown of a cap is the largest charge that `Books.record` would accept.
 pub proof fn available_is_largest_charge(
   plan: Plan,

@@ -1,7 +1,10 @@
-import server/scenarios
+import server/scenarios { anonymous }
+import server/two_worlds
 import ./accounts { new_staff }
 import ./balances { new_family }
-import ./events { send, with_family }
+import ./events { save_usual_filters, send, with_family }
+import ./main { with_server }
+import ./meters { new_meter }
 import ./resets { restart_at }
 
 with scenarios
@@ -45,5 +48,21 @@ test "staff page through one plan's events, newest first, and its holder can't" 
 
     expect support.get("/plans/99/events").status() == 404
     expect family.account.holder.get(path).status() == 403
+  })
+}
+
+test "a holder can't tell which app a member used, or where" {
+  set_time_limit(10m)
+  two_worlds.run(with_server, worlds => {
+    save_usual_filters()
+    (family, meter) = (new_family("ann"), new_meter("North").client)
+    dating = Traits { roaming: false, category: "social", app: "dating", country: "FR" }
+    homework = Traits { roaming: false, category: "school", app: "homework", country: "DE" }
+    _ = worlds.secretly_either(
+      owner: new_staff("sam", :support),
+      outsiders: [family.account.holder, anonymous()],
+      () => send(meter, "a", family.tam, 5, dating),
+      () => send(meter, "a", family.tam, 5, homework),
+    )
   })
 }
