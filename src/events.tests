@@ -160,3 +160,24 @@ test "whatever fails, an event that's sent again is charged once, at every level
     expect family.used() == [5, 5, 5, 0, 0, 0, 0, 0]
   })
 }
+
+test "a charge that races with a lower limit and a move is judged before or after each of them" {
+  with_family((family, meter) => {
+    account = family.account
+    simulate(only: [], () => {
+      is_done = tasks.map_index(3, i => match i {
+        0 => send(meter, "a", family.tam, 30).text_at("outcome") == "charged"
+        1 => account.change(family.tam_cap, "limit_bytes", 29).status() == 204
+        else => account.change(family.tam_cap, "parent_id", family.elders).status() == 204
+      })
+
+      expect is_done[0] != is_done[1] and is_done[2]
+      used = family.used()
+      charged = if is_done[0] { 30 } else { 0 }
+      expect used[0] == charged and used[2] == charged
+      expect [used[1], used[4]].sorted() == [0, charged]  // the teens' pool or the elders'
+    })
+
+    expect adds_up()
+  })
+}
