@@ -185,6 +185,75 @@ fn shortfall(plan: Plan, id: Int) -> Shortfall {
 
 // ## The rules, for the claims
 
+spec fn is_first_passed(rules: [Rule], at: Int, fields: filters.Record) -> Bool {
+  rules.get(at) is some(rule)
+    and rule.condition.matches(fields) == true
+    and every earlier in 0..at { rules[earlier].condition.matches(fields) == false }
+}
+
+// The path goes from the member's cap to the root, and the charge is accepted just when every level
+// of it has headroom. A refusal says what stopped it.
+spec fn is_fair(verdict: Verdict, plan: Plan, usage: Usage, allowance: Allowance) -> Bool {
+  if verdict.reason is some(:no_cap) {
+    return verdict == Verdict { outcome: :refused, reason: :no_cap }
+      and every id, _ in plan.quotas { not is_cap(plan, id, usage.member_id, allowance) }
+  }
+
+  path = verdict.path.value
+  tree.leads_to_root(plan.quotas, path)
+    and is_cap(plan, path[0], usage.member_id, allowance)
+    and lists_shortfalls(verdict, plan, usage.bytes)
+    and if every id in path { has_headroom(plan, id, usage.bytes) } {
+      verdict.outcome is :charged and verdict.reason is none
+    } else {
+      verdict.outcome is :refused and verdict.reason is some(:no_headroom)
+    }
+}
+
+spec fn has_headroom(plan: Plan, id: Int, bytes: Int) -> Bool {
+  plan.quotas.get(id) is some(quota) and quota.used_bytes + bytes <= quota.limit_bytes
+}
+
+// The shortfalls are just the levels of the path that lack headroom, from the cap outwards.
+spec fn lists_shortfalls(verdict: Verdict, plan: Plan, bytes: Int) -> Bool {
+  listed = verdict.shortfalls.value.value
+  short = verdict.path.value.filter(id => not has_headroom(plan, id, bytes))
+  listed.size == short.size and every at, id in short { describes(listed[at], plan, id) }
+}
+
+// A cap goes by its member's name.
+spec fn describes(listed: Shortfall, plan: Plan, id: Int) -> Bool {
+  plan.quotas.get(id) is some(quota)
+    and listed.quota_id == id
+    and listed.limit_bytes == quota.limit_bytes
+    and listed.used_bytes == quota.used_bytes
+    and match quota.member_id {
+      some(member_id) => plan.members.get(member_id) is some(member) and listed.name == member.name
+      none => quota.name is some(name) and listed.name == name
+    }
+}
+
+spec fn is_cap(plan: Plan, id: Int, member_id: Int, allowance: Allowance) -> Bool {
+  plan.quotas.get(id) is some(quota)
+    and quota.member_id == member_id
+    and quota.allowance == allowance
+}
+
+// An accepted charge adds its bytes, once, to each level of its path. Nothing else changes.
+pub spec fn is_applied(verdict: Verdict, bytes: Int, before: Plan, after: Plan) -> Bool {
+  if verdict.outcome is not :charged { return identical(after, before) }
+  identical(after, Plan { ..before, quotas: after.quotas })
+    and (every id, _ in after.quotas { before.quotas.has(id) })
+    and every id, was in before.quotas {
+      after.quotas.get(id) is some(quota)
+        and quota.used_bytes
+          == was.used_bytes + (if verdict.path.value.has(id) { bytes } else { 0 })
+        and Quota { ..quota, used_bytes: was.used_bytes } == was
+    }
+}
+
+// ## What follows from them
+
 // A holder is only ever shown the plan, and all that an event's traits decide about that is which
 // allowance pays. So it doesn't give away which app a member used, or where. Nothing calls this.
 pub fn hides_traits(
@@ -254,71 +323,4 @@ pub proof fn available_is_largest_charge(
   }
 
   prove tree.leads_to_root(plan.quotas, verdict.path.value) and verdict.path.value[0] == cap
-}
-
-spec fn is_first_passed(rules: [Rule], at: Int, fields: filters.Record) -> Bool {
-  rules.get(at) is some(rule)
-    and rule.condition.matches(fields) == true
-    and every earlier in 0..at { rules[earlier].condition.matches(fields) == false }
-}
-
-// The path goes from the member's cap to the root, and the charge is accepted just when every level
-// of it has headroom. A refusal says what stopped it.
-spec fn is_fair(verdict: Verdict, plan: Plan, usage: Usage, allowance: Allowance) -> Bool {
-  if verdict.reason is some(:no_cap) {
-    return verdict == Verdict { outcome: :refused, reason: :no_cap }
-      and every id, _ in plan.quotas { not is_cap(plan, id, usage.member_id, allowance) }
-  }
-
-  path = verdict.path.value
-  tree.leads_to_root(plan.quotas, path)
-    and is_cap(plan, path[0], usage.member_id, allowance)
-    and lists_shortfalls(verdict, plan, usage.bytes)
-    and if every id in path { has_headroom(plan, id, usage.bytes) } {
-      verdict.outcome is :charged and verdict.reason is none
-    } else {
-      verdict.outcome is :refused and verdict.reason is some(:no_headroom)
-    }
-}
-
-spec fn has_headroom(plan: Plan, id: Int, bytes: Int) -> Bool {
-  plan.quotas.get(id) is some(quota) and quota.used_bytes + bytes <= quota.limit_bytes
-}
-
-// The shortfalls are just the levels of the path that lack headroom, from the cap outwards.
-spec fn lists_shortfalls(verdict: Verdict, plan: Plan, bytes: Int) -> Bool {
-  listed = verdict.shortfalls.value.value
-  short = verdict.path.value.filter(id => not has_headroom(plan, id, bytes))
-  listed.size == short.size and every at, id in short { describes(listed[at], plan, id) }
-}
-
-// A cap goes by its member's name.
-spec fn describes(listed: Shortfall, plan: Plan, id: Int) -> Bool {
-  plan.quotas.get(id) is some(quota)
-    and listed.quota_id == id
-    and listed.limit_bytes == quota.limit_bytes
-    and listed.used_bytes == quota.used_bytes
-    and match quota.member_id {
-      some(member_id) => plan.members.get(member_id) is some(member) and listed.name == member.name
-      none => quota.name is some(name) and listed.name == name
-    }
-}
-
-spec fn is_cap(plan: Plan, id: Int, member_id: Int, allowance: Allowance) -> Bool {
-  plan.quotas.get(id) is some(quota)
-    and quota.member_id == member_id
-    and quota.allowance == allowance
-}
-
-// An accepted charge adds its bytes, once, to each level of its path. Nothing else changes.
-pub spec fn is_applied(verdict: Verdict, bytes: Int, before: Plan, after: Plan) -> Bool {
-  if verdict.outcome is not :charged { return identical(after, before) }
-  identical(after, Plan { ..before, quotas: after.quotas })
-    and (every id, _ in after.quotas { before.quotas.has(id) })
-    and every id, was in before.quotas {
-      after.quotas.get(id) is some(quota)
-        and quota.used_bytes
-          == was.used_bytes + (if verdict.path.value.has(id) { bytes } else { 0 })
-        and Quota { ..quota, used_bytes: was.used_bytes } == was
-    }
 }

@@ -43,20 +43,7 @@ spec fn is_next_reset(billing_day: Int, now: Moment, at: Moment) -> Bool {
 fn next_reset(billing_day: BillingDay, now: Moment) -> Moment {
   claim is_next_reset(billing_day, now, result)
 
-  today = time.date(now)
-  next = next_billing_date(billing_day, today)
-  proof time.date_round_trip_from_day(now.micros().floor_div(86_400_000_000))
-  proof time.epoch_day_is_monotonic(today, next)
-  proof time.epoch_day_round_trip(next)
-  prove every date: Date {
-    is_earlier(today, date) == (today.day_number() < date.day_number())
-      and is_earlier(date, next) == (date.day_number() < next.day_number())
-  } by {
-    time.epoch_day_is_monotonic(today, date)
-    time.epoch_day_is_monotonic(date, next)
-  }
-
-  next.start_of_day()
+  next_billing_date(billing_day, time.date(now)).start_of_day()
 }
 
 // A month that's too short for the billing day is billed on its last day.

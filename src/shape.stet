@@ -92,21 +92,6 @@ pub spec fn differ_only_in_usage(before: Plan, after: Plan) -> Bool {
 pub proof fn usage_is_ignored(before: Plan, after: Plan) {
   require differ_only_in_usage(before, after)
   claim if is_sound(before) { is_sound(after) }
-
-  prove every ids: List<Int> {
-    if is_circle(after.quotas, ids) { is_circle(before.quotas, ids) }
-  }
-}
-
-proof fn repeat_is_circle(
-  quotas: Map<Int, Quota>,
-  walked: [Int],
-  next: Int,
-  first: Int,
-  last: Int,
-) {
-  require is_walk(quotas, walked, next), 0 <= first < last <= walked.size
-  claim if walked[first] == (walked.get(last) else next) { is_circle(quotas, walked[first..last]) }
 }
 
 // If going up from parent to parent takes as many steps as there are quotas, it has gone round.
@@ -116,10 +101,10 @@ pub proof fn long_walk_is_circle(quotas: Map<Int, Quota>, walked: [Int], next: I
 
   if quotas.has(next) and has_no_circle(quotas) {
     all = walked + [next]
+
+    // The quotas between two visits to the same one would be a circle.
     prove every last in 0..all.size {
       every first in 0..last { all[first] != all[last] }
-    } by {
-      repeat_is_circle(quotas, walked, next, first, last)
     }
 
     pigeonhole(all, id => id, quotas.keys())
