@@ -27,8 +27,9 @@
 4. Each pool's usage is the sum of the accepted charges recorded against it this cycle. So only the
    billing day clears it.
 5. An event id that's sent twice is charged once.
-6. A refused charge is kept, with what stopped it.
+6. A refused charge is kept, with what stopped it. No kept event is ever changed or deleted.
 7. A holder reaches only their own plans, and can't give themselves more data than they bought.
+8. Only staff see events, since those say which apps a member used, and where.
 
 ## Other rules
 - A billing day that a month lacks falls on that month's last day. A plan's first cycle runs from
@@ -41,12 +42,12 @@
   that's removed and added again starts from nothing, but the pools above it keep what it used.
 - An event for a member who isn't on any plan gets 404 `unknown_member`, and isn't kept.
 - A repeat gets its first outcome for ever, even a refusal, and even after a reset. An id that comes
-  with another member, size or traits gets 409 `id_reused`. Events are never deleted.
+  with another member, size or traits gets 409 `id_reused`.
 - Filters apply to every plan, from the next event on. With the same priority, the older goes first.
 - A filter may name an allowance that a plan lacks. Its events are then refused with `no_cap`.
 - A trait that's left out is `null` to a filter. Text is compared exactly by `=` and `in`.
 - A filter that names an unknown trait, or compares unlike values, is refused when it's saved.
-- Only staff see events, since those say which apps a member used, and where.
+- Ids count up across all plans, so a holder can tell roughly how many plans, members and quotas exist.
 - Anyone may sign up, but has nothing until they're sold a plan. A session lasts 30 days.
 - A meter's key can charge any member, and works until it's revoked, even if its maker has left.
 - Limits: 50 members and 200 quotas in a plan, 100 filters of 1,000 characters, and 10^15 bytes in a

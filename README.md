@@ -14,6 +14,9 @@ and any number of copies can share them. It listens on 127.0.0.1:8080, unless yo
 
     DATABASE_URL=postgres://… ADMIN_NAME=admin ADMIN_PASSWORD='choose a password' tmp/main
 
+The first start on a database from an earlier build adds up its stored events, which takes about 25 s
+for each million. The earlier build can go on serving meanwhile.
+
 With no database at hand, leave out DATABASE_URL and run `kit/bin/with-database tmp/main`. Then, on
 an empty database:
 
@@ -88,42 +91,46 @@ Send a session's token or a meter's key as a bearer token. The roles are `holder
   headroom, with its name, limit and usage at the time.
 
 ## What's proved, and what isn't
-These are proved of the code that changes a plan once it's loaded:
-- A counted event adds its bytes to the member's cap and to every pool up to the root, or changes
-  nothing. It's refused just when the member has no cap or some level lacks headroom.
-- A charge always comes out of its own allowance's root, and never touches another allowance.
-- A cap's `available_bytes` is the largest charge that would be accepted, and a quota's
-  `remaining_bytes` is its limit less its usage.
+**Proved** of the code that works on a plan once it's loaded, for every route:
+- A counted event adds its bytes to the member's cap and to every pool up to its own allowance's
+  root, or changes nothing. It never touches another allowance. It's refused just when the member
+  has no cap or some level lacks headroom.
 - No charge or rearrangement takes a quota past its limit.
 - An event that fails every counting filter changes no balance. One that passes a filter goes to the
   allowance of the first that it passes, if that names one.
+- Every event that gets an outcome is kept, and one whose id is already kept charges nothing.
 - A refusal is kept with its reason, the filter that counted it, and just the levels that lacked
   headroom, each with its name, limit and usage.
-- A charge changes usage by just what its kept event says. Rearranging changes no quota's usage, and
-  a reset clears it all, and never before the cycle's end.
-- So after any run of changes, each quota's usage is the sum of this cycle's accepted charges against
-  it. That takes it as given that the database never gives two quotas the same id.
-- Every event that gets an outcome is kept, and one whose id is already kept charges nothing.
+- After any run of charges, rearrangements and resets, each quota's usage is the sum of this cycle's
+  accepted charges against it.
+- A reset clears all usage, never before the cycle's end, and keeps the billing day. A new cycle ends
+  at midnight UTC on the first billing date after it begins.
 - Every change leaves one tree for each allowance, with no circles, in which a member has at most
   one cap. A quota never passes to another allowance or member.
-- An event's app, category and country change nothing in a plan but which allowance pays, if any.
 - A holder's edits never add, change or remove an allowance's root.
-- A new or reset cycle ends at midnight UTC on the first billing date after that moment, and a reset
-  keeps the billing day.
+- A cap's `available_bytes` is the largest charge that would be accepted, and a quota's
+  `remaining_bytes` is its limit less its usage.
+- An event's app, category and country change nothing in a plan but which allowance pays, if any.
 
-Checked on every change, before it's saved: no quota is over its limit, and each leads up to a root.
+**Where the proofs stop.** They take it as given that a plan is loaded as it was last saved, that
+only this server has changed its trees, and that the database never gives two quotas the same id.
+They say nothing of a call that panics, which saves nothing. They say what a rearrangement can't do,
+and not that it does what was asked.
 
-Checked by Postgres at every commit, whichever program made the change:
+**Checked at run time.** Before the server saves a change, it checks that no quota is over its limit
+and that each leads up to a root. Postgres checks these at every commit, whichever program makes it:
 - No quota is over its limit.
 - Each quota's usage is the sum of this cycle's accepted charges against it. A trigger keeps those
   sums from the events alone, in `charged_total`, and the check trusts that nobody edits that table.
-- A kept event is never changed or deleted.
+- No two events have the same id, and a kept event is never changed or deleted.
 - A plan's cycle only goes up by one, and only once its stored end has come.
 
-Only tested:
-- Locking, loading and saving, and finding the event that already has an id. So "charged once" and
-  "usage is the sum of this cycle's accepted charges" rest on tests as well as on the proofs. Those
-  race requests and two real servers, inject crashes and lost replies, and compare with a plain model.
+**Only tested:**
+- Locking, loading and saving, and finding the event that already has an id. Those tests race
+  requests and two real servers, and inject crashes and lost replies.
+- That a valid rearrangement is accepted and does what was asked, and that replies show what's stored.
+  A plain model is compared with the server as members, quotas, allowances and filters come and go.
 - What a filter's condition means, the values that it's given, and the order of the filters.
 - That the job makes each reset on time.
-- Who may call each route, and how the rest of each reply is put together.
+- Who may call each route, and that no reply to a holder depends on an event's app, category or
+  country, beyond the allowance that paid, or on another family's usage, names or limits.
