@@ -1,11 +1,13 @@
+import sql
 import tasks
-import server/scenarios { Reply, TestClient, anonymous }
+import server/db
+import server/scenarios { Reply, TestClient, anonymous, wait }
 import server/test_db
 import ./accounts { admin }
 import ./balances { Family, new_family }
 import ./main { with_server }
 import ./meters { new_meter }
-import ./saved_filters { save_filter }
+import ./saved_filters { filter_json, save_filter }
 
 with scenarios
 
@@ -32,6 +34,26 @@ pub fn with_family(scene: fn(Family, TestClient)) {
     save_usual_filters()
     scene(new_family("ann"), new_meter("North").client)
   })
+}
+
+// Returns the reply to `request`, which `lock` keeps waiting until `meanwhile` is done, as a busy
+// database might.
+pub fn held_up(lock: sql.Statement, request: concurrent fn() -> Reply, meanwhile: fn()) -> Reply {
+  (_, reply) = tasks.all(
+    () => with db.Pool = db.new_pool(), db.Db = test_db.of_scene() {
+      db.transaction_no_retry(tx => {
+        _ = tx.execute_and_count(lock)
+        wait(500ms)
+        meanwhile()
+      })
+    },
+    () => {
+      wait(100ms)
+      request()
+    },
+  )
+
+  reply
 }
 
 // Whether each quota's usage is the sum of this cycle's accepted charges against it.
@@ -179,5 +201,25 @@ test "a charge that races with a lower limit and a move is judged before or afte
     })
 
     expect adds_up()
+  })
+}
+
+test "a member isn't cut off while their traffic is moved from one allowance to another" {
+  with_family((family, meter) => {
+    (account, operator) = (family.account, admin())
+    filter = save_filter(operator, 0, "true", "domestic").int_at("id")
+
+    // Tam has a cap in both, and loses the old one only once nothing counts against it.
+    reply = held_up(
+      "lock table usage_event",
+      () => send(meter, "a", family.tam, 5),
+      () => {
+        expect operator.put("/filters/{filter}", filter_json(0, "true", "roaming")).status() == 204
+        expect account.holder.delete(account.path("/quotas/{family.tam_cap}")).status() == 204
+      },
+    )
+
+    expect reply.body == `{"outcome":"charged","is_repeat":false}`
+    expect family.used() == [0, 0, 0, 0, 0, 5, 5]
   })
 }
