@@ -43,7 +43,8 @@
 - An event for a member who isn't on any plan gets 404 `unknown_member`, and isn't kept.
 - A repeat gets its first outcome for ever, even a refusal, and even after a reset. An id that comes
   with another member, size or traits gets 409 `id_reused`.
-- Filters apply to every plan, from the next event on. With the same priority, the older goes first.
+- Filters apply to every plan, from the next event on, even one that's waiting for its turn at its
+  plan. With the same priority, the older goes first.
 - A filter may name an allowance that a plan lacks. Its events are then refused with `no_cap`.
 - A trait that's left out is `null` to a filter. Text is compared exactly by `=` and `in`.
 - A filter that names an unknown trait, or compares unlike values, is refused when it's saved.

@@ -6,7 +6,6 @@ import server/verbs { Verbs }
 import ./access
 import ./charging { Outcome, Reason, Usage }
 import ./counting { Traits }
-import ./saved_filters
 import ./store
 import ./tree { ByteCount }
 
@@ -28,7 +27,6 @@ data Receipt is Json { outcome: Outcome, reason: Reason?, is_repeat: Bool }
 fn post_event(caller: SignedIn<Text>, edit tx: Tx, new: NewEvent) -> Receipt {
   meter = access.admit_meter(edit tx, caller)
   usage = Usage { member_id: new.member_id, bytes: new.bytes, traits: new.traits }
-  rules = saved_filters.rules(edit tx)
-  (verdict, is_repeat) = store.record_event(edit tx, meter, new.id, usage, rules)
+  (verdict, is_repeat) = store.record_event(edit tx, meter, new.id, usage)
   Receipt { outcome: verdict.outcome, reason: verdict.reason, is_repeat }
 }

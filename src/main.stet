@@ -40,6 +40,7 @@ claim never uses Db.write except [
 // An event is judged by filters that were read under its plan's lock. Older ones might count it
 // against a cap that's since been removed, which would cut the member off for no reason.
 claim before saved_filters.rules(_) inside db.change { access.lock_plan(_, _) returned _ }
+
 claim before store.reset_and_record(_, _, rules, _) inside db.change {
   last saved_filters.rules(_) returned current and identical(rules, current)
 }

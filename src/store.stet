@@ -8,6 +8,7 @@ import ./charging { Arrival, Books, Event, Usage, Verdict }
 import ./counting { Rule }
 import ./cycles
 import ./database
+import ./saved_filters
 import ./shape
 import ./totals
 import ./tree { Plan }
@@ -31,17 +32,12 @@ pub fn edit_as_operator(
 }
 
 // Returns the event's verdict, and whether it's a repeat.
-pub fn record_event(
-  edit tx: Tx,
-  meter: Meter,
-  event_id: Str,
-  usage: Usage,
-  rules: [Rule],
-) -> (Verdict, Bool) {
+pub fn record_event(edit tx: Tx, meter: Meter, event_id: Str, usage: Usage) -> (Verdict, Bool) {
   plan_id = access.plan_for_event(edit tx, meter, event_id, usage.member_id)
     else fail charging.no_such_member()
   now = begin(edit tx, plan_id)
   arrival = Arrival { plan_id, meter_id: meter.id, received_at: now }
+  rules = saved_filters.rules(edit tx)
 
   // The id has a lock of its own, so two plans can't both take it for a new one.
   (is_repeat, saved) = db_group.update_several(
