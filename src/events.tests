@@ -39,8 +39,10 @@ pub fn with_family(scene: fn(Family, TestClient)) {
 // Returns the reply to `request`, which `lock` keeps waiting until `meanwhile` is done, as a busy
 // database might.
 pub fn held_up(lock: sql.Statement, request: concurrent fn() -> Reply, meanwhile: fn()) -> Reply {
+  var locker = test_db.of_scene()
+  locker.idle_transaction_timeout = none  // It's in real time, which a slow machine could use up.
   (_, reply) = tasks.all(
-    () => with db.Pool = db.new_pool(), db.Db = test_db.of_scene() {
+    () => with db.Pool = db.new_pool(), db.Db = locker {
       db.transaction_no_retry(tx => {
         _ = tx.execute_and_count(lock)
         wait(500ms)

@@ -3,8 +3,9 @@ import time
 import server/db
 import server/scenarios { becomes_true, kill, start, wait }
 import server/test_db
+import ./accounts { admin }
 import ./balances { new_family }
-import ./events { adds_up, send, with_family }
+import ./events { adds_up, held_up, send, with_family }
 
 with scenarios
 
@@ -84,5 +85,17 @@ test "charges that race with the reset all count in the new cycle" {
 
     wait(10s)
     expect stored() == ["2 2027-04-15 40"] and adds_up()
+  })
+}
+
+test "an event that the reset overtakes isn't dated in the cycle before the one that paid for it" {
+  with_family((family, meter) => {
+    midnight = time.parse("2027-03-15T00:00:00Z") else panic("not a time")
+    restart_at("2027-03-14T23:59:50Z")
+    wait(midnight - 1s - Clock.now())
+    reply = held_up("lock table usage_event", () => send(meter, "a", family.tam, 5), () => wait(3s))
+    expect reply.text_at("outcome") == "charged" and stored() == ["2 2027-04-15 5"]
+    kept = admin().get(family.account.path("/events"))
+    expect time.parse(kept.text_at("items.0.received_at")) is some(at) and at >= midnight
   })
 }
