@@ -41,20 +41,22 @@ pub fn with_family(scene: fn(Family, TestClient)) {
 pub fn held_up(lock: sql.Statement, request: concurrent fn() -> Reply, meanwhile: fn()) -> Reply {
   var locker = test_db.of_scene()
   locker.idle_transaction_timeout = none  // It's in real time, which a slow machine could use up.
-  (_, reply) = tasks.all(
+  (freed_at, (reply, answered_at)) = tasks.all(
     () => with db.Pool = db.new_pool(), db.Db = locker {
       db.transaction_no_retry(tx => {
         _ = tx.execute_and_count(lock)
         wait(500ms)
         meanwhile()
+        Clock.now()
       })
     },
     () => {
       wait(100ms)
-      request()
+      (request(), Clock.now())
     },
   )
 
+  expect answered_at >= freed_at
   reply
 }
 
