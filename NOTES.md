@@ -14,8 +14,9 @@
 5. **Is an event id unique to one meter, or to the network?** To the network, so an event that's
    sent again through another meter is still charged once. Meters have to choose ids that can't
    collide, such as UUIDs.
-6. **When does a billing day begin?** At midnight UTC. An event belongs to the cycle in which it
-   arrives, since the spec gives it no time of its own.
+6. **When does a billing day begin?** At midnight UTC. The spec gives an event no time of its own,
+   so it's dated when it gets its turn at its plan, and belongs to that cycle. That's usually a few
+   milliseconds after it's sent, but a meter's backlog comes out of the cycle in which it's posted.
 7. **Does "through the web" call for pages?** The spec asks for an HTTP service, so this is a JSON
    API, with no pages.
 

@@ -12,8 +12,9 @@ import ./usage_check
 
 pub const accounts: members_sql.Accounts = members_sql.Accounts {}
 
-// Copies of the server may disagree on the time, so they all go by the database's.
-pub fn now(edit tx: db.Tx) -> Moment { row.required(tx.one<Moment>("select now()")) }
+// Copies of the server may disagree on the time, so they all go by the database's. SQL's `now()`
+// won't do, since it's when the transaction began, which may be before a wait for a lock.
+pub fn now(edit tx: db.Tx) -> Moment { row.required(tx.one<Moment>("select clock_timestamp()")) }
 
 pub type Migrations {}
 
@@ -135,5 +136,12 @@ pub Migrations is db.Schema {
     usage_check.check_quotas,
     usage_check.check_charges,
     usage_check.check_resets,
+    // This replaces reset_is_due, to go by the same clock as `now` above.
+    db_rules.on_update(
+      "cycle_has_ended",
+      "plan",
+      "new.cycle = old.cycle or (new.cycle = old.cycle + 1 and old.resets_at <= clock_timestamp())",
+    ).ignorable(),
+    db_rules.drop("reset_is_due").ignorable(),
   ]
 }

@@ -44,8 +44,8 @@ test "a kept event can't be changed or deleted" {
 
 test "a cycle can't end early, or go back to an earlier one" {
   with_family((_, _) => {
-    expect stopped_by("update plan set cycle = cycle + 1") == "reset_is_due"
-    expect stopped_by("update plan set cycle = cycle - 1") == "reset_is_due"
+    expect stopped_by("update plan set cycle = cycle + 1") == "cycle_has_ended"
+    expect stopped_by("update plan set cycle = cycle - 1") == "cycle_has_ended"
   })
 }
 
