@@ -65,6 +65,14 @@ fn reset_and_record(edit books: Books, usage: Usage, rules: [Rule], arrival: Arr
   claim if shape.is_sound((old books).plan) { shape.is_sound(books.plan) }
   claim if (old books).plan.is_within_limits() { books.plan.is_within_limits() }
   claim if succeeds { arrival.received_at < books.plan.cycle.resets_at }
+  claim if arrival.received_at < (old books).plan.cycle.resets_at {
+    books.plan.cycle == (old books).plan.cycle
+  }
+
+  // The reset comes first, or it would wipe the charge, and old usage could refuse the event.
+  claim if (old books).event is none and books.event is some(event) {
+    event.arrival == arrival and event.cycle == books.plan.cycle.number
+  }
 
   // Usage still adds up, once the event is among those kept. A repeat is there already.
   claim every kept: List<Event> {
@@ -95,6 +103,7 @@ fn reset_and_rearrange(edit plan: Plan, now: Moment, change: pure fn(edit Plan) 
   claim if succeeds and shape.is_sound(old plan) { shape.is_sound(plan) }
   claim if succeeds and (old plan).is_within_limits() { plan.is_within_limits() }
   claim if succeeds { now < plan.cycle.resets_at }
+  claim if succeeds and now < (old plan).cycle.resets_at { plan.cycle == (old plan).cycle }
 
   claim every kept: List<Event> {
     if succeeds and totals.adds_up(old plan, kept) and totals.has_fresh_ids(old plan, plan, kept) {
