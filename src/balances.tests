@@ -87,14 +87,20 @@ test "another holder can't tell what a family uses, or what it has named and lim
   two_worlds.run(with_server, worlds => {
     save_usual_filters()
     (ann, bo, meter) = (new_family("ann"), new_family("bo"), new_meter("North").client)
+    cy = new_holder("cy").client
     _ = worlds.secretly(
       owner: ann.account.holder,
-      outsiders: [bo.account.holder, anonymous()],
+      outsiders: [bo.account.holder, cy, anonymous()],
       () => {
         expect send(meter, "a", ann.tam, 5).text_at("outcome") == "charged"
         expect ann.account.change(ann.teens, "limit_bytes", 7).status() == 204
         ann.account.holder.patch(ann.account.path("/members/{ann.tam}"), `{"name":"Tom"}`)
       },
     )
+
+    // The library can't make up a password, so it wouldn't try this route. The call ends its
+    // caller's session, so Bo mustn't make it, or all that he tried next would get 401.
+    change = `{"password":"password of cy","new_password":"something longer"}`
+    expect cy.post("/password", change).status() == 200
   })
 }
