@@ -2,7 +2,7 @@
 // another program might.
 import error
 import sql
-import server/scenarios { kill }
+import server/scenarios { kill, run_command }
 import server/test_db
 import ./events { send, with_family }
 import ./main { with_upgraded_server }
@@ -112,10 +112,18 @@ const old_rows: Sql = """
   """
 
 test "a database that's already in use gets the totals of its events" {
-  with_upgraded_server(15, old_rows, () => {
+  with_upgraded_server(15, [old_rows], () => {
     totals =
       test_db.rows("select concat_ws(' ', quota_id, cycle, bytes) from charged_total order by 1")
     expect totals.map(row => row[0] else "") == ["1 1 1800", "1 2 1800", "2 1 1800", "2 2 1800"]
     expect stopped_by("update quota set used_bytes = 0") == "usage_adds_up"
+  })
+}
+
+test "the server won't start on an older database whose usage doesn't add up" {
+  rows: List<Sql> = [old_rows, "update quota set used_bytes = 1799 where id = 2"]
+  with_upgraded_server(15, rows, autostart: false, () => {
+    result = run_command("")
+    expect result.exit_code == 2 and result.stderr.contains("step create_usage_check was rejected")
   })
 }

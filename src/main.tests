@@ -12,9 +12,9 @@ pub fn with_server(scene: fn()) {
 }
 
 // The server finds these rows in a database that has had only the first few migrations.
-pub fn with_upgraded_server(steps_done: Int, rows: Sql, scene: fn()) {
+pub fn with_upgraded_server(steps_done: Int, rows: [Sql], autostart: Bool = true, scene: fn()) {
   steps = database.Migrations.steps[..steps_done]
-  test_db.run(main, steps, settings: first_admin, inserts: [rows], scene)
+  test_db.run(main, steps, autostart, settings: first_admin, inserts: rows, scene)
 }
 
 test "the server says when it's ready" with scenarios {
