@@ -89,18 +89,6 @@ test "charges that race with the reset all count in the new cycle" {
   })
 }
 
-test "an event that the reset overtakes isn't dated in the cycle before the one that paid for it" {
-  with_family((family, meter) => {
-    midnight = time.parse("2027-03-15T00:00:00Z") else panic("not a time")
-    restart_at("2027-03-14T23:59:50Z")
-    wait(midnight - 1s - Clock.now())
-    reply = held_up("lock table usage_event", () => send(meter, "a", family.tam, 5), () => wait(3s))
-    expect reply.text_at("outcome") == "charged" and stored() == ["2 2027-04-15 5"]
-    kept = admin().get(family.account.path("/events"))
-    expect time.parse(kept.text_at("items.0.received_at")) is some(at) and at >= midnight
-  })
-}
-
 // Each thing that an event waits for, in the order that it does.
 table lock_at(step: Int) -> sql.Statement {
   0    => "lock table st_key"
@@ -124,6 +112,7 @@ test "wherever an event is waiting at midnight, it's charged to the cycle that i
     received_at = time.parse(kept.text_at("items.0.received_at")) else panic("not a time")
     (cycle, used) = if received_at < midnight { (1, 0) } else { (2, 5) }
     expect kept.int_at("items.0.cycle") == cycle
+    expect (cycle == 1) == (step > 2)  // An event that has its plan's lock keeps the reset waiting.
     expect becomes_true(10s, () => stored() == ["2 2027-04-15 {used}"]) and adds_up()
   })
 }
