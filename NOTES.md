@@ -19,6 +19,27 @@
    milliseconds after it's sent, but a meter's backlog comes out of the cycle in which it's posted.
 7. **Does "through the web" call for pages?** The spec asks for an HTTP service, so this is a JSON
    API, with no pages.
+8. **How is an admin dismissed?** Today nobody can lower an admin's role, not even another admin,
+   short of editing `st_member` in the database. Admins could be allowed to lower each other, but a
+   stolen admin's session could then lock the rest out.
+9. **Should an event that gets no outcome be kept?** Today it isn't, so it's neither charged nor there
+   for support staff to find. That's one for a member who has been removed or never existed (404
+   `unknown_member`), one whose id came before with another member, size or traits (409 `id_reused`),
+   and one with an unknown or empty trait (400). They could be kept in a list of their own.
+10. **Should a filter be refused if no plan has its allowance?** Today it's saved, since the allowance
+    may be sold later. So a misspelt name refuses every event that passes the filter, with `no_cap`,
+    and correcting it doesn't undo those refusals. Staff could keep a list of allowances instead.
+11. **Should a quota that's removed and added again keep its usage?** Today it starts from nothing,
+    while the pools above it keep what it used. So a holder can clear a cap or a pool in mid-cycle,
+    and an operator an allowance. Removing one could be refused until its usage is reset.
+12. **Should a meter be limited to some members, or its keys end when their maker leaves?** Today a
+    key can charge any member, and works until it's revoked.
+13. **May a holder learn the size of the business?** Ids count up across all plans, so they can tell
+    roughly how many plans, members and quotas exist. Random ids would hide that.
+14. **Should one plan's cost be limited?** Events are kept for ever, and a refusal by 200 levels with
+    the longest names takes about 100 KB. A plan's events also take turns, so a backlog for one plan
+    delays the same meter's other events, and a plan that's locked for long delays everyone's. Old
+    refusals could be trimmed, and a waiting event could get a 503.
 
 ## Rules that must always hold
 1. A charge is recorded against the member and every pool above them, or against none of them. It's
@@ -31,6 +52,8 @@
 6. A refused charge is kept, with what stopped it. No kept event is ever changed or deleted.
 7. A holder reaches only their own plans, and can't give themselves more data than they bought.
 8. Only staff see events, since those say which apps a member used, and where.
+9. An event is judged by the filters, the tree and the cycle as they all are at one moment, and it's
+   dated in the cycle that it counts in.
 
 ## Other rules
 - A billing day that a month lacks falls on that month's last day. A plan's first cycle runs from
@@ -39,19 +62,14 @@
 - A plan's holder and billing day don't change, and a plan isn't closed. The spec asks for neither.
 - A pool or a cap may have a larger limit than the pool that holds it. The smaller one then decides.
 - A member has at most one cap in each allowance, and a quota moves only within its allowance.
-- A pool or an allowance has to be empty to be removed. Removing a member removes their caps. A cap
-  that's removed and added again starts from nothing, but the pools above it keep what it used.
-- An event for a member who isn't on any plan gets 404 `unknown_member`, and isn't kept.
-- A repeat gets its first outcome for ever, even a refusal, and even after a reset. An id that comes
-  with another member, size or traits gets 409 `id_reused`.
-- Filters apply to every plan, from the next event on, even one that's waiting for its turn at its
-  plan. With the same priority, the older goes first.
+- A pool or an allowance has to be empty to be removed. Removing a member removes their caps.
+- A repeat gets its first outcome for ever, even a refusal, and even after a reset.
+- Filters apply to every plan, from the next event that gets its turn. With the same priority, the
+  older goes first.
 - A filter may name an allowance that a plan lacks. Its events are then refused with `no_cap`.
 - A trait that's left out is `null` to a filter. Text is compared exactly by `=` and `in`.
 - A filter that names an unknown trait, or compares unlike values, is refused when it's saved.
-- Ids count up across all plans, so a holder can tell roughly how many plans, members and quotas exist.
 - Anyone may sign up, but has nothing until they're sold a plan. A session lasts 30 days.
-- A meter's key can charge any member, and works until it's revoked, even if its maker has left.
 - Limits: 50 members and 200 quotas in a plan, 100 filters of 1,000 characters, and 10^15 bytes in a
   limit or an event. A name or a trait has 1 to 100 characters, an allowance's name 1 to 40
   lower-case letters, digits and hyphens, and an event id 1 to 128 visible ASCII characters.

@@ -15,7 +15,8 @@ and any number of copies can share them. It listens on 127.0.0.1:8080, unless yo
     DATABASE_URL=postgres://… ADMIN_NAME=admin ADMIN_PASSWORD='choose a password' tmp/main
 
 The first start on a database from an earlier build adds up its stored events, which takes about 25 s
-for each million. The earlier build can go on serving meanwhile.
+for each million. The earlier build can go on serving meanwhile. If stored usage doesn't match those
+events, it stops with "Migration step create_usage_check was rejected".
 
 With no database at hand, leave out DATABASE_URL and run `kit/bin/with-database tmp/main`. Then, on
 an empty database:
@@ -60,7 +61,7 @@ Send a session's token or a meter's key as a bearer token. The roles are `holder
 | `POST /logout` | any person | |
 | `POST /password` | any person | `password`, `new_password` |
 | `GET /accounts` | support | `?name` |
-| `PUT /accounts/:id/role` | admin | `role` |
+| `PUT /accounts/:id/role` | admin, for anyone who isn't one | `role` |
 | `POST /plans` | operator | `holder_id`, `billing_day` |
 | `PUT`, `DELETE /plans/:plan/allowances/:name` | operator | `limit_bytes` for a PUT |
 | `GET /plans`, `GET /plans/:plan` | its holder, support | `?holder_id` for the list |
@@ -98,13 +99,14 @@ Send a session's token or a meter's key as a bearer token. The roles are `holder
 - No charge or rearrangement takes a quota past its limit.
 - An event that fails every counting filter changes no balance. One that passes a filter goes to the
   allowance of the first that it passes, if that names one.
+- The filters that judge an event are read after its plan has been locked.
 - Every event that gets an outcome is kept, and one whose id is already kept charges nothing.
 - A refusal is kept with its reason, the filter that counted it, and just the levels that lacked
   headroom, each with its name, limit and usage.
 - After any run of charges, rearrangements and resets, each quota's usage is the sum of this cycle's
   accepted charges against it.
 - A reset clears all usage, never before the cycle's end, and keeps the billing day. A new cycle ends
-  at midnight UTC on the first billing date after it begins.
+  at midnight UTC on the first billing date after it begins. A reset that's due comes before a charge.
 - Every change leaves one tree for each allowance, with no circles, in which a member has at most
   one cap. A quota never passes to another allowance or member.
 - A holder's edits never add, change or remove an allowance's root.
@@ -114,8 +116,9 @@ Send a session's token or a meter's key as a bearer token. The roles are `holder
 
 **Where the proofs stop.** They take it as given that a plan is loaded as it was last saved, that
 only this server has changed its trees, and that the database never gives two quotas the same id.
-They say nothing of a call that panics, which saves nothing. They say what a rearrangement can't do,
-and not that it does what was asked.
+They also trust that the code around them locks the right plan, and passes in the right event and
+time. They say nothing of a call that panics, which saves nothing. They say what a rearrangement
+can't do, and not that it does what was asked.
 
 **Checked at run time.** Before the server saves a change, it checks that no quota is over its limit
 and that each leads up to a root. Postgres checks these at every commit, whichever program makes it:
@@ -131,6 +134,7 @@ and that each leads up to a root. Postgres checks these at every commit, whichev
 - That a valid rearrangement is accepted and does what was asked, and that replies show what's stored.
   A plain model is compared with the server as members, quotas, allowances and filters come and go.
 - What a filter's condition means, the values that it's given, and the order of the filters.
-- That the job makes each reset on time.
+- That the job makes each reset on time, and that an event which is held up at midnight is dated in
+  the cycle that pays for it.
 - Who may call each route, and that no reply to a holder depends on an event's app, category or
   country, beyond the allowance that paid, or on another family's usage, names or limits.

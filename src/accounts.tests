@@ -35,6 +35,10 @@ test "only an admin gives out roles, and only staff look accounts up" {
 
     expect admin().put("/accounts/{ann.id}/role", `{"role":"support"}`).status() == 204
     expect ann.client.get("/accounts?name=ann").status() == 200
+
+    expect admin().put("/accounts/{ann.id}/role", `{"role":"admin"}`).status() == 204
+    expect admin().put("/accounts/{ann.id}/role", `{"role":"holder"}`).text_at("code")
+      == "outranked"
   })
 }
 
