@@ -1,4 +1,4 @@
-import server/scenarios { TestClient, anonymous, as_user }
+import server/scenarios { Reply, TestClient, anonymous, as_user, kill, start }
 import ./main { with_server }
 
 with scenarios
@@ -15,9 +15,15 @@ pub fn new_holder(name: Str) -> Person { enter("/signup", name) }
 pub fn log_in_as(name: Str) -> TestClient { enter("/login", name).client }
 pub fn admin() -> TestClient { log_in_as("admin") }
 
+fn give_role(by: TestClient, id: Str, role: Role, password: Str? = none) -> Reply {
+  var body = json.object().put("role", role.name)
+  if password is some(text) { body = body.put("password", text) }
+  by.put("/accounts/{id}/role", body.finish())
+}
+
 pub fn new_staff(name: Str, role: Role) -> TestClient {
   person = new_holder(name)
-  expect admin().put("/accounts/{person.id}/role", json.encode(NewRole { role })).status() == 204
+  expect give_role(admin(), person.id, role).status() == 204
   person.client
 }
 
@@ -39,6 +45,34 @@ test "only an admin gives out roles, and only staff look accounts up" {
     expect admin().put("/accounts/{ann.id}/role", `{"role":"admin"}`).status() == 204
     expect admin().put("/accounts/{ann.id}/role", `{"role":"holder"}`).text_at("code")
       == "outranked"
+  })
+}
+
+test "an admin is dismissed by another, who gives their password" {
+  with_server(() => {
+    (first, bea, sam) = (enter("/login", "admin"), new_holder("bea"), new_holder("sam"))
+    unconfirmed = give_role(first.client, bea.id, :admin)
+    expect unconfirmed.status() == 400 and unconfirmed.text_at("field") == "password"
+    guessed = give_role(first.client, bea.id, :admin, "a wrong guess")
+    expect guessed.status() == 403 and guessed.text_at("code") == "bad_password"
+    expect bea.client.get("/filters").status() == 403
+    expect give_role(first.client, bea.id, :admin, "password of admin").status() == 204
+    expect give_role(first.client, sam.id, :support).status() == 204
+
+    expect give_role(bea.client, bea.id, :holder, "password of bea").text_at("code") == "outranked"
+    expect give_role(bea.client, first.id, :support).status() == 400
+    expect give_role(bea.client, first.id, :support, "password of bea").status() == 204
+
+    // The server starts again with ADMIN_NAME still naming the admin who was dismissed.
+    for _ in 0..2 {
+      expect first.client.get("/filters").status() == 200
+      expect first.client.post("/meters", `{"name":"North"}`).status() == 403
+      kill()
+      start([])
+    }
+
+    expect give_role(bea.client, first.id, :admin, "password of bea").status() == 204
+    expect first.client.post("/meters", `{"name":"North"}`).status() == 201
   })
 }
 
