@@ -76,6 +76,58 @@ test "an admin is dismissed by another, who gives their password" {
   })
 }
 
+fn role_of(staff: TestClient, name: Str) -> Role {
+  Role.all[staff.get("/accounts?name={name}").int_at("role")]
+}
+
+type Attempt = no_password | wrong_password | right_password
+
+table password_for(attempt: Attempt) -> Str? {
+  :no_password    => none
+  :wrong_password => "a wrong guess"
+  :right_password => "password of admin"
+}
+
+table status_for(was: Role, new: Role, attempt: Attempt) -> Int {
+  :admin | _      | :no_password    => 400
+  _      | :admin | :no_password    => 400
+  :admin | _      | :wrong_password => 403
+  _      | :admin | :wrong_password => 403
+  _      | _      | _               => 204
+}
+
+test "an admin can give anyone else any role, and needs a password just to or from admin" {
+  (was, new) = (each(Role.all), each(Role.all))
+  with_server(() => {
+    first = admin()
+    for attempt in Attempt.all {
+      id = new_holder(attempt.name).id
+      expect give_role(first, id, was, if was is :admin { "password of admin" } else { none })
+          .status()
+        == 204
+      status = give_role(first, id, new, password_for(attempt)).status()
+      expect status == status_for(was, new, attempt)
+      expect role_of(first, attempt.name) == if status == 204 { new } else { was }
+    }
+  })
+}
+
+test "nobody sets their own role, even if there's another admin" {
+  with_server(() => {
+    first = enter("/login", "admin")
+    expect give_role(first.client, new_holder("bea").id, :admin, "password of admin").status()
+      == 204
+    for role in Role.all {
+      for attempt in Attempt.all {
+        reply = give_role(first.client, first.id, role, password_for(attempt))
+        expect reply.status() == 403 and reply.text_at("code") == "outranked"
+      }
+    }
+
+    expect role_of(first.client, "admin") is :admin
+  })
+}
+
 test "logging out or changing the password ends a session" {
   with_server(() => {
     first = admin()
