@@ -19,9 +19,6 @@
    milliseconds after it's sent, but a meter's backlog comes out of the cycle in which it's posted.
 7. **Does "through the web" call for pages?** The spec asks for an HTTP service, so this is a JSON
    API, with no pages.
-8. **How is an admin dismissed?** Today nobody can lower an admin's role, not even another admin,
-   short of editing `st_member` in the database. Admins could be allowed to lower each other, but a
-   stolen admin's session could then lock the rest out.
 9. **Should an event that gets no outcome be kept?** Today it isn't, so it's neither charged nor there
    for support staff to find. That's one for a member who has been removed or never existed (404
    `unknown_member`), one whose id came before with another member, size or traits (409 `id_reused`),
@@ -54,6 +51,8 @@
 8. Only staff see events, since those say which apps a member used, and where.
 9. An event is judged by the filters, the tree and the cycle as they all are at one moment, and it's
    dated in the cycle that it counts in.
+10. No change of role leaves the service without an admin.
+11. A session alone can't make an admin or set an admin's role. That takes the caller's password.
 
 ## Other rules
 - A billing day that a month lacks falls on that month's last day. A plan's first cycle runs from
@@ -70,6 +69,13 @@
 - A trait that's left out is `null` to a filter. Text is compared exactly by `=` and `in`.
 - A filter that names an unknown trait, or compares unlike values, is refused when it's saved.
 - Anyone may sign up, but has nothing until they're sold a plan. A session lasts 30 days.
+- Nobody sets their own role (403 `outranked`). That refusal, and the 404 for an unknown account,
+  come before any about the password.
+- A change of role that needs no password ignores one. If the account is made an admin while that
+  request is under way, it gets the 400 for a missing password, and can be sent again.
+- If two admins lower each other at once, one succeeds and the other gets a 403.
+- A change of role that has a password isn't kept under an idempotency key, so its repeat gets 409
+  `already_done`.
 - Limits: 50 members and 200 quotas in a plan, 100 filters of 1,000 characters, and 10^15 bytes in a
   limit or an event. A name or a trait has 1 to 100 characters, an allowance's name 1 to 40
   lower-case letters, digits and hyphens, and an event id 1 to 128 visible ASCII characters.

@@ -61,7 +61,7 @@ Send a session's token or a meter's key as a bearer token. The roles are `holder
 | `POST /logout` | any person | |
 | `POST /password` | any person | `password`, `new_password` |
 | `GET /accounts` | support | `?name` |
-| `PUT /accounts/:id/role` | admin, for anyone who isn't one | `role` |
+| `PUT /accounts/:id/role` | admin, for anyone else | `role`, and the caller's `password` to or from `admin` |
 | `POST /plans` | operator | `holder_id`, `billing_day` |
 | `PUT`, `DELETE /plans/:plan/allowances/:name` | operator | `limit_bytes` for a PUT |
 | `GET /plans`, `GET /plans/:plan` | its holder, support | `?holder_id` for the list |
@@ -80,6 +80,11 @@ Send a session's token or a meter's key as a bearer token. The roles are `holder
 | `POST /events` | a meter | `id`, `member_id`, `bytes`, `traits` |
 | `GET /healthz` | anyone | |
 
+- **To dismiss someone,** give them the role `holder`. It applies from their next request, and a
+  restart doesn't undo it, even if ADMIN_NAME names them. Making an admin or setting an admin's role
+  gets 400 without your `password`, and 403 `bad_password` with a wrong one. Guesses are limited.
+- **Warning: dismissing someone doesn't revoke the meter keys that they made.** A key can charge any
+  member until it's revoked, so replace each one that they may have kept.
 - **An event's** `traits` are `roaming`, and optionally `category`, `app` and `country`. The reply is
   a 200 with `is_repeat` and an `outcome`: `charged`, `not_counted` or `refused`. A refusal's `reason`
   is `no_headroom` or `no_cap`. If there's no reply, or a 5xx, send the same event again.

@@ -12,3 +12,6 @@ limits src/main.stet
   only src/store may use db.unchecked
   only src/store may use src/access.lock_plan
   only src/resets may use src/access.plans_for_job
+
+  // This permission reaches any account, even the last admin's.
+  only src/accounts may use members.allowed_by_app

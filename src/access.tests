@@ -28,6 +28,7 @@ fn set_up_family(name: Str) -> Customer {
   expect send(new_meter("North").client, "event-of-{name}", family.tam, 5).status() == 200
 
   (operator, support) = (admin(), new_staff("support-for-{name}", :support))
+  _ = new_staff("admin-for-{name}", :admin)
   expect account.allow(operator, "spare", 1).status() == 200
   expect operator.delete(account.path("/allowances/spare")).status() == 204
   expect account.allow(operator, "spare", 1).status() == 200

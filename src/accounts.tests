@@ -23,7 +23,7 @@ fn give_role(by: TestClient, id: Str, role: Role, password: Str? = none) -> Repl
 
 pub fn new_staff(name: Str, role: Role) -> TestClient {
   person = new_holder(name)
-  expect give_role(admin(), person.id, role).status() == 204
+  expect give_role(admin(), person.id, role, "password of admin").status() == 204
   person.client
 }
 
@@ -41,10 +41,6 @@ test "only an admin gives out roles, and only staff look accounts up" {
 
     expect admin().put("/accounts/{ann.id}/role", `{"role":"support"}`).status() == 204
     expect ann.client.get("/accounts?name=ann").status() == 200
-
-    expect admin().put("/accounts/{ann.id}/role", `{"role":"admin"}`).status() == 204
-    expect admin().put("/accounts/{ann.id}/role", `{"role":"holder"}`).text_at("code")
-      == "outranked"
   })
 }
 
@@ -102,9 +98,7 @@ test "an admin can give anyone else any role, and needs a password just to or fr
     first = admin()
     for attempt in Attempt.all {
       id = new_holder(attempt.name).id
-      expect give_role(first, id, was, if was is :admin { "password of admin" } else { none })
-          .status()
-        == 204
+      expect give_role(first, id, was, "password of admin").status() == 204
       status = give_role(first, id, new, password_for(attempt)).status()
       expect status == status_for(was, new, attempt)
       expect role_of(first, attempt.name) == if status == 204 { new } else { was }
