@@ -1,4 +1,6 @@
+import tasks
 import server/scenarios { Reply, TestClient, anonymous, as_user, kill, start }
+import ./events { held_up }
 import ./main { with_server }
 
 with scenarios
@@ -119,6 +121,104 @@ test "nobody sets their own role, even if there's another admin" {
     }
 
     expect role_of(first.client, "admin") is :admin
+  })
+}
+
+// Each admin tries at once to lower the next, and the last of them tries to lower the first.
+fn lower_in_a_ring(names: [Str], admins: [Person]) -> List<Reply> {
+  tasks.map_index(admins.size, i => {
+    next = admins[(i + 1) % admins.size]
+    give_role(admins[i].client, next.id, :holder, "password of {names[i]}")
+  })
+}
+
+fn new_admins(names: [Str]) -> List<Person> {
+  for name in names[1..] { _ = new_staff(name, :admin) }
+  names.map(name => enter("/login", name))
+}
+
+// Only those who were reported as lowered are, and somebody is left.
+fn expect_an_admin_left(admins: [Person], replies: [Reply]) {
+  statuses = replies.map(reply => reply.status())
+  expect statuses.has(204) and statuses.has(403) and statuses.all(status => status is 204 | 403)
+  for i, status in statuses {
+    next = admins[(i + 1) % admins.size]
+    expect next.client.post("/meters", `{"name":"North"}`).status()
+      == if status == 204 { 403 } else { 201 }
+  }
+}
+
+test "when admins lower each other at once, one of them is left" {
+  names: List<Str> = each(["admin", "bea"], ["admin", "bea", "cy"])
+  with_server(() => {
+    admins = new_admins(names)
+    simulate(only: [], () => expect_an_admin_left(admins, lower_in_a_ring(names, admins)))
+  })
+}
+
+test "one admin is left even if both have been let in before either is lowered" {
+  names: List<Str> = ["admin", "bea"]
+  with_server(() => {
+    admins = new_admins(names)
+    race =
+      held_up("select from st_member for share", () => lower_in_a_ring(names, admins), () => {})
+
+    expect_an_admin_left(admins, race)
+  })
+}
+
+test "a change with no password doesn't reach someone who's made an admin while it waits" {
+  with_server(() => {
+    (first, bea, cy) = (admin(), new_staff("bea", :admin), new_holder("cy"))
+    reply = held_up(
+      "select from st_member where name = 'bea' for update",
+      () => give_role(bea, cy.id, :support),
+      () => {
+        expect give_role(first, cy.id, :admin, "password of admin").status() == 204
+      },
+    )
+
+    expect reply.status() == 400 and reply.text_at("field") == "password"
+    expect role_of(first, "cy") is :admin
+  })
+}
+
+test "guesses at a change of role count with those at a meter's key, unless they're ignored" {
+  with_server(() => {
+    (first, bea) = (admin(), new_holder("bea"))
+    keys = "/meters/{first.post("/meters", `{"name":"North"}`).int_at("id")}/keys"
+    guess = "a wrong guess"
+    for _ in 0..11 {
+      expect give_role(first, bea.id, :support, guess).status() == 204
+    }
+
+    // The library allows ten in all.
+    for _ in 0..5 {
+      expect give_role(first, bea.id, :admin, guess).status() == 403
+      expect first.post(keys, json.object().put("password", guess).finish()).status() == 403
+    }
+
+    expect first.post(keys, `{"password":"password of admin"}`).status() == 429
+    expect give_role(first, bea.id, :admin, "password of admin").status() == 429
+    expect role_of(first, "bea") is :support
+  })
+}
+
+test "a repeated change of role gets its first reply, but nothing is kept of one with a password" {
+  with_server(() => {
+    bea = new_holder("bea")
+    keyed = admin().with_header("idempotency-key", "plain")
+    for _ in 0..2 { expect give_role(keyed, bea.id, :support).status() == 204 }
+    expect give_role(keyed, bea.id, :operator).text_at("code") == "key_reused"
+
+    // If requests were compared, a repeat would test a guess. Only the second needs its password.
+    for role in [Role.operator, Role.admin] {
+      secret = admin().with_header("idempotency-key", role.name)
+      expect give_role(secret, bea.id, role, "password of admin").status() == 204
+      for guess in ["password of admin", "a wrong guess"] {
+        expect give_role(secret, bea.id, role, guess).text_at("code") == "already_done"
+      }
+    }
   })
 }
 

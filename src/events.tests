@@ -38,7 +38,7 @@ pub fn with_family(scene: fn(Family, TestClient)) {
 
 // Returns the reply to `request`, which `lock` keeps waiting until `meanwhile` is done, as a busy
 // database might.
-pub fn held_up(lock: sql.Statement, request: concurrent fn() -> Reply, meanwhile: fn()) -> Reply {
+pub fn held_up<R: Owned>(lock: sql.Statement, request: concurrent fn() -> R, meanwhile: fn()) -> R {
   var locker = test_db.of_scene()
   locker.idle_transaction_timeout = none  // It's in real time, which a slow machine could use up.
   (freed_at, (reply, answered_at)) = tasks.all(

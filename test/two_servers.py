@@ -1,7 +1,7 @@
 #!/usr/bin/env python3
-# Runs two copies of the built server on one database: races charges between them, kills one, and
-# sends the largest plan and filters that the limits allow. It needs the program's path in PROGRAM,
-# two free ports from PORT, and an empty database in DATABASE_URL.
+# Runs two copies of the built server on one database: races charges between them, kills one,
+# sends the largest plan and filters that the limits allow, and races two admins. It needs the
+# program's path in PROGRAM, two free ports from PORT, and an empty database in DATABASE_URL.
 import http.client
 import json
 import os
@@ -15,8 +15,8 @@ MOST_BYTES = 10**15
 servers = {}
 
 
-def call(token, method, path, body=None, port=PORTS[0]):
-    """Returns the reply's JSON, which has to be a success."""
+def request(token, method, path, body=None, port=PORTS[0]):
+    """Returns the reply's status and its JSON."""
     headers = {"Content-Type": "application/json"}
     if token:
         headers["Authorization"] = f"Bearer {token}"
@@ -27,8 +27,14 @@ def call(token, method, path, body=None, port=PORTS[0]):
         text = response.read()
     finally:
         connection.close()
-    assert response.status < 300, (method, path, response.status, text)
-    return json.loads(text) if text.startswith(b"{") else None
+    return response.status, json.loads(text) if text.startswith(b"{") else None
+
+
+def call(token, method, path, body=None, port=PORTS[0]):
+    """Returns the reply's JSON, which has to be a success."""
+    status, reply = request(token, method, path, body, port)
+    assert status < 300, (method, path, status, reply)
+    return reply
 
 
 def start(port):
@@ -124,6 +130,26 @@ def largest():
     assert [len(event["shortfalls"]) for event in plan.events()] == [200] * 100 + [0]
 
 
+def race_dismissals():
+    """Two admins lower each other at once, each through a server of their own."""
+    people = [call(None, "POST", path, {"name": name, "password": PASSWORD}) for path, name in [("/login", "admin"), ("/signup", "bea")]]
+
+    def give_other(i, role):
+        path = f"/accounts/{people[1 - i]['id']}/role"
+        return request(people[i]["token"], "PUT", path, {"role": role, "password": PASSWORD}, PORTS[i])[0]
+
+    left = 0
+    for _ in range(10):
+        assert give_other(left, "admin") == 204
+        with ThreadPoolExecutor(2) as threads:
+            statuses = list(threads.map(give_other, [0, 1], ["holder"] * 2))
+        assert sorted(statuses) == [204, 403], statuses
+        left = statuses.index(204)
+        for port in PORTS:
+            assert call(people[left]["token"], "GET", "/accounts?name=" + people[left]["name"], port=port)["role"] == 3
+            assert request(people[1 - left]["token"], "GET", "/filters", port=port)[0] == 403
+
+
 try:
     for port in PORTS:
         start(port)
@@ -135,6 +161,7 @@ try:
     call(admin, "POST", "/filters", everything)
     race_and_kill()
     largest()
+    race_dismissals()
 finally:
     for server in servers.values():
         server.kill()
