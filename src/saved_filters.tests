@@ -1,7 +1,10 @@
 import tasks
 import server/scenarios { Reply, TestClient }
 import ./accounts { admin, new_holder, new_staff }
+import ./arranging { new_account }
+import ./events { send }
 import ./main { with_server }
+import ./meters { new_meter }
 
 with scenarios
 
@@ -10,6 +13,8 @@ pub fn filter_json(priority: i32, condition: Name, allowance: Allowance?) -> Tex
   effect: Effect = if allowance is none { :exclude } else { :count }
   json.encode(NewFilter { name: condition, priority, condition, effect, allowance })
 }
+
+pub fn allowing_unsold(filter: Str) -> Text { filter.trim_suffix("}") + `,"allow_unsold":true}` }
 
 pub fn save_filter(
   staff: TestClient,
@@ -63,5 +68,27 @@ test "there's room for 100 filters, even if several are added at once" {
 
     statuses = tasks.map_index(3, _ => save_filter(operator, 1, "true", none).status())
     expect statuses.sorted() == [201, 409, 409]
+  })
+}
+
+test "a misspelt allowance is refused, and cuts nobody off" {
+  with_server(() => {
+    (ann, operator, meter) = (new_account("ann"), admin(), new_meter("North").client)
+    (root, tam) = (ann.allow(operator, "domestic", 1000).int_at("id"), ann.member("Tam"))
+    expect ann.cap(root, tam, 500).status() == 201
+    id = operator.post("/filters", filter_json(3, "true", "domestic")).int_at("id")
+
+    misspelt = operator.put("/filters/{id}", filter_json(3, "true", "domestc"))
+    expect send(meter, "e1", tam, 200).text_at("outcome") == "charged"
+    expect misspelt.status() == 409 and misspelt.text_at("code") == "unknown_allowance"
+    expect operator.get("/filters").text_at("items.0.allowance") == "domestic"
+
+    roaming = filter_json(1, "roaming", "roaming")
+    expect operator.post("/filters", roaming).text_at("code") == "unknown_allowance"
+    expect operator.post("/filters", allowing_unsold(roaming)).status() == 201
+    expect operator.post("/filters", filter_json(2, `category = "music"`, none)).status() == 201
+    expect send(meter, "e2", tam, 10, counting.Traits { roaming: true }).text_at("reason")
+      == "no_cap"
+    expect not operator.get("/filters").contains("unsold")
   })
 }
