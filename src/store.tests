@@ -11,7 +11,7 @@ import ./events { send }
 import ./main { with_server }
 import ./meters { new_meter }
 import ./resets { restart_at }
-import ./saved_filters { filter_json }
+import ./saved_filters { allowing_unsold, filter_json }
 import ./tree { Allowance, ByteCount }
 
 with scenarios
@@ -110,6 +110,10 @@ fn Model.is_below_root(self, id: Int) -> Bool {
 }
 
 fn Model.is_empty(self, id: Int) -> Bool { @ids_where(level => level.parent == id).is_empty() }
+
+fn Model.may_save(self, filter: Filter, allow_unsold: Bool) -> Bool {
+  allow_unsold or @root(filter.allowance else return true) is not none
+}
 
 fn Model.charge(edit self, sent: Sent) -> Answer {
   passed = @filters.filter(filter => filter.condition.passes(sent))
@@ -290,21 +294,25 @@ fn Run.pick_filter(edit self) -> Filter {
   Filter {
     priority: i32(1 + @rng.below(4)),
     condition: Condition.all[@rng.below(Condition.all.size)],
-    allowance: match @rng.below(4) {
+    allowance: match @rng.below(5) {
       0 => none
       1 => "domestic"
+      2 => "never-sold"
       else => @pick_allowance()
     },
   }
 }
 
-fn Filter.to_json(self) -> Text { filter_json(@priority, @condition.text, @allowance) }
+fn Filter.to_json(self, allow_unsold: Bool) -> Text {
+  body = filter_json(@priority, @condition.text, @allowance)
+  if allow_unsold { allowing_unsold(body) } else { body }
+}
 
-fn Run.add_filter(edit self, filter: Filter) {
-  @model.filters.push(Filter {
-    ..filter,
-    id: @operator.post("/filters", filter.to_json()).int_at("id"),
-  })
+fn Run.add_filter(edit self, filter: Filter, allow_unsold: Bool) {
+  reply = @operator.post("/filters", filter.to_json(allow_unsold))
+  if agrees(reply, @model.may_save(filter, allow_unsold)) {
+    @model.filters.push(Filter { ..filter, id: reply.int_at("id") })
+  }
 }
 
 fn Run.replace_or_remove_filter(edit self) {
@@ -314,9 +322,11 @@ fn Run.replace_or_remove_filter(edit self) {
     _ = agrees(@operator.delete("/filters/{id}"), at is not none)
     _ = @model.filters.remove(at else return)
   } else {
-    new = Filter { ..@pick_filter(), id }
-    _ = agrees(@operator.put("/filters/{id}", new.to_json()), at is not none)
-    @model.filters[at else return] = new
+    (new, allow_unsold) = (Filter { ..@pick_filter(), id }, @rng.below(3) == 0)
+    reply = @operator.put("/filters/{id}", new.to_json(allow_unsold))
+    if agrees(reply, at is not none and @model.may_save(new, allow_unsold)) {
+      @model.filters[at else return] = new
+    }
   }
 }
 
@@ -327,9 +337,15 @@ fn Run.restore_filters(edit self) {
   }
 
   @model.filters.clear()
-  @add_filter(Filter { priority: 1, condition: :is_roaming, allowance: "roaming" })
-  @add_filter(Filter { priority: 2, condition: :is_music, allowance: none })
-  @add_filter(Filter { priority: 3, condition: :always, allowance: "domestic" })
+  usual = [
+    Filter { priority: 1, condition: :is_roaming, allowance: "roaming" },
+    Filter { priority: 2, condition: :is_music, allowance: none },
+    Filter { priority: 3, condition: :always, allowance: "domestic" },
+  ]
+
+  for filter in usual {
+    @add_filter(filter, allow_unsold: not @model.may_save(filter, false))
+  }
 }
 
 fn Run.step(edit self) {
@@ -345,7 +361,7 @@ fn Run.step(edit self) {
     35..=36 => @remove_quota()
     37..=38 => @set_allowance()
     39 => @remove_allowance()
-    40..=41 => @add_filter(@pick_filter())
+    40..=41 => @add_filter(@pick_filter(), allow_unsold: @rng.below(3) == 0)
     else => @replace_or_remove_filter()
   }
 }
@@ -360,6 +376,14 @@ fn Run.compare_balances(self) {
     expect fields.map(field => shown.int_at("quotas.{at}.{field}"))
       == [id, @model.levels[id].limit, @model.used(id), @model.remaining(id), available]
   }
+}
+
+data Listed is Json { id: Int, allowance: Allowance? }
+
+fn Run.compare_filters(self) {
+  filters = @model.filters.sorted_by(filter => (filter.priority, filter.id))
+  expect json.decode<List<Listed>>(@operator.get("/filters").json_at("items"))
+    == filters.map(filter => Listed { id: filter.id, allowance: filter.allowance })
 }
 
 // Every event is still kept as it was decided, whatever has been changed or removed since.
@@ -388,6 +412,7 @@ test "the server agrees with a plain model, over three cycles of random use" {
       for _ in 0..80 {
         run.step()
         run.compare_balances()
+        run.compare_filters()
       }
 
       restart_at("{billing_date}T00:00:00Z")
