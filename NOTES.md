@@ -23,9 +23,6 @@
    for support staff to find. That's one for a member who has been removed or never existed (404
    `unknown_member`), one whose id came before with another member, size or traits (409 `id_reused`),
    and one with an unknown or empty trait (400). They could be kept in a list of their own.
-10. **Should a filter be refused if no plan has its allowance?** Today it's saved, since the allowance
-    may be sold later. So a misspelt name refuses every event that passes the filter, with `no_cap`,
-    and correcting it doesn't undo those refusals. Staff could keep a list of allowances instead.
 11. **Should a quota that's removed and added again keep its usage?** Today it starts from nothing,
     while the pools above it keep what it used. So a holder can clear a cap or a pool in mid-cycle,
     and an operator an allowance. Removing one could be refused until its usage is reset.
@@ -53,6 +50,7 @@
    dated in the cycle that it counts in.
 10. No change of role leaves the service without an admin.
 11. A session alone can't make an admin or set an admin's role. That takes the caller's password.
+12. No request saves a filter that counts against an allowance that nobody has, unless it says to.
 
 ## Other rules
 - A billing day that a month lacks falls on that month's last day. A plan's first cycle runs from
@@ -65,7 +63,9 @@
 - A repeat gets its first outcome for ever, even a refusal, and even after a reset.
 - Filters apply to every plan, from the next event that gets its turn. With the same priority, the
   older goes first.
-- A filter may name an allowance that a plan lacks. Its events are then refused with `no_cap`.
+- A filter may name an allowance that a plan lacks. Its events are then refused with `no_cap`. A saved
+  filter goes on working even if no plan has its allowance, but replacing it needs `allow_unsold`.
+- A 400 or a 404 for a filter comes before 409 `unknown_allowance`.
 - A trait that's left out is `null` to a filter. Text is compared exactly by `=` and `in`.
 - A filter that names an unknown trait, or compares unlike values, is refused when it's saved.
 - Anyone may sign up, but has nothing until they're sold a plan. A session lasts 30 days.

@@ -32,7 +32,7 @@ ann=$(echo "$signup" | field token)
 # Staff sell a plan, say what counts, and give a meter its key. With no filters, nothing counts.
 api $admin POST /plans '{"holder_id":"'$(echo "$signup" | field id)'","billing_day":15}'
 api $admin PUT /plans/1/allowances/domestic '{"limit_bytes":1000}'
-api $admin POST /filters '{"name":"Roaming","priority":1,"condition":"roaming","effect":"count","allowance":"roaming"}'
+api $admin POST /filters '{"name":"Roaming","priority":1,"condition":"roaming","effect":"count","allowance":"roaming","allow_unsold":true}'
 api $admin POST /filters '{"name":"Free music","priority":2,"condition":"category = \"music\"","effect":"exclude"}'
 api $admin POST /filters '{"name":"The rest","priority":3,"condition":"true","effect":"count","allowance":"domestic"}'
 api $admin POST /meters '{"name":"North"}'
@@ -72,7 +72,7 @@ Send a session's token or a meter's key as a bearer token. The roles are `holder
 | `PATCH`, `DELETE /plans/:plan/quotas/:id` | its holder | any of `parent_id`, `name` and `limit_bytes` for a PATCH |
 | `GET /plans/:plan/events` | support | `?outcome`, `?member_id`, `?id` |
 | `GET /filters`, `GET /meters` | support | |
-| `POST /filters`, `PUT /filters/:id` | operator | `name`, `priority`, `condition`, `effect`, `allowance` |
+| `POST /filters`, `PUT /filters/:id` | operator | `name`, `priority`, `condition`, `effect`, `allowance`, `allow_unsold` |
 | `DELETE /filters/:id` | operator | |
 | `POST /meters` | operator | `name` |
 | `GET`, `POST /meters/:id/keys` | operator | the operator's `password` for a POST |
@@ -91,6 +91,8 @@ Send a session's token or a meter's key as a bearer token. The roles are `holder
 - **Filters** are tried from the lowest `priority` up, and the first that an event passes decides.
   Its `effect` is to `count` the event against an `allowance`, or to `exclude` it. A `condition`
   tests the traits and `bytes`, as in `not roaming and category in ("music", "chat")`.
+  If no plan has the allowance, saving the filter gets 409 `unknown_allowance`. To prepare a new
+  product, send `"allow_unsold": true`, which skips that check for one request, and isn't saved.
 - **A plan** shows each quota's `remaining_bytes`, and its `available_bytes`, which is the least
   that remains from there up to the root.
 - **A kept event** has its filter, its `path` of quotas, and its `shortfalls`: each level that lacked

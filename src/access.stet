@@ -144,6 +144,17 @@ pub fn events_of_plan(edit tx: Tx, staff: Staff<Text>, plan_id: Int) -> sql.Rows
   Events.whole(Plans.whole()).for_staff(staff).read_only().where("plan_id = {plan_id}")
 }
 
+// Returns whether any plan has this allowance. If so, one of them keeps it until the transaction
+// ends. That lock doesn't hold up a charge.
+pub fn hold_if_sold(edit tx: Tx, operator: Operator, allowance: Str) -> Bool {
+  quotas = Quotas.whole(Plans.whole()).for_staff(operator.staff)
+  root = tx.one<Int>("""
+    select id from {quotas} where parent_id is null and allowance = {allowance}
+    limit 1 for key share
+    """)
+  root is not none
+}
+
 data OnPlan is sql.Row { plan_id: Int }
 
 // Returns the plan that already has this event id, or else the member's. It's one statement, so a

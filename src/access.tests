@@ -34,6 +34,11 @@ fn set_up_family(name: Str) -> Customer {
   expect account.allow(operator, "spare", 1).status() == 200
   filter = save_filter(operator, 9, "false", none).int_at("id")
   expect operator.put("/filters/{filter}", filter_json(8, "false", none)).status() == 204
+  for allow_unsold in [false, true] {
+    body = filter_json(9, "false", "spare", allow_unsold)
+    expect operator.post("/filters", body).status() == 201
+    expect operator.put("/filters/{filter}", body).status() == 204
+  }
 
   holder_id = account.holder.get(account.path()).text_at("holder_id")
   expect plans.sell(operator, holder_id).status() == 201

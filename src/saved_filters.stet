@@ -59,6 +59,7 @@ data NewFilter is Json {
   condition: Condition,
   effect: Effect,
   allowance: Allowance?,
+  allow_unsold: Bool = false,
 }
 
 fn NewFilter.check(self) {
@@ -69,21 +70,43 @@ fn NewFilter.check(self) {
   )
 }
 
+// A misspelt allowance would have every plan's events refused for good. Call this after the write,
+// which it rolls back, so that the database's 400 or 404 comes first.
+fn NewFilter.check_sold(self, edit tx: Tx, operator: Operator) {
+  allowance = @allowance else return
+  if not @allow_unsold and not access.hold_if_sold(edit tx, operator, allowance) {
+    fail error.conflict("no plan has that allowance", code: "unknown_allowance")
+  }
+}
+
+spec fn may_be_saved(new: NewFilter) -> Bool {
+  new.allow_unsold or new.allowance is none or any access.hold_if_sold(_, _, sold) returned true {
+    new.allowance is some(named) and named == sold
+  }
+}
+
 fn add_filter(operator: Operator, edit tx: Tx, new: NewFilter) -> Created<Added> {
+  claim if succeeds { may_be_saved(new) }
+
   new.check()
-  Created(row.required(tx.execute_one<Added>("""
+  added = tx.execute_one<Added>("""
     insert into {access.filters_for(operator)} (name, priority, condition, effect, allowance)
     values ({new.name}, {new.priority}, {new.condition}, {new.effect}, {new.allowance}) returning id
-    """)))
+    """)
+  new.check_sold(edit tx, operator)
+  Created(row.required(added))
 }
 
 fn replace_filter(operator: Operator, edit tx: Tx, id: Int, new: NewFilter) {
+  claim if succeeds { may_be_saved(new) }
+
   new.check()
   tx.must_change("""
     update {access.filters_for(operator)} set name = {new.name}, priority = {new.priority},
       condition = {new.condition}, effect = {new.effect}, allowance = {new.allowance}
     where id = {id}
     """)
+  new.check_sold(edit tx, operator)
 }
 
 fn remove_filter(operator: Operator, edit tx: Tx, id: Int) {

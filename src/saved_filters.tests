@@ -2,27 +2,35 @@ import tasks
 import server/scenarios { Reply, TestClient }
 import ./accounts { admin, new_holder, new_staff }
 import ./arranging { new_account }
-import ./events { send }
+import ./events { held_up, send }
 import ./main { with_server }
 import ./meters { new_meter }
 
 with scenarios
 
 // The filter is named after its condition. With no allowance, it excludes.
-pub fn filter_json(priority: i32, condition: Name, allowance: Allowance?) -> Text {
+pub fn filter_json(
+  priority: i32,
+  condition: Name,
+  allowance: Allowance?,
+  allow_unsold: Bool? = none,
+) -> Text {
   effect: Effect = if allowance is none { :exclude } else { :count }
-  json.encode(NewFilter { name: condition, priority, condition, effect, allowance })
+  var body = json.object().put("name", condition).put("priority", priority)
+  body = body.put("condition", condition).put("effect", effect.name)
+  if allowance is some(name) { body = body.put("allowance", name) }
+  if allow_unsold is some(flag) { body = body.put("allow_unsold", flag) }
+  body.finish()
 }
 
-pub fn allowing_unsold(filter: Str) -> Text { filter.trim_suffix("}") + `,"allow_unsold":true}` }
-
+// Most scenes save their filters before they sell any plan.
 pub fn save_filter(
   staff: TestClient,
   priority: i32,
   condition: Name,
   allowance: Allowance?,
 ) -> Reply {
-  staff.post("/filters", filter_json(priority, condition, allowance))
+  staff.post("/filters", filter_json(priority, condition, allowance, allow_unsold: true))
 }
 
 fn listed_ids(staff: TestClient) -> List<Int> {
@@ -85,10 +93,64 @@ test "a misspelt allowance is refused, and cuts nobody off" {
 
     roaming = filter_json(1, "roaming", "roaming")
     expect operator.post("/filters", roaming).text_at("code") == "unknown_allowance"
-    expect operator.post("/filters", allowing_unsold(roaming)).status() == 201
+    expect operator.post("/filters", filter_json(1, "roaming", "roaming", allow_unsold: true))
+        .status()
+      == 201
     expect operator.post("/filters", filter_json(2, `category = "music"`, none)).status() == 201
     expect send(meter, "e2", tam, 10, counting.Traits { roaming: true }).text_at("reason")
       == "no_cap"
     expect not operator.get("/filters").contains("unsold")
+  })
+}
+
+test "an allowance is known while any plan has it, and a filter outlasts it" {
+  with_server(() => {
+    (ann, bo, operator) = (new_account("ann"), new_account("bo"), admin())
+    root = ann.allow(operator, "domestic", 9).int_at("id")
+    expect ann.pool(root, "extra", 1).status() == 201  // A pool's name isn't an allowance.
+    extra = filter_json(1, "true", "extra")
+    expect operator.post("/filters", extra).status() == 409
+
+    expect bo.allow(operator, "extra", 0).status() == 200
+    path = "/filters/{operator.post("/filters", extra).int_at("id")}"
+    expect operator.delete(bo.path("/allowances/extra")).status() == 204
+    expect send(new_meter("North").client, "a", ann.member("Tam"), 1).text_at("reason") == "no_cap"
+
+    // The flag is for one request, so saving the same filter again needs it again.
+    expect operator.put(path, filter_json(1, "true", "extra", allow_unsold: true)).status() == 204
+    expect operator.put(path, extra).text_at("code") == "unknown_allowance"
+  })
+}
+
+test "a 400 or a 404 comes before an unknown allowance" {
+  with_server(() => {
+    operator = admin()
+    path = "/filters/{save_filter(operator, 1, "true", none).int_at("id")}"
+    misspelt = filter_json(1, "true", "domestc")
+    expect operator.put("/filters/99", misspelt).status() == 404
+
+    // Only the database refuses the last of these.
+    slips = [
+      (`"condition":"true"`, `"condition":"ture"`),
+      ("count", "exclude"),
+      (`"name":"true"`, `"name":"\u0000"`),
+    ]
+    for (from, to) in slips {
+      expect operator.post("/filters", misspelt.replace(from, to)).status() == 400
+      expect operator.put(path, misspelt.replace(from, to)).status() == 400
+    }
+  })
+}
+
+test "a filter isn't saved if its allowance's last plan loses it meanwhile" {
+  with_server(() => {
+    (ann, operator) = (new_account("ann"), admin())
+    expect ann.allow(operator, "extra", 9).status() == 200
+    reply = held_up(
+      "delete from quota",
+      () => operator.post("/filters", filter_json(1, "true", "extra")),
+      () => {},
+    )
+    expect reply.text_at("code") == "unknown_allowance" and listed_ids(operator).is_empty()
   })
 }

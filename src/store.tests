@@ -11,7 +11,7 @@ import ./events { send }
 import ./main { with_server }
 import ./meters { new_meter }
 import ./resets { restart_at }
-import ./saved_filters { allowing_unsold, filter_json }
+import ./saved_filters { filter_json }
 import ./tree { Allowance, ByteCount }
 
 with scenarios
@@ -304,8 +304,7 @@ fn Run.pick_filter(edit self) -> Filter {
 }
 
 fn Filter.to_json(self, allow_unsold: Bool) -> Text {
-  body = filter_json(@priority, @condition.text, @allowance)
-  if allow_unsold { allowing_unsold(body) } else { body }
+  filter_json(@priority, @condition.text, @allowance, allow_unsold)
 }
 
 fn Run.add_filter(edit self, filter: Filter, allow_unsold: Bool) {

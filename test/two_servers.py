@@ -158,7 +158,7 @@ try:
     meter = call(admin, "POST", "/meters", {"name": "North"})["id"]
     meter_key = call(admin, "POST", f"/meters/{meter}/keys", {"password": PASSWORD})["key"]
     everything = {"name": "All", "priority": 1, "condition": "true", "effect": "count", "allowance": "domestic"}
-    call(admin, "POST", "/filters", everything)
+    call(admin, "POST", "/filters", {**everything, "allow_unsold": True})
     race_and_kill()
     largest()
     race_dismissals()
