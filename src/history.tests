@@ -1,4 +1,4 @@
-import server/scenarios { anonymous }
+import server/scenarios { anonymous, kill, start }
 import server/two_worlds
 import ./accounts { new_staff }
 import ./balances { new_family }
@@ -28,6 +28,49 @@ test "a refusal still shows what stopped it, after the tree has changed and the 
       charging.Shortfall { quota_id: family.tam_cap, name: "Tam", limit_bytes: 40, used_bytes: 0 },
       charging.Shortfall { quota_id: family.teens, name: "teens", limit_bytes: 60, used_bytes: 35 },
     ]))
+  })
+}
+
+test "a removed member's events are refused and kept, so that support can explain the cut-off" {
+  with_family((family, meter) => {
+    (account, gus, support) = (family.account, family.gus, new_staff("sam", :support))
+    expect send(meter, "e1", gus, 20).text_at("outcome") == "charged"
+    expect send(meter, "e2", gus, 10, Traits { roaming: true }).text_at("reason") == "no_cap"
+    for member in [family.tam, family.tia, gus] {
+      expect account.holder.delete(account.path("/members/{member}")).status() == 204
+    }
+
+    cut_off = `{"outcome":"refused","reason":"member_removed","is_repeat":false}`
+    expect send(meter, "e3", gus, 50).body == cut_off
+    expect send(meter, "e4", gus, 5, Traits { roaming: false, category: "music" }).body == cut_off
+    refused = support.get(account.path("/events?outcome=refused"))
+    items = json.decode<List<EventView>>(refused.json_at("items"))
+    expect items.map(event => event.id) == ["e4", "e3", "e2"]
+    for event in items[..2] {
+      expect event.cycle == 1 and event.path.is_empty() and event.shortfalls.value.is_empty()
+      expect event.filter_id is none and event.filter_name is none and event.allowance is none
+    }
+
+    expect family.used() == [20, 0, 20, 0]
+
+    kill()
+    start([])
+    expect send(meter, "e3", gus, 50).body == cut_off.replace("false", "true")
+    expect send(meter, "e1", gus, 20).body == `{"outcome":"charged","is_repeat":true}`
+    expect send(meter, "e3", gus, 51).text_at("code") == "id_reused"
+    expect send(meter, "e5", 999_999, 1).text_at("code") == "unknown_member"
+    expect support.get(account.path("/events")).int_at("items.size") == 4
+
+    // To the holder he's gone, and takes none of the plan's places.
+    expect account.holder.get(account.path()).int_at("members.size") == 0
+    expect account.holder.patch(account.path("/members/{gus}"), `{"name":"Gil"}`).status() == 404
+    expect account.holder.delete(account.path("/members/{gus}")).status() == 404
+    expect account.cap(family.household, gus, 1).status() == 404
+    for _ in 0..50 {
+      expect account.holder.post(account.path("/members"), `{"name":"New"}`).status() == 201
+    }
+
+    expect send(meter, "e6", gus, 1).body == cut_off
   })
 }
 
