@@ -49,16 +49,20 @@ pub data Books { plan: Plan, event: Event? = none }
 
 // Returns whether the event is a repeat.
 pub fn Books.record(edit self, usage: Usage, rules: [Rule], arrival: Arrival) -> Bool {
-  // It fails only if the id was used for something else, or the member isn't on the plan.
-  claim succeeds == match (old self).event {
-    some(first) => first.usage == usage
-    none => (old self).plan.members.has(usage.member_id)
-  }
+  // It fails only if the id was used for something else, so no cut-off goes unrecorded.
+  claim fails == ((old self).event is some(first) and first.usage != usage)
 
   // Whatever the outcome, the event is kept, and a second one under its id changes nothing.
   claim if succeeds { @event is some(kept) and kept.usage == usage }
   claim if fails or (old self).event is not none { identical(self, old self) }
   claim if succeeds { result == ((old self).event is not none) }
+
+  // A member who's no longer on the plan is refused, and no balance changes for it.
+  spec is_member = (old self).plan.members.has(usage.member_id)
+  claim if not is_member { identical(@plan, (old self).plan) }
+  claim if (old self).event is none and not is_member {
+    @event is some(kept) and kept.verdict.outcome is :refused
+  }
 
   // An event that fails every counting filter changes no balance.
   spec fields = counting.fields_of(usage.bytes, usage.traits)

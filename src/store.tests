@@ -56,6 +56,7 @@ data Short is Json { quota_id: Int, limit_bytes: Int, used_bytes: Int }
 
 data Model {
   members: List<Int>,
+  removed: List<Int> = [],
   levels: Map<Int, Level>,
   filters: List<Filter> = [],
   charges: List<Charge> = [],
@@ -116,6 +117,10 @@ fn Model.may_save(self, filter: Filter, allow_unsold: Bool) -> Bool {
 }
 
 fn Model.charge(edit self, sent: Sent) -> Answer {
+  if @removed.has(sent.member) {
+    return Answer { outcome: "refused", reason: "member_removed" }
+  }
+
   passed = @filters.filter(filter => filter.condition.passes(sent))
   first = passed.min_by(filter => (filter.priority, filter.id))
     else return Answer { outcome: "not_counted" }
@@ -176,7 +181,7 @@ fn expect_receipt(reply: Reply, answer: Answer, is_repeat: Bool) {
 fn Run.send_new(edit self) {
   id = "e{@model.answers.size}"
   sent = Sent {
-    member: @pick_member(),
+    member: if @rng.below(8) == 0 { @pick_id(@model.removed) } else { @pick_member() },
     bytes: @rng.below(21),
     traits: Traits {
       roaming: @rng.below(5) == 0,
@@ -189,7 +194,7 @@ fn Run.send_new(edit self) {
   }
 
   reply = send(@meter, id, sent.member, sent.bytes, sent.traits)
-  if not agrees(reply, @model.members.has(sent.member)) { return }
+  if not agrees(reply, (@model.members + @model.removed).has(sent.member)) { return }
   answer = @model.charge(sent)
   expect_receipt(reply, answer, is_repeat: false)
   @model.answers[id] = (sent, answer)
@@ -240,6 +245,7 @@ fn Run.remove_member(edit self) {
   reply = @account.holder.delete(@account.path("/members/{id}"))
   if not agrees(reply, @model.members.has(id)) { return }
   @model.members.retain(member => member != id)
+  @model.removed.push(id)
   @model.levels.retain((_, level) => level.member != id)
 }
 
