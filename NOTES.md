@@ -19,10 +19,6 @@
    milliseconds after it's sent, but a meter's backlog comes out of the cycle in which it's posted.
 7. **Does "through the web" call for pages?** The spec asks for an HTTP service, so this is a JSON
    API, with no pages.
-9. **Should an event that gets no outcome be kept?** Today it isn't, so it's neither charged nor there
-   for support staff to find. That's one for a member who has been removed or never existed (404
-   `unknown_member`), one whose id came before with another member, size or traits (409 `id_reused`),
-   and one with an unknown or empty trait (400). They could be kept in a list of their own.
 11. **Should a quota that's removed and added again keep its usage?** Today it starts from nothing,
     while the pools above it keep what it used. So a holder can clear a cap or a pool in mid-cycle,
     and an operator an allowance. Removing one could be refused until its usage is reset.
@@ -51,6 +47,7 @@
 10. No change of role leaves the service without an admin.
 11. A session alone can't make an admin or set an admin's role. That takes the caller's password.
 12. No request saves a filter that counts against an allowance that nobody has, unless it says to.
+13. A member who's cut off by being removed has each refusal kept, and no balance changes for it.
 
 ## Other rules
 - A billing day that a month lacks falls on that month's last day. A plan's first cycle runs from
@@ -60,6 +57,12 @@
 - A pool or a cap may have a larger limit than the pool that holds it. The smaller one then decides.
 - A member has at most one cap in each allowance, and a quota moves only within its allowance.
 - A pool or an allowance has to be empty to be removed. Removing a member removes their caps.
+- A removed member's new events are refused with `member_removed`, whatever the filters say, and kept
+  in the plan that they were on. One that races the removal is judged wholly before it or after it.
+  To the holder they're gone, and they take none of the plan's places.
+- Some events get no outcome, and are neither charged nor kept: one for a member who never existed or
+  was removed before removals were recorded (404 `unknown_member`), one whose id came before with
+  another member, size or traits (409 `id_reused`), and one with an unknown or empty trait (400).
 - A repeat gets its first outcome for ever, even a refusal, and even after a reset.
 - Filters apply to every plan, from the next event that gets its turn. With the same priority, the
   older goes first.

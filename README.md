@@ -87,7 +87,8 @@ Send a session's token or a meter's key as a bearer token. The roles are `holder
   member until it's revoked, so replace each one that they may have kept.
 - **An event's** `traits` are `roaming`, and optionally `category`, `app` and `country`. The reply is
   a 200 with `is_repeat` and an `outcome`: `charged`, `not_counted` or `refused`. A refusal's `reason`
-  is `no_headroom` or `no_cap`. If there's no reply, or a 5xx, send the same event again.
+  is `no_headroom`, `no_cap` or `member_removed`. If there's no reply, or a 5xx, send the same event
+  again.
 - **Filters** are tried from the lowest `priority` up, and the first that an event passes decides.
   Its `effect` is to `count` the event against an `allowance`, or to `exclude` it. A `condition`
   tests the traits and `bytes`, as in `not roaming and category in ("music", "chat")`.
@@ -96,7 +97,7 @@ Send a session's token or a meter's key as a bearer token. The roles are `holder
 - **A plan** shows each quota's `remaining_bytes`, and its `available_bytes`, which is the least
   that remains from there up to the root.
 - **A kept event** has its filter, its `path` of quotas, and its `shortfalls`: each level that lacked
-  headroom, with its name, limit and usage at the time.
+  headroom, with its name, limit and usage at the time. A removed member's refusal has none of those.
 
 ## What's proved, and what isn't
 **Proved** of the code that works on a plan once it's loaded, for every route:

@@ -85,6 +85,14 @@ Members is tables.OfParent {
   parent_column = "plan_id"
 }
 
+type RemovedMembers {}
+
+RemovedMembers is tables.OfParent {
+  Parent = Plans
+  name = "removed_member"
+  parent_column = "plan_id"
+}
+
 pub type Quotas {}
 
 Quotas is tables.OfParent {
@@ -157,15 +165,18 @@ pub fn hold_if_sold(edit tx: Tx, operator: Operator, allowance: Str) -> Bool {
 
 data OnPlan is sql.Row { plan_id: Int }
 
-// Returns the plan that already has this event id, or else the member's. It's one statement, so a
-// repeat finds its plan even while its member is being removed.
+// Returns the plan that already has this event id, or else the one that the member is or was on.
+// It's one statement, so it finds the plan even while the member is being removed.
 pub fn plan_for_event(edit tx: Tx, _: Meter, event_id: Str, member_id: Int) -> Int? {
   events: sql.Rows<OnPlan> = Events.whole(Plans.whole()).any_owner_read<OnPlan>("id = {event_id}")
   members: sql.Rows<OnPlan> =
     Members.whole(Plans.whole()).any_owner_read<OnPlan>("id = {member_id}")
-  row.required(
-    tx.one<Int?>("select coalesce((select plan_id from {events}), (select plan_id from {members}))")
-  )
+  removed: sql.Rows<OnPlan> =
+    RemovedMembers.whole(Plans.whole()).any_owner_read<OnPlan>("id = {member_id}")
+  row.required(tx.one<Int?>("""
+    select coalesce(
+      (select plan_id from {events}), (select plan_id from {members}), (select plan_id from {removed}))
+    """))
 }
 
 // ## Filters

@@ -15,7 +15,7 @@ pub type Outcome = charged | not_counted | refused
 pub Outcome is Json
 pub Outcome is Row
 
-pub type Reason = no_cap | no_headroom
+pub type Reason = no_cap | no_headroom | member_removed
 pub Reason is Json
 pub Reason is Row
 
@@ -47,7 +47,7 @@ pub data Event is Row {
 // A plan, and what's stored under one event id. They're saved together or not at all.
 pub data Books { plan: Plan, event: Event? = none }
 
-// Returns whether the event is a repeat.
+// Returns whether the event is a repeat. A new one's member has to be, or have been, on this plan.
 pub fn Books.record(edit self, usage: Usage, rules: [Rule], arrival: Arrival) -> Bool {
   // It fails only if the id was used for something else, so no cut-off goes unrecorded.
   claim fails == ((old self).event is some(first) and first.usage != usage)
@@ -61,7 +61,9 @@ pub fn Books.record(edit self, usage: Usage, rules: [Rule], arrival: Arrival) ->
   spec is_member = (old self).plan.members.has(usage.member_id)
   claim if not is_member { identical(@plan, (old self).plan) }
   claim if (old self).event is none and not is_member {
-    @event is some(kept) and kept.verdict.outcome is :refused
+    @event is some(kept)
+      and kept.verdict == Verdict { outcome: :refused, reason: :member_removed }
+      and names_no_filter(kept)
   }
 
   // An event that fails every counting filter changes no balance.
@@ -72,9 +74,10 @@ pub fn Books.record(edit self, usage: Usage, rules: [Rule], arrival: Arrival) ->
 
   claim if fails_all { identical(@plan, (old self).plan) }
 
-  // What's kept names the first filter that the event passes, and that filter's allowance.
+  // A current member's event names the first filter that it passes, and that filter's allowance.
   claim every at, rule in rules {
-    if (old self).event is none and @event is some(kept) and is_first_passed(rules, at, fields) {
+    decides = is_member and is_first_passed(rules, at, fields)
+    if (old self).event is none and @event is some(kept) and decides {
       kept.filter_id == rule.id
         and kept.filter_name == rule.name
         and kept.allowance == rule.allowance
@@ -83,7 +86,7 @@ pub fn Books.record(edit self, usage: Usage, rules: [Rule], arrival: Arrival) ->
 
   spec passes_none = every rule in rules { rule.condition.matches(fields) == false }
   claim if (old self).event is none and @event is some(kept) and passes_none {
-    kept.filter_id is none and kept.filter_name is none and kept.allowance is none
+    names_no_filter(kept)
   }
 
   // It also says what was done to the plan, and why.
@@ -93,7 +96,7 @@ pub fn Books.record(edit self, usage: Usage, rules: [Rule], arrival: Arrival) ->
       and is_applied(kept.verdict, usage.bytes, (old self).plan, @plan)
       and match kept.allowance {
         some(allowance) => is_fair(kept.verdict, (old self).plan, usage, allowance)
-        none => kept.verdict == Verdict { outcome: :not_counted }
+        none => not is_member or kept.verdict == Verdict { outcome: :not_counted }
       }
   }
 
@@ -107,8 +110,12 @@ pub fn Books.record(edit self, usage: Usage, rules: [Rule], arrival: Arrival) ->
 
   // Support staff never find a cut-off that they can't explain.
   claim if (old self).event is none and @event is some(kept) and kept.verdict.outcome is :refused {
-    kept.filter_name is not none
-      and (kept.verdict.reason is some(:no_cap) or kept.verdict.shortfalls.value.value.size > 0)
+    if kept.verdict.reason is some(:member_removed) {
+      not is_member
+    } else {
+      kept.filter_name is not none
+        and (kept.verdict.reason is some(:no_cap) or kept.verdict.shortfalls.value.value.size > 0)
+    }
   }
 
   claim if (old self).plan.is_within_limits() { @plan.is_within_limits() }
@@ -122,11 +129,17 @@ pub fn Books.record(edit self, usage: Usage, rules: [Rule], arrival: Arrival) ->
     return true
   }
 
-  if not @plan.members.has(usage.member_id) { fail no_such_member() }
-  rule =
-    counting.first_passed(rules, counting.fields_of(usage.bytes, usage.traits)).map(at => rules[at])
+  is_removed = not @plan.members.has(usage.member_id)
+  passed = if is_removed {
+    none
+  } else {
+    counting.first_passed(rules, counting.fields_of(usage.bytes, usage.traits))
+  }
+
+  rule = passed.map(at => rules[at])
   verdict = match rule?.allowance {
     some(allowance) => charge(edit @plan, usage, allowance)
+    none if is_removed => Verdict { outcome: :refused, reason: :member_removed }
     none => Verdict { outcome: :not_counted }
   }
 
@@ -143,10 +156,6 @@ pub fn Books.record(edit self, usage: Usage, rules: [Rule], arrival: Arrival) ->
   }
 
   false
-}
-
-pub fn no_such_member() -> error.Error {
-  error.new(404, "there's no such member", code: "unknown_member")
 }
 
 fn charge(edit plan: Plan, usage: Usage, allowance: Allowance) -> Verdict {
@@ -193,6 +202,10 @@ spec fn is_first_passed(rules: [Rule], at: Int, fields: filters.Record) -> Bool 
   rules.get(at) is some(rule)
     and rule.condition.matches(fields) == true
     and every earlier in 0..at { rules[earlier].condition.matches(fields) == false }
+}
+
+spec fn names_no_filter(event: Event) -> Bool {
+  event.filter_id is none and event.filter_name is none and event.allowance is none
 }
 
 // The path goes from the member's cap to the root, and the charge is accepted just when every level

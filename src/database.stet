@@ -143,5 +143,24 @@ pub Migrations is db.Schema {
       "new.cycle = old.cycle or (new.cycle = old.cycle + 1 and old.resets_at <= clock_timestamp())",
     ).ignorable(),
     db_rules.drop("reset_is_due").ignorable(),
+    // These are apart from `member`, since every event loads all of its plan's rows there.
+    db.step(
+      "create_removed_member",
+      "create table removed_member (id bigint primary key, plan_id bigint not null references plan)",
+    ),
+    // A trigger misses no removal, even one by an older build that's still serving.
+    db.step(
+      "note_removed_member",
+      """
+        create function note_removed_member() returns trigger
+          language plpgsql set search_path from current as $$
+          begin
+            insert into removed_member values (old.id, old.plan_id);
+            return null;
+          end $$;
+        create trigger note_removed_member after delete on member
+          for each row execute function note_removed_member()
+        """,
+    ),
   ]
 }

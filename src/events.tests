@@ -113,7 +113,7 @@ test "an id gets its first answer again, from any meter and whatever has changed
     account = family.account
     expect account.holder.delete(account.path("/members/{family.tam}")).status() == 204
     expect send(meter, "a", family.tam, 30).text_at("outcome") == "charged"
-    expect send(meter, "c", family.tam, 1).text_at("code") == "unknown_member"
+    expect send(meter, "c", family.tam, 1).text_at("reason") == "member_removed"
     expect family.used() == [30, 30, 0, 0, 0, 0]
   })
 }

@@ -34,7 +34,7 @@ pub fn edit_as_operator(
 // Returns the event's verdict, and whether it's a repeat.
 pub fn record_event(edit tx: Tx, meter: Meter, event_id: Str, usage: Usage) -> (Verdict, Bool) {
   plan_id = access.plan_for_event(edit tx, meter, event_id, usage.member_id)
-    else fail charging.no_such_member()
+    else fail error.new(404, "there's no such member", code: "unknown_member")
   now = begin(edit tx, plan_id)
   arrival = Arrival { plan_id, meter_id: meter.id, received_at: now }
   rules = saved_filters.rules(edit tx)
