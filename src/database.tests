@@ -6,6 +6,7 @@ import server/scenarios { kill, run_command }
 import server/test_db
 import ./events { send, with_family }
 import ./main { with_upgraded_server }
+import ./meters { new_meter }
 
 with scenarios
 
@@ -125,5 +126,16 @@ test "the server won't start on an older database whose usage doesn't add up" {
   with_upgraded_server(15, rows, autostart: false, () => {
     result = run_command("")
     expect result.exit_code == 2 and result.stderr.contains("step create_usage_check was rejected")
+  })
+}
+
+test "after an upgrade, a removal is noted whichever build makes it, but an earlier one isn't" {
+  // The old events are member 1's, who has already been removed.
+  rows: List<Sql> = [old_rows, "insert into member values (2, 1, 'Tia')"]
+  with_upgraded_server(15, rows, () => {
+    meter = new_meter("North").client
+    expect stopped_by("delete from member") is none
+    expect send(meter, "a", 1, 5).text_at("code") == "unknown_member"
+    expect send(meter, "b", 2, 5).text_at("reason") == "member_removed"
   })
 }

@@ -227,3 +227,36 @@ test "a member isn't cut off while their traffic is moved from one allowance to 
     expect family.used() == [0, 0, 0, 0, 0, 5, 5]
   })
 }
+
+test "an event that races its member's removal is judged wholly before it or after it" {
+  with_family((family, meter) => {
+    account = family.account
+    simulate(only: [], () => {
+      (removal, reply) = tasks.all(
+        () => account.holder.delete(account.path("/members/{family.tam}")),
+        () => send(meter, "a", family.tam, 5),
+      )
+
+      expect removal.status() == 204
+      is_charged = reply.text_at("outcome") == "charged"
+      expect is_charged or reply.text_at("reason") == "member_removed"
+      expect family.used()[..2] == if is_charged { [5, 5] } else { [0, 0] }
+    })
+
+    expect test_db.rows("select id from usage_event") == [[some("a")]] and adds_up()
+  })
+}
+
+test "an event that has found its member is kept, if they're removed before it gets its turn" {
+  with_family((family, meter) => {
+    // These are a removal's own steps, which aren't committed until the event is waiting.
+    removal: sql.Statement = """
+      with locked as (select id from plan for update),
+        caps as (delete from quota where member_id = {family.tam})
+      delete from member where id = {family.tam} and plan_id in (select id from locked)
+      """
+    reply = held_up(removal, () => send(meter, "a", family.tam, 5), () => {})
+    expect reply.body == `{"outcome":"refused","reason":"member_removed","is_repeat":false}`
+    expect family.used() == [0, 0, 0, 0, 0, 0]
+  })
+}

@@ -70,6 +70,21 @@ test "a request that gets there before the job sees the new cycle, and the job d
   })
 }
 
+test "a removed member's refusal is kept in their own plan, and in the cycle that it's dated in" {
+  with_family((family, meter) => {
+    other = new_family("bo")
+    expect other.account.holder.delete(other.account.path("/members/{other.tam}")).status() == 204
+    restart_at("2027-03-16T00:00:00Z")
+    expect send(meter, "a", other.tam, 5).text_at("reason") == "member_removed"
+
+    kept = admin().get(other.account.path("/events"))
+    expect kept.int_at("items.0.cycle") == 2
+    expect kept.text_at("items.0.received_at").starts_with("2027-03-16")
+    expect admin().get(family.account.path("/events")).int_at("items.size") == 0
+    expect send(meter, "a", family.tam, 5).text_at("code") == "id_reused"
+  })
+}
+
 test "charges that race with the reset all count in the new cycle" {
   with_family((family, meter) => {
     _ = send(meter, "a", family.tam, 40)

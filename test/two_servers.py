@@ -1,7 +1,7 @@
 #!/usr/bin/env python3
 # Runs two copies of the built server on one database: races charges between them, kills one,
-# sends the largest plan and filters that the limits allow, and races two admins. It needs the
-# program's path in PROGRAM, two free ports from PORT, and an empty database in DATABASE_URL.
+# sends the largest plan and filters that the limits allow, and races removals and admins. It needs
+# the program's path in PROGRAM, two free ports from PORT, and an empty database in DATABASE_URL.
 import http.client
 import json
 import os
@@ -106,6 +106,28 @@ def race_and_kill():
         assert total == sum(e["bytes"] for e in events if e["outcome"] == "charged" and quota in e["path"])
 
 
+def race_removals():
+    """Removes a member through one server, while their events go to both."""
+    plan = Plan(MOST_BYTES)
+    answers = {}
+    for turn in range(20):
+        member = plan.add("members", name="Tam")
+        plan.add("caps", parent_id=plan.root, member_id=member, limit_bytes=1000)
+
+        def attempt(n):
+            if n == 8:
+                call(holder["token"], "DELETE", f"{plan.path}/members/{member}")
+            receipt = send(f"removal-{turn}-{n}", member, 1, PORTS[n % 2])
+            answers[f"removal-{turn}-{n}"] = receipt.get("reason", receipt["outcome"])
+
+        with ThreadPoolExecutor(8) as threads:
+            list(threads.map(attempt, range(20)))
+
+    assert set(answers.values()) == {"charged", "member_removed"}
+    assert {event["id"]: event.get("reason", event["outcome"]) for event in plan.events()} == answers
+    assert plan.used() == {plan.root: list(answers.values()).count("charged")}
+
+
 def largest():
     """Charges through 200 levels, after 99 filters of 1,000 characters, and is refused by them all."""
     name = "😀" * 100
@@ -160,6 +182,7 @@ try:
     everything = {"name": "All", "priority": 1, "condition": "true", "effect": "count", "allowance": "domestic"}
     call(admin, "POST", "/filters", {**everything, "allow_unsold": True})
     race_and_kill()
+    race_removals()
     largest()
     race_dismissals()
 finally:
