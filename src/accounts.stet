@@ -91,6 +91,7 @@ fn confirm_change(
 // refuses it if they've been lowered, and otherwise holds their role until the commit.
 fn set_role(admin: Admin, edit tx: Tx, change: RoleChange) {
   claim if not change.is_confirmed { members.allowed_by_app never called }
+  claim before members.set_role(_, id, role, _, _) { id == change.id and role == Int(change.role) }
 
   // `as_staff` doesn't reach an admin, not even one who has been made since `confirm_change`.
   permission = if change.is_confirmed {
