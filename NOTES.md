@@ -1,35 +1,6 @@
 # Notes
 
-## Open questions about the spec
-1. **How can an event count "only against a roaming pool" if a charge reaches "every ancestor pool"?**
-   Here a plan has one tree for each *allowance* that it was sold, such as `domestic` and `roaming`.
-   A filter picks the tree, and the charge then reaches every level of that tree. So a member needs
-   a cap in each tree that they may use, and is refused in any other.
-2. **Who sets the root's limit?** Operator staff do, since it's what the household has bought. The
-   holder sets every limit below it.
-3. **May a limit be lowered below what's been used?** No, since "no pool's usage ever exceeds its
-   limit". To stop someone now, lower their limit to what they've used, or remove their cap.
-4. **Does usage follow a member or a pool that's moved?** No. It stays with the pools that it was
-   recorded against.
-5. **Is an event id unique to one meter, or to the network?** To the network, so an event that's
-   sent again through another meter is still charged once. Meters have to choose ids that can't
-   collide, such as UUIDs.
-6. **When does a billing day begin?** At midnight UTC. The spec gives an event no time of its own,
-   so it's dated when it gets its turn at its plan, and belongs to that cycle. That's usually a few
-   milliseconds after it's sent, but a meter's backlog comes out of the cycle in which it's posted.
-7. **Does "through the web" call for pages?** The spec asks for an HTTP service, so this is a JSON
-   API, with no pages.
-11. **Should a quota that's removed and added again keep its usage?** Today it starts from nothing,
-    while the pools above it keep what it used. So a holder can clear a cap or a pool in mid-cycle,
-    and an operator an allowance. Removing one could be refused until its usage is reset.
-12. **Should a meter be limited to some members, or its keys end when their maker leaves?** Today a
-    key can charge any member, and works until it's revoked.
-13. **May a holder learn the size of the business?** Ids count up across all plans, so they can tell
-    roughly how many plans, members and quotas exist. Random ids would hide that.
-14. **Should one plan's cost be limited?** Events are kept for ever, and a refusal by 200 levels with
-    the longest names takes about 100 KB. A plan's events also take turns, so a backlog for one plan
-    delays the same meter's other events, and a plan that's locked for long delays everyone's. Old
-    refusals could be trimmed, and a waiting event could get a 503.
+No question about the spec is open.
 
 ## Rules that must always hold
 1. A charge is recorded against the member and every pool above them, or against none of them. It's
@@ -50,6 +21,18 @@
 13. A member who's cut off by being removed has each refusal kept, and no balance changes for it.
 
 ## Other rules
+### Plans and cycles
+- A plan has one tree for each allowance that it was sold. A filter picks the tree, and the charge
+  reaches every level of that tree. So a member needs a cap in each tree that they may use, and is
+  refused in any other.
+- Operator staff set a root's limit, and the holder sets every limit below it.
+- A limit can't be lowered below what's been used. To stop someone now, lower their limit to what
+  they've used, or remove their cap.
+- Usage doesn't follow a member or a pool that's moved. It stays with the pools that it was recorded
+  against.
+- A quota that's removed and added again starts from nothing, while the pools above it keep what it
+  used. So a holder can clear a cap or a pool in mid-cycle, and an operator an allowance.
+- A billing day begins at midnight UTC.
 - A billing day that a month lacks falls on that month's last day. A plan's first cycle runs from
   its sale to the next billing day, with the full allowance. If several billing days pass while the
   service is down, there's one reset.
@@ -57,13 +40,25 @@
 - A pool or a cap may have a larger limit than the pool that holds it. The smaller one then decides.
 - A member has at most one cap in each allowance, and a quota moves only within its allowance.
 - A pool or an allowance has to be empty to be removed. Removing a member removes their caps.
+- To the holder, a removed member is gone, and takes none of the plan's places.
+
+### Events
+- An event id is unique to the network, so an event that's sent again through another meter is still
+  charged once. Meters have to choose ids that can't collide, such as UUIDs.
+- An event is dated when it gets its turn at its plan, and belongs to that cycle. That's usually a
+  few milliseconds after it's sent, but a meter's backlog comes out of the cycle in which it's posted.
 - A removed member's new events are refused with `member_removed`, whatever the filters say, and kept
   in the plan that they were on. One that races the removal is judged wholly before it or after it.
-  To the holder they're gone, and they take none of the plan's places.
+  Past removals don't slow a plan's events.
 - Some events get no outcome, and are neither charged nor kept: one for a member who never existed or
   was removed before removals were recorded (404 `unknown_member`), one whose id came before with
   another member, size or traits (409 `id_reused`), and one with an unknown or empty trait (400).
 - A repeat gets its first outcome for ever, even a refusal, and even after a reset.
+- Events are kept for ever, and a refusal by 200 levels with the longest names takes about 100 KB.
+- A plan's events take turns. So a backlog for one plan delays the same meter's other events, and a
+  plan that's locked for long delays everyone's.
+
+### Filters
 - Filters apply to every plan, from the next event that gets its turn. With the same priority, the
   older goes first.
 - A filter may name an allowance that a plan lacks. Its events are then refused with `no_cap`. A saved
@@ -71,6 +66,8 @@
 - A 400 or a 404 for a filter comes before 409 `unknown_allowance`.
 - A trait that's left out is `null` to a filter. Text is compared exactly by `=` and `in`.
 - A filter that names an unknown trait, or compares unlike values, is refused when it's saved.
+
+### Accounts and meters
 - Anyone may sign up, but has nothing until they're sold a plan. A session lasts 30 days.
 - Nobody sets their own role (403 `outranked`). That refusal, and the 404 for an unknown account,
   come before any about the password.
@@ -79,6 +76,12 @@
 - If two admins lower each other at once, one succeeds and the other gets a 403.
 - A change of role that has a password isn't kept under an idempotency key, so its repeat gets 409
   `already_done`.
+- A meter's key can charge any member, and works until it's revoked, even if its maker is dismissed.
+
+### The whole service
+- It's a JSON API, with no pages.
+- Ids count up across all plans, so a holder can tell roughly how many plans, members and quotas
+  exist.
 - Limits: 50 members and 200 quotas in a plan, 100 filters of 1,000 characters, and 10^15 bytes in a
   limit or an event. A name or a trait has 1 to 100 characters, an allowance's name 1 to 40
   lower-case letters, digits and hyphens, and an event id 1 to 128 visible ASCII characters.

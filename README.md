@@ -6,7 +6,7 @@ cap and every pool above it, or is refused whole. Usage is cleared on each plan'
 
 A plan has one tree for each *allowance* that it was sold, such as `domestic` or `roaming`. Operator
 staff set the root's limit, and the holder arranges the pools and caps below it. Pools and caps are
-both called *quotas*. NOTES.md has the open questions and the finer rules.
+both called *quotas*. NOTES.md has the finer rules.
 
 ## Running it
 Build it with `stet build`, and give it a database on Postgres 14 or later. It makes its own tables,
@@ -14,9 +14,12 @@ and any number of copies can share them. It listens on 127.0.0.1:8080, unless yo
 
     DATABASE_URL=postgres://… ADMIN_NAME=admin ADMIN_PASSWORD='choose a password' tmp/main
 
-The first start on a database from an earlier build adds up its stored events, which takes about 25 s
-for each million. The earlier build can go on serving meanwhile. If stored usage doesn't match those
-events, it stops with "Migration step create_usage_check was rejected".
+The first start on a database from a build with no `charged_total` adds up its stored events, which
+takes about 25 s for each million. The earlier build can go on serving meanwhile. If stored usage
+doesn't match those events, it stops with "Migration step create_usage_check was rejected".
+
+Once the new build is serving, stop any that don't know `member_removed`, and don't go back to one.
+They answer 500 to a repeat of such an event, and to a list that has one.
 
 With no database at hand, leave out DATABASE_URL and run `kit/bin/with-database tmp/main`. Then, on
 an empty database:
@@ -105,12 +108,14 @@ Send a session's token or a meter's key as a bearer token. The roles are `holder
   root, or changes nothing. It never touches another allowance. It's refused just when the member
   has no cap or some level lacks headroom.
 - No charge or rearrangement takes a quota past its limit.
-- An event that fails every counting filter changes no balance. One that passes a filter goes to the
-  allowance of the first that it passes, if that names one.
+- An event that fails every counting filter changes no balance. A current member's event that passes
+  a filter goes to the allowance of the first that it passes, if that names one.
+- A new event whose member is no longer on the plan is refused with `member_removed` and kept, with no
+  filter, path or shortfalls. It changes no balance, and no other event gets that reason.
 - The filters that judge an event are read after its plan has been locked.
 - Every event that gets an outcome is kept, and one whose id is already kept charges nothing.
-- A refusal is kept with its reason, the filter that counted it, and just the levels that lacked
-  headroom, each with its name, limit and usage.
+- A current member's refusal is kept with its reason, the filter that counted it, and just the levels
+  that lacked headroom, each with its name, limit and usage.
 - After any run of charges, rearrangements and resets, each quota's usage is the sum of this cycle's
   accepted charges against it.
 - A reset clears all usage, never before the cycle's end, and keeps the billing day. A new cycle ends
@@ -121,6 +126,12 @@ Send a session's token or a meter's key as a bearer token. The roles are `holder
 - A cap's `available_bytes` is the largest charge that would be accepted, and a quota's
   `remaining_bytes` is its limit less its usage.
 - An event's app, category and country change nothing in a plan but which allowance pays, if any.
+
+**Proved** of the routes that save filters and set roles:
+- A request to save a counting filter succeeds only if it has `allow_unsold`, or a lookup found a plan
+  with its allowance. The lookup itself is only tested.
+- No request sets its caller's own role. Making an admin, or using the permission that can reach one,
+  comes only after a password has been confirmed. The account library's own checks are only tested.
 
 **Where the proofs stop.** They take it as given that a plan is loaded as it was last saved, that
 only this server has changed its trees, and that the database never gives two quotas the same id.
@@ -139,6 +150,9 @@ and that each leads up to a root. Postgres checks these at every commit, whichev
 **Only tested:**
 - Locking, loading and saving, and finding the event that already has an id. Those tests race
   requests and two real servers, and inject crashes and lost replies.
+- Finding a removed member's plan, even as they're being removed, and the 404 for an unknown member.
+- That an admin is always left. It rests on the library refusing a change whose caller has been
+  lowered, and is tested with admins who lower each other at once, also through two real servers.
 - That a valid rearrangement is accepted and does what was asked, and that replies show what's stored.
   A plain model is compared with the server as members, quotas, allowances and filters come and go.
 - What a filter's condition means, the values that it's given, and the order of the filters.
