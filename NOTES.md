@@ -5,13 +5,14 @@ No question about the spec is open.
 ## Rules that must always hold
 1. A charge is recorded against the member and every pool above them, or against none of them. It's
    refused whole if any one lacks headroom.
-2. No pool or cap is ever used past its limit.
+2. No pool or cap is ever used past its limit plus its live top-ups, whatever races with a charge.
 3. An event that fails every counting filter changes no balance.
 4. Each pool's usage is the sum of the accepted charges recorded against it this cycle. So only the
    billing day clears it.
 5. An event id that's sent twice is charged once.
 6. A refused charge is kept, with what stopped it. No kept event is ever changed or deleted.
 7. A holder reaches only their own plans, and can't give themselves more data than they bought.
+   Nothing that they top up, withdraw or book changes an allowance.
 8. Only staff see events, since those say which apps a member used, and where.
 9. An event is judged by the filters, the tree and the cycle as they all are at one moment, and it's
    dated in the cycle that it counts in.
@@ -19,6 +20,10 @@ No question about the spec is open.
 11. A session alone can't make an admin or set an admin's role. That takes the caller's password.
 12. No request saves a filter that counts against an allowance that nobody has, unless it says to.
 13. A member who's cut off by being removed has each refusal kept, and no balance changes for it.
+14. A top-up is added once, and gives headroom only to its own quota, in its own cycle. So a quota's
+    `top_up_bytes` is always the sum of its live top-ups.
+15. A reset is one step: usage is cleared, top-ups end, and each booking becomes the limit and is
+    gone. Once it's due, every request sees it and belongs to the new cycle, even if it isn't stored.
 
 ## Other rules
 ### Plans and cycles
@@ -26,8 +31,8 @@ No question about the spec is open.
   reaches every level of that tree. So a member needs a cap in each tree that they may use, and is
   refused in any other.
 - Operator staff set a root's limit, and the holder sets every limit below it.
-- A limit can't be lowered below what's been used. To stop someone now, lower their limit to what
-  they've used, or remove their cap.
+- A limit can't be lowered so far that it and the live top-ups don't cover what's been used. To stop
+  someone now, remove their cap, or cut its limit and top-ups to what they've used.
 - Usage doesn't follow a member or a pool that's moved. It stays with the pools that it was recorded
   against.
 - A quota that's removed and added again starts from nothing, while the pools above it keep what it
@@ -41,6 +46,19 @@ No question about the spec is open.
 - A member has at most one cap in each allowance, and a quota moves only within its allowance.
 - A pool or an allowance has to be empty to be removed. Removing a member removes their caps.
 - To the holder, a removed member is gone, and takes none of the plan's places.
+
+### Top-ups and booked limits
+- Top-ups and bookings move with their quota, and go when it's removed. An allowance that's removed
+  and sold again is a new quota, so a repeat of an old top-up gets 409 `reference_reused` there, and
+  withdrawing one gets 404.
+- A missing quota's 404 and a root's 403 come before any 409 or repeat. A repeat or a
+  `reference_reused` comes before `too_large`.
+- The route decides whose references are used. So an operator who holds a plan uses the operators'
+  for its allowances, and the holder's for the rest. The holder sees both in the list.
+- A top-up ignores an `idempotency-key`, since its reference does that job.
+- A top-up belongs to the cycle in which it gets its turn at the plan, however little of that is left.
+- Top-ups are kept for ever, and a plan may have any number. They don't slow its events.
+- A booking may be below this cycle's usage, and outlasts a change of today's limit.
 
 ### Events
 - An event id is unique to the network, so an event that's sent again through another meter is still
@@ -80,8 +98,9 @@ No question about the spec is open.
 
 ### The whole service
 - It's a JSON API, with no pages.
-- Ids count up across all plans, so a holder can tell roughly how many plans, members and quotas
-  exist.
-- Limits: 50 members and 200 quotas in a plan, 100 filters of 1,000 characters, and 10^15 bytes in a
-  limit or an event. A name or a trait has 1 to 100 characters, an allowance's name 1 to 40
-  lower-case letters, digits and hyphens, and an event id 1 to 128 visible ASCII characters.
+- Ids count up across all plans, so a holder can tell roughly how many plans, members, quotas and
+  top-ups exist.
+- Limits: 50 members and 200 quotas in a plan, 100 filters of 1,000 characters, and 10^15 bytes in an
+  event, or in a limit and its live top-ups together. A name or a trait has 1 to 100 characters, an
+  allowance's name 1 to 40 lower-case letters, digits and hyphens, and an event id or a top-up's
+  reference 1 to 128 visible ASCII characters.
