@@ -32,6 +32,10 @@ fn set_up_family(name: Str) -> Customer {
   expect account.allow(operator, "spare", 1).status() == 200
   expect operator.delete(account.path("/allowances/spare")).status() == 204
   expect account.allow(operator, "spare", 1).status() == 200
+  for handle in [account.quota(pool), account.allowance(operator, "spare")] {
+    expect handle.book(7).status() == 204
+  }
+
   filter = save_filter(operator, 9, "false", none).int_at("id")
   expect operator.put("/filters/{filter}", filter_json(8, "false", none)).status() == 204
   for allow_unsold in [false, true] {

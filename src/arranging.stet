@@ -19,6 +19,10 @@ pub fn add_routes(edit router: http.Router<Text>) {
   router.change("POST /plans/:plan/caps", add_cap)
   router.change("PATCH /plans/:plan/quotas/:id", change_quota)
   router.change("DELETE /plans/:plan/quotas/:id", remove_quota)
+  router.change("PUT /plans/:plan/allowances/:allowance/next-limit", book_for_allowance)
+  router.change("DELETE /plans/:plan/allowances/:allowance/next-limit", cancel_for_allowance)
+  router.change("PUT /plans/:plan/quotas/:id/next-limit", book_for_quota)
+  router.change("DELETE /plans/:plan/quotas/:id/next-limit", cancel_for_quota)
 }
 
 data NewLimit is Json { limit_bytes: ByteCount }
@@ -91,4 +95,36 @@ fn change_quota(holder: Holder, edit tx: Tx, id: Int, changes: QuotaChanges) {
 
 fn remove_quota(holder: Holder, edit tx: Tx, id: Int) {
   _ = store.edit_as_holder(edit tx, holder, plan => plan.remove_quota(id))
+}
+
+// ## Booking a limit for the next cycle
+
+fn book_for_allowance(
+  operator: Operator,
+  edit tx: Tx,
+  plan: Int,
+  allowance: Allowance,
+  new: NewLimit,
+) {
+  _ = store.edit_as_operator(edit tx, operator, plan, loaded => {
+    loaded.book_limit(:allowance(allowance), new.limit_bytes)
+  })
+}
+
+fn cancel_for_allowance(operator: Operator, edit tx: Tx, plan: Int, allowance: Allowance) {
+  _ = store.edit_as_operator(edit tx, operator, plan, loaded => {
+    loaded.book_limit(:allowance(allowance), none)
+  })
+}
+
+fn book_for_quota(holder: Holder, edit tx: Tx, id: Int, new: NewLimit) {
+  _ = store.edit_as_holder(
+    edit tx,
+    holder,
+    plan => plan.book_limit(:below_root(id), new.limit_bytes),
+  )
+}
+
+fn cancel_for_quota(holder: Holder, edit tx: Tx, id: Int) {
+  _ = store.edit_as_holder(edit tx, holder, plan => plan.book_limit(:below_root(id), none))
 }

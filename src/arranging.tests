@@ -38,6 +38,41 @@ pub fn Account.change(self, id: Int, field: Str, value: Int) -> Reply {
   @holder.patch(@path("/quotas/{id}"), json.object().put(field, value).finish())
 }
 
+// Someone, and the path by which they name a quota.
+pub data Handle { client: TestClient, path: Text }
+
+pub fn Account.quota(self, id: Int) -> Handle {
+  Handle { client: @holder, path: @path("/quotas/{id}") }
+}
+
+pub fn Account.allowance(self, client: TestClient, name: Str) -> Handle {
+  Handle { client, path: @path("/allowances/{name}") }
+}
+
+pub fn Handle.book(self, limit_bytes: Int) -> Reply {
+  @client.put("{@path}/next-limit", json.object().put("limit_bytes", limit_bytes).finish())
+}
+
+pub fn Handle.cancel(self) -> Reply { @client.delete("{@path}/next-limit") }
+
+// Each of these is refused with that status, as it would be for a change of the limit.
+pub fn wrong_handles(account: Account, root: Int, pool: Int) -> List<(Handle, Int)> {
+  (operator, support) = (new_staff("olga", :operator), new_staff("sam", :support))
+  other = new_account("bo")
+  [
+    (account.quota(root), 403),
+    (account.allowance(account.holder, "domestic"), 403),
+    (account.allowance(support, "domestic"), 403),
+    (account.allowance(operator, "unsold"), 404),
+    (Handle { client: operator, path: "/plans/99/allowances/domestic" }, 404),
+    (account.quota(99), 404),
+    (other.quota(pool), 404),
+    (Handle { ..account.quota(pool), client: other.holder }, 404),
+    (Handle { ..account.quota(pool), client: support }, 404),
+    (Handle { ..account.quota(pool), client: operator }, 404),
+  ]
+}
+
 test "only operator staff change an allowance" {
   with_server(() => {
     ann = new_account("ann")
@@ -83,5 +118,24 @@ test "when two pools are moved into each other at once, only one moves" {
       statuses = tasks.map_index(2, i => ann.change(pools[i], "parent_id", pools[1 - i]).status())
       expect statuses.sorted() == [204, 409]
     })
+  })
+}
+
+test "only whoever sets a limit books it or cancels that" {
+  with_server(() => {
+    ann = new_account("ann")
+    root = ann.allow(admin(), "domestic", 100).int_at("id")
+    pool = ann.pool(root, "Teens", 50).int_at("id")
+    expect ann.allowance(admin(), "domestic").book(0).status() == 204
+    expect ann.quota(pool).book(1_000_000_000_000_000).status() == 204
+
+    for (handle, status) in wrong_handles(ann, root, pool) {
+      expect handle.book(7).status() == status and handle.cancel().status() == status
+    }
+
+    expect ann.quota(root).book(7).text_at("code") == "is_allowance"
+    for limit in [-1, 1_000_000_000_000_001] { expect ann.quota(pool).book(limit).status() == 400 }
+    expect test_db.rows("select next_limit_bytes from quota order by id")
+      == [[some("0")], [some("1000000000000000")]]
   })
 }

@@ -33,6 +33,7 @@ data QuotaView is Json {
   member_id: Int?,
   name: Text,
   limit_bytes: Int,
+  next_limit_bytes: Int?,
   used_bytes: Int,
   remaining_bytes: Int,
   available_bytes: Int,
@@ -82,6 +83,7 @@ fn view_quota(plan: Plan, id: Int, quota: Quota) -> QuotaView {
     member_id: quota.member_id,
     name: plan.name_of(quota),
     limit_bytes: quota.limit_bytes,
+    next_limit_bytes: quota.next_limit_bytes,
     used_bytes: quota.used_bytes,
     remaining_bytes: quota.remaining_bytes(),
     available_bytes: plan.available_bytes(id),

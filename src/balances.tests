@@ -1,4 +1,4 @@
-import server/scenarios { TestClient, anonymous }
+import server/scenarios { Reply, TestClient, anonymous }
 import server/two_worlds
 import ./accounts { admin, new_holder, new_staff }
 import ./arranging { Account, new_account }
@@ -47,6 +47,12 @@ pub fn Family.shown(self, field: Str) -> List<Int> {
   reply = @account.holder.get(@account.path())
   List.filled_by(reply.int_at("quotas.size"), at => reply.int_at("quotas.{at}.{field}"))
 }
+
+pub fn bookings(plan: Reply) -> List<Int?> {
+  json.decode<List<QuotaView>>(plan.json_at("quotas")).map(quota => quota.next_limit_bytes)
+}
+
+pub fn Family.booked(self) -> List<Int?> { bookings(@account.holder.get(@account.path())) }
 
 pub fn Family.used(self) -> List<Int> { @shown("used_bytes") }
 

@@ -143,7 +143,7 @@ pub fn Books.record(edit self, usage: Usage, rules: [Rule], arrival: Arrival) ->
     none => Verdict { outcome: :not_counted }
   }
 
-  proof shape.usage_is_ignored((old self).plan, @plan)
+  proof shape.bytes_are_ignored((old self).plan, @plan)
 
   @event = Event {
     usage,

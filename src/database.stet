@@ -162,5 +162,8 @@ pub Migrations is db.Schema {
           for each row execute function note_removed_member()
         """,
     ),
+    // An older build's reset would pass over a booking, so it mustn't start.
+    db.step("add_next_limit", "alter table quota add column next_limit_bytes bigint")
+      .block_rollback(),
   ]
 }

@@ -17,6 +17,14 @@ pub fn restart_at(at: Str) {
   start([])
 }
 
+// Ends each plan's cycle now, before the job next looks.
+pub fn make_reset_due() {
+  wait(100ms)
+  with db.Pool = db.new_pool(), db.Db = test_db.of_scene() {
+    db.transaction(tx => tx.execute("update plan set resets_at = now()"))
+  }
+}
+
 // Each plan's cycle, next billing date and total usage of its allowances, as they're stored.
 fn stored() -> List<Text> {
   test_db.rows("""
@@ -57,16 +65,29 @@ test "after months away, a plan is reset once, until its next billing day" {
 test "a request that gets there before the job sees the new cycle, and the job doesn't undo it" {
   with_family((family, meter) => {
     _ = send(meter, "a", family.tam, 40)
-    wait(100ms)
-    with db.Pool = db.new_pool(), db.Db = test_db.of_scene() {
-      db.transaction(tx => tx.execute("update plan set resets_at = now()"))
-    }
-
+    make_reset_due()
     expect family.used()[0] == 0
     expect stored() == ["1 2027-03-01 40"]  // so the job hasn't run yet
     expect send(meter, "b", family.tam, 7).text_at("outcome") == "charged"
     wait(10s)
     expect stored() == ["2 2027-03-15 7"] and adds_up()
+  })
+}
+
+test "a limit that's booked once the reset is due waits for the cycle after" {
+  with_family((family, meter) => {
+    cap = family.account.quota(family.tam_cap)
+    _ = send(meter, "a", family.tam, 40)
+    expect cap.book(10).status() == 204
+    make_reset_due()
+    expect family.shown("limit_bytes")[2] == 10 and family.booked()[2] is none
+    expect stored() == ["1 2027-03-01 40"]  // so the job hasn't run yet
+
+    expect cap.book(25).status() == 204
+    wait(10s)
+    expect family.shown("limit_bytes")[2] == 10 and family.booked()[2] == 25
+    restart_at("2027-03-15T00:00:00Z")
+    expect family.shown("limit_bytes")[2] == 25 and family.booked()[2] is none
   })
 }
 

@@ -80,17 +80,21 @@ pub proof fn path_is_outside_circle(quotas: Map<Int, Quota>, path: [Int], ids: [
   if path.size > 1 { path_is_outside_circle(quotas, path[1..], ids) }
 }
 
-// Whether two plans have the same members and trees, whatever they've used.
-pub spec fn differ_only_in_usage(before: Plan, after: Plan) -> Bool {
+// Whether two plans have the same members and trees, whatever their limits and usage.
+pub spec fn differ_only_in_bytes(before: Plan, after: Plan) -> Bool {
   identical(after.members, before.members)
     and (every id, _ in after.quotas { before.quotas.has(id) })
     and every id, was in before.quotas {
-      after.quotas.get(id) is some(quota) and Quota { ..quota, used_bytes: was.used_bytes } == was
+      after.quotas.get(id) is some(quota)
+        and quota.allowance == was.allowance
+        and quota.parent_id == was.parent_id
+        and quota.name == was.name
+        and quota.member_id == was.member_id
     }
 }
 
-pub proof fn usage_is_ignored(before: Plan, after: Plan) {
-  require differ_only_in_usage(before, after)
+pub proof fn bytes_are_ignored(before: Plan, after: Plan) {
+  require differ_only_in_bytes(before, after)
   claim if is_sound(before) { is_sound(after) }
 }
 

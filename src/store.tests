@@ -4,8 +4,8 @@ import json { Json }
 import random
 import server/scenarios { Reply, TestClient }
 import ./accounts { admin }
-import ./arranging { Account }
-import ./balances { Family, new_family }
+import ./arranging { Account, Handle }
+import ./balances { Family, bookings, new_family }
 import ./counting { Traits }
 import ./events { send }
 import ./main { with_server }
@@ -18,7 +18,7 @@ with scenarios
 
 // ## The model
 
-data Level { allowance: Text, parent: Int?, member: Int? = none, limit: Int }
+data Level { allowance: Text, parent: Int?, member: Int? = none, limit: Int, booked: Int? = none }
 data Charge { bytes: Int, against: List<Int> }
 data Sent { member: Int, bytes: ByteCount, traits: Traits }
 
@@ -140,11 +140,20 @@ fn Model.charge(edit self, sent: Sent) -> Answer {
   Answer { outcome: "charged", filter_id: first.id, allowance, path }
 }
 
+fn Model.reset(edit self) {
+  @charges.clear()
+  for _, edit level in @levels {
+    level.limit = level.booked else level.limit
+    level.booked = none
+  }
+}
+
 // ## Steps, each taken on both the server and the model
 
 data Run {
   model: Model,
   rng: random.Rng,
+  billing_rng: random.Rng,
   account: Account,
   operator: TestClient,
   meter: TestClient,
@@ -284,7 +293,27 @@ fn Run.set_allowance(edit self) {
   limit = @pick_limit(used)
   reply = @account.allow(@operator, allowance, limit)
   if not agrees(reply, limit >= used) { return }
-  @model.levels[root else reply.int_at("id")] = Level { allowance, parent: none, limit }
+  new = Level { allowance, parent: none, limit }
+  @model.levels.get_or_insert(root else reply.int_at("id"), new).limit = limit
+}
+
+// Returns a way to name a quota, and its id if the caller may change it.
+fn Run.pick_handle(edit self) -> (Handle, Int?) {
+  if @rng.below(3) == 0 {
+    allowance = @pick_allowance()
+    return (@account.allowance(@operator, allowance), @model.root(allowance))
+  }
+
+  id = @pick_level()
+  (@account.quota(id), if @model.is_below_root(id) { id } else { none })
+}
+
+fn Run.book_or_cancel(edit self) {
+  (handle, id) = @pick_handle()
+  booked: Int? = if @rng.below(4) == 0 { none } else { @pick_limit(20) }
+  reply = if booked is some(limit) { handle.book(limit) } else { handle.cancel() }
+  _ = agrees(reply, id is not none)
+  @model.levels[id else return].booked = booked
 }
 
 fn Run.remove_allowance(edit self) {
@@ -371,10 +400,19 @@ fn Run.step(edit self) {
   }
 }
 
+// These draw from a generator of their own, so that the run's trees, filters and events don't
+// depend on them.
+fn Run.billing_step(edit self) {
+  swap(edit @rng, edit @billing_rng)
+  if @rng.below(6) == 0 { @book_or_cancel() }
+  swap(edit @rng, edit @billing_rng)
+}
+
 fn Run.compare_balances(self) {
   shown = @account.holder.get(@account.path())
   expect shown.int_at("members.size") == @model.members.size
   expect shown.int_at("quotas.size") == @model.levels.size
+  expect bookings(shown) == @model.levels.map((_, level) => level.booked)
   for at, id in @model.levels.keys() {
     fields = ["id", "limit_bytes", "used_bytes", "remaining_bytes", "available_bytes"]
     available = @model.and_above(id).map(level => @model.remaining(level)).sorted()[0]
@@ -401,12 +439,13 @@ fn Run.compare_history(self) {
 
 test "the server agrees with a plain model, over three cycles of random use" {
   set_time_limit(5m)
-  rng = random.new(u64(each(1..5)))
+  seed = u64(each(1..5))
   with_server(() => {
     family = new_family("ann")
     var run = Run {
       model: model_of(family),
-      rng,
+      rng: random.new(seed),
+      billing_rng: random.new(100 + seed),
       account: family.account,
       operator: admin(),
       meter: new_meter("North").client,
@@ -416,12 +455,13 @@ test "the server agrees with a plain model, over three cycles of random use" {
       run.restore_filters()
       for _ in 0..80 {
         run.step()
+        run.billing_step()
         run.compare_balances()
         run.compare_filters()
       }
 
       restart_at("{billing_date}T00:00:00Z")
-      run.model.charges.clear()
+      run.model.reset()
       run.account.holder = accounts.log_in_as("ann")  // A session lasts 30 days.
       run.operator = admin()
     }

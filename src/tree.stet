@@ -31,9 +31,14 @@ pub data Quota is Row {
   member_id: Int? = none,
   limit_bytes: ByteCount,
   used_bytes: ByteCount = 0,
+  // The limit that's booked for the next cycle.
+  next_limit_bytes: ByteCount? = none,
 }
 
 pub data Plan { cycle: Cycle, members: Map<Int, Member> = Map(), quotas: Map<Int, Quota> = Map() }
+
+// How a request names a quota. An operator's can name only a root, and a holder's never does.
+pub type Place = allowance(Allowance) | below_root(Int)
 
 pub fn Quota.remaining_bytes(self) -> Int { @limit_bytes - @used_bytes }
 
@@ -138,17 +143,27 @@ pub fn Plan.root_of(self, allowance: Str) -> Int? {
   none
 }
 
+pub fn Plan.id_at(self, place: Place) -> Int {
+  match place {
+    :allowance(allowance) => error.found(@root_of(allowance))
+    :below_root(id) => {
+      @check_below_root(id)
+      id
+    }
+  }
+}
+
 // ## The billing day
 
 pub fn Plan.reset_if_due(edit self, now: Moment) {
   claim if now < (old self).cycle.resets_at { identical(self, old self) }
 
-  // A new cycle begins, and every quota's usage is cleared. The trees and their limits stay.
+  // A new cycle begins, and every quota is renewed. The trees stay.
   claim if now >= (old self).cycle.resets_at {
     @cycle.number == (old self).cycle.number + 1
       and identical(@members, old @members)
       and every id: Int {
-        @quotas.get(id) == (old @quotas).get(id).map(quota => Quota { ..quota, used_bytes: 0 })
+        @quotas.get(id) == (old @quotas).get(id).map(quota => renewed(quota))
       }
   }
 
@@ -166,8 +181,26 @@ pub fn Plan.reset_if_due(edit self, now: Moment) {
 
   if now < @cycle.resets_at { return }
   @cycle = @cycle.next(now)
-  for _, edit quota in @quotas { quota.used_bytes = 0 }
-  proof shape.usage_is_ignored(old self, self)
+  for _, edit quota in @quotas {
+    quota.used_bytes = 0
+    if quota.next_limit_bytes.take() is some(booked) { quota.limit_bytes = booked }
+  }
+
+  proof shape.bytes_are_ignored(old self, self)
+}
+
+// Its usage is cleared, and any booking becomes its limit and is gone.
+spec fn renewed(quota: Quota) -> Quota {
+  limit_bytes = quota.next_limit_bytes else quota.limit_bytes
+  Quota { ..quota, limit_bytes, used_bytes: 0, next_limit_bytes: none }
+}
+
+// None cancels the booking, if there is one.
+pub fn Plan.book_limit(edit self, place: Place, limit_bytes: ByteCount?) {
+  claim if shape.is_sound(old self) { shape.is_sound(self) }
+
+  id = @id_at(place)
+  @quotas[id].next_limit_bytes = limit_bytes
 }
 
 // ## What operator staff change
