@@ -34,6 +34,7 @@ data QuotaView is Json {
   name: Text,
   limit_bytes: Int,
   next_limit_bytes: Int?,
+  top_up_bytes: Int,
   used_bytes: Int,
   remaining_bytes: Int,
   available_bytes: Int,
@@ -74,7 +75,9 @@ fn view_quota(plan: Plan, id: Int, quota: Quota) -> QuotaView {
   claim result.id == id
   claim if plan.available_bytes(id) returns available { result.available_bytes == available }
   claim result.limit_bytes == quota.limit_bytes and result.used_bytes == quota.used_bytes
-  claim result.used_bytes + result.remaining_bytes == result.limit_bytes
+  claim result.top_up_bytes == quota.top_up_bytes
+  claim result.next_limit_bytes == quota.next_limit_bytes
+  claim result.used_bytes + result.remaining_bytes == result.limit_bytes + result.top_up_bytes
 
   QuotaView {
     id,
@@ -84,6 +87,7 @@ fn view_quota(plan: Plan, id: Int, quota: Quota) -> QuotaView {
     name: plan.name_of(quota),
     limit_bytes: quota.limit_bytes,
     next_limit_bytes: quota.next_limit_bytes,
+    top_up_bytes: quota.top_up_bytes,
     used_bytes: quota.used_bytes,
     remaining_bytes: quota.remaining_bytes(),
     available_bytes: plan.available_bytes(id),

@@ -20,7 +20,14 @@ pub Reason is Json
 pub Reason is Row
 
 // A level that lacked headroom, as it was then. It may since have been reset, changed or removed.
-pub data Shortfall { quota_id: Int, name: Text, limit_bytes: Int, used_bytes: Int }
+pub data Shortfall {
+  quota_id: Int,
+  name: Text,
+  limit_bytes: Int,
+  top_up_bytes: Int = 0,
+  used_bytes: Int,
+}
+
 pub type Shortfalls = distinct List<Shortfall>
 pub Shortfalls is Json { is_saved = true }
 
@@ -192,6 +199,7 @@ fn shortfall(plan: Plan, id: Int) -> Shortfall {
     quota_id: id,
     name: plan.name_of(quota),
     limit_bytes: quota.limit_bytes,
+    top_up_bytes: quota.top_up_bytes,
     used_bytes: quota.used_bytes,
   }
 }
@@ -228,7 +236,8 @@ spec fn is_fair(verdict: Verdict, plan: Plan, usage: Usage, allowance: Allowance
 }
 
 spec fn has_headroom(plan: Plan, id: Int, bytes: Int) -> Bool {
-  plan.quotas.get(id) is some(quota) and quota.used_bytes + bytes <= quota.limit_bytes
+  plan.quotas.get(id) is some(quota)
+    and quota.used_bytes + bytes <= quota.limit_bytes + quota.top_up_bytes
 }
 
 // The shortfalls are just the levels of the path that lack headroom, from the cap outwards.
@@ -243,6 +252,7 @@ spec fn describes(listed: Shortfall, plan: Plan, id: Int) -> Bool {
   plan.quotas.get(id) is some(quota)
     and listed.quota_id == id
     and listed.limit_bytes == quota.limit_bytes
+    and listed.top_up_bytes == quota.top_up_bytes
     and listed.used_bytes == quota.used_bytes
     and match quota.member_id {
       some(member_id) => plan.members.get(member_id) is some(member) and listed.name == member.name

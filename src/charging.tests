@@ -32,6 +32,18 @@ test "a charge is refused whole if any one level is a byte short, and that level
   expect used(books) == [0, 0, 0, 0]
 }
 
+test "a top-up gives headroom to its own level alone, and a shortfall shows it" {
+  var books = Books { plan: sample_plan() }
+  books.plan.quotas[teen_cap].top_up_bytes = 30
+  var over = copy books
+  expect send(edit over, 71).shortfalls.value.value == [
+    Shortfall { quota_id: teen_cap, name: "Tam", limit_bytes: 40, top_up_bytes: 30, used_bytes: 0 },
+    Shortfall { quota_id: teens, name: "Teens", limit_bytes: 60, top_up_bytes: 0, used_bytes: 0 },
+  ]
+
+  expect send(edit books, 60).outcome is :charged and used(books) == [60, 60, 60, 0]
+}
+
 test "an event that's excluded, or passes no filter, changes no balance" {
   var books = Books { plan: sample_plan() }
   expect send(edit books, 5, Traits { roaming: false, app: each("chat", "maps") }).outcome

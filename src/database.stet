@@ -165,5 +165,16 @@ pub Migrations is db.Schema {
     // An older build's reset would pass over a booking, so it mustn't start.
     db.step("add_next_limit", "alter table quota add column next_limit_bytes bigint")
       .block_rollback(),
+    // Nor would it count top-ups, or end them.
+    db.step(
+      "add_top_up_bytes",
+      """
+        alter table quota
+          add column top_up_bytes bigint not null default 0,
+          drop constraint within_limit,
+          add constraint within_limit check (used_bytes between 0 and limit_bytes + top_up_bytes) not valid
+        """,
+    ).block_rollback(),
+    db.step("validate_within_limit", "alter table quota validate constraint within_limit"),
   ]
 }

@@ -4,6 +4,7 @@ import error
 import sql
 import server/scenarios { kill, run_command }
 import server/test_db
+import ./accounts { admin }
 import ./events { send, with_family }
 import ./main { with_upgraded_server }
 import ./meters { new_meter }
@@ -137,5 +138,24 @@ test "after an upgrade, a removal is noted whichever build makes it, but an earl
     expect stopped_by("delete from member") is none
     expect send(meter, "a", 1, 5).text_at("code") == "unknown_member"
     expect send(meter, "b", 2, 5).text_at("reason") == "member_removed"
+  })
+}
+
+test "a refusal from before top-ups shows none, and can still be repeated" {
+  refusal: Sql = """
+    insert into usage_event (id, plan_id, member_id, bytes, roaming, meter_id, received_at, cycle,
+      outcome, reason, path, shortfalls)
+    values ('a', 1, 1, 8000, false, 1, now(), 2, 'refused', 'no_headroom', '[1]',
+      '[\{"quota_id":1,"name":"home","limit_bytes":9000,"used_bytes":1800}]')
+    """
+  with_upgraded_server(15, [old_rows, refusal], () => {
+    expect admin().get("/plans/1/events?id=a").json_at("items.0.shortfalls.0")
+      == `{"quota_id":1,"name":"home","limit_bytes":9000,"top_up_bytes":0,"used_bytes":1800}`
+    expect send(new_meter("North").client, "a", 1, 8000).body
+      == `{"outcome":"refused","reason":"no_headroom","is_repeat":true}`
+
+    plan = admin().get("/plans/1")
+    expect plan.int_at("quotas.0.top_up_bytes") == 0 and not plan.contains("next_limit_bytes")
+    expect plan.int_at("quotas.0.remaining_bytes") == 7200
   })
 }

@@ -9,7 +9,8 @@ import ./shape
 import ./totals
 
 // A petabyte at most, so that any JSON reader keeps it exact.
-pub type ByteCount = Int where 0 <= it <= 1_000_000_000_000_000
+pub const max_bytes = 1_000_000_000_000_000
+pub type ByteCount = Int where 0 <= it <= max_bytes
 pub type Name = Text where 1 <= it.char_count() <= 100
 
 // Filters name an allowance by this, so it has only one spelling.
@@ -30,6 +31,8 @@ pub data Quota is Row {
   name: Name? = none,
   member_id: Int? = none,
   limit_bytes: ByteCount,
+  // The sum of its live top-ups. It's kept here so that a charge needn't load them.
+  top_up_bytes: ByteCount = 0,
   used_bytes: ByteCount = 0,
   // The limit that's booked for the next cycle.
   next_limit_bytes: ByteCount? = none,
@@ -40,12 +43,14 @@ pub data Plan { cycle: Cycle, members: Map<Int, Member> = Map(), quotas: Map<Int
 // How a request names a quota. An operator's can name only a root, and a holder's never does.
 pub type Place = allowance(Allowance) | below_root(Int)
 
-pub fn Quota.remaining_bytes(self) -> Int { @limit_bytes - @used_bytes }
+pub fn Quota.remaining_bytes(self) -> Int { @limit_bytes + @top_up_bytes - @used_bytes }
 
 // ## Reading the tree
 
 pub fn Plan.is_within_limits(self) -> Bool {
-  every _, quota in @quotas { quota.used_bytes <= quota.limit_bytes }
+  every _, quota in @quotas {
+    quota.used_bytes <= quota.limit_bytes + quota.top_up_bytes <= max_bytes
+  }
 }
 
 // Whether every quota leads up to a root, through pools of its own allowance.
@@ -91,10 +96,12 @@ pub fn Plan.path_from(self, start: Int) -> List<Int>? {
 
 pub spec fn is_least_headroom(quotas: Map<Int, Quota>, path: [Int], bytes: Int) -> Bool {
   (every id in path {
-    quotas.get(id) is some(quota) and quota.used_bytes + bytes <= quota.limit_bytes
+    quotas.get(id) is some(quota)
+      and quota.used_bytes + bytes <= quota.limit_bytes + quota.top_up_bytes
   })
     and any id in path {
-      quotas.get(id) is some(quota) and quota.used_bytes + bytes == quota.limit_bytes
+      quotas.get(id) is some(quota)
+        and quota.used_bytes + bytes == quota.limit_bytes + quota.top_up_bytes
     }
 }
 
@@ -183,16 +190,17 @@ pub fn Plan.reset_if_due(edit self, now: Moment) {
   @cycle = @cycle.next(now)
   for _, edit quota in @quotas {
     quota.used_bytes = 0
+    quota.top_up_bytes = 0
     if quota.next_limit_bytes.take() is some(booked) { quota.limit_bytes = booked }
   }
 
   proof shape.bytes_are_ignored(old self, self)
 }
 
-// Its usage is cleared, and any booking becomes its limit and is gone.
+// Its usage is cleared, its top-ups end, and any booking becomes its limit and is gone.
 spec fn renewed(quota: Quota) -> Quota {
   limit_bytes = quota.next_limit_bytes else quota.limit_bytes
-  Quota { ..quota, limit_bytes, used_bytes: 0, next_limit_bytes: none }
+  Quota { ..quota, limit_bytes, top_up_bytes: 0, used_bytes: 0, next_limit_bytes: none }
 }
 
 // None cancels the booking, if there is one.
@@ -341,9 +349,17 @@ fn Plan.remove_if_empty(edit self, id: Int) {
 }
 
 fn Quota.set_limit(edit self, limit_bytes: ByteCount) {
-  if limit_bytes < @used_bytes {
+  @check_total(limit_bytes + @top_up_bytes)
+  @limit_bytes = limit_bytes
+}
+
+// Fails unless its limit and its top-ups may add up to this.
+fn Quota.check_total(self, bytes: Int) {
+  if bytes < @used_bytes {
     fail error.conflict("more than that has been used this cycle", code: "below_usage")
   }
 
-  @limit_bytes = limit_bytes
+  if bytes > max_bytes {
+    fail error.conflict("the limit and its top-ups would pass 10^15 bytes", code: "too_large")
+  }
 }

@@ -50,6 +50,16 @@ test "a limit can be lowered to what's been used, and no further" {
   expect plan.quotas[teens].remaining_bytes() == 0 == plan.quotas[household].remaining_bytes()
 }
 
+test "a limit and its top-ups together have to cover the usage, and stay within a petabyte" {
+  var plan = sample_plan()
+  plan.quotas[teens].top_up_bytes = 20
+  plan.quotas[teens].used_bytes = 70
+  expect plan.set_limit(teens, 49) fails error.Error { status: 409, .. }
+  expect plan.set_limit(teens, max_bytes - 19) fails error.Error { status: 409, .. }
+  plan.set_limit(teens, each(50, max_bytes - 20))
+  expect plan.is_within_limits()
+}
+
 test "a member has one cap in each allowance, and those go when the member does" {
   var plan = sample_plan()
   expect plan.add_cap(household, teen, 1) fails error.Error { status: 409, .. }
