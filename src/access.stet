@@ -12,6 +12,8 @@ import server/row
 import server/tables
 import server/verbs
 import ./database
+import ./topping
+import ./tree { Allowance, Place }
 
 // ## Callers
 
@@ -41,6 +43,17 @@ pub Operator is verbs.Caller<Text> {
   fn admit(take by: Staff<Text>, _given: (), edit _tx: verbs.NoDatabase) -> Operator {
     Operator { staff: by }
   }
+}
+
+// A quota, as named by someone who may set its limit. It may not exist.
+pub type Target { pub readonly plan_id: Int, pub readonly place: Place }
+
+pub fn Holder.quota(self, id: Int) -> Target {
+  Target { plan_id: @plan_id, place: :below_root(id) }
+}
+
+pub fn Operator.allowance(self, plan_id: Int, allowance: Allowance) -> Target {
+  Target { plan_id, place: :allowance(allowance) }
 }
 
 pub check Admin { pub readonly staff: Staff<Text> }
@@ -110,6 +123,15 @@ Events is tables.OfParent {
   outlives = ["member_id"]
 }
 
+pub type TopUps {}
+
+TopUps is tables.OfParent {
+  Parent = Plans
+  name = "top_up"
+  parent_column = "plan_id"
+  outlives = ["quota_id"]
+}
+
 // Staff see every plan, and a holder only their own.
 pub fn visible_plans(user: MaybeStaff<Text>) -> sql.Rows<Plans> {
   if user.staff is some(staff) { return Plans.whole().for_staff(staff).read_only() }
@@ -138,17 +160,17 @@ pub fn plans_for(operator: Operator) -> sql.Writable<Plans, sql.Everyone> {
 
 pub fn plans_for_job() -> owned.Whole<Plans, auth.MemberMarker> { Plans.whole() }
 
-data PlanId is sql.Row { id: Int }
+data RowId is sql.Row { id: Int }
 
 // Waits for the plan's row, and holds it until the transaction ends. Fails with 404 if there's
 // none.
 pub fn lock_plan(edit tx: Tx, id: Int) {
-  _ = error.found(tx.find_for_update<PlanId>(Plans.whole().shared(), id))
+  _ = error.found(tx.find_for_update<RowId>(Plans.whole().shared(), id))
 }
 
 // Fails with 404 if there's no such plan.
 pub fn events_of_plan(edit tx: Tx, staff: Staff<Text>, plan_id: Int) -> sql.Rows<Events> {
-  _ = error.found(tx.find<PlanId>(Plans.whole().for_staff(staff), plan_id))
+  _ = error.found(tx.find<RowId>(Plans.whole().for_staff(staff), plan_id))
   Events.whole(Plans.whole()).for_staff(staff).read_only().where("plan_id = {plan_id}")
 }
 
@@ -177,6 +199,15 @@ pub fn plan_for_event(edit tx: Tx, _: Meter, event_id: Str, member_id: Int) -> I
     select coalesce(
       (select plan_id from {events}), (select plan_id from {members}), (select plan_id from {removed}))
     """))
+}
+
+// Returns the id of the plan's top-up that has this reference, among those of the target's maker.
+pub fn top_up_with(edit tx: Tx, target: Target, reference: Str) -> Int? {
+  maker = topping.maker_at(target.place)
+  found: sql.Rows<RowId> = TopUps.whole(Plans.whole()).any_owner_read<RowId>(
+    "plan_id = {target.plan_id} and maker = {maker} and reference = {reference}"
+  )
+  tx.one<Int>("select id from {found}")
 }
 
 // ## Filters

@@ -8,6 +8,7 @@ import ./main { with_server }
 import ./meters { new_meter }
 import ./plans
 import ./saved_filters { filter_json, save_filter }
+import ./top_ups { top_up }
 
 with scenarios
 
@@ -34,6 +35,7 @@ fn set_up_family(name: Str) -> Customer {
   expect account.allow(operator, "spare", 1).status() == 200
   for handle in [account.quota(pool), account.allowance(operator, "spare")] {
     expect handle.book(7).status() == 204
+    expect top_up(handle, "top-up-of-{name}", 3).status() == 201
   }
 
   filter = save_filter(operator, 9, "false", none).int_at("id")
@@ -62,6 +64,7 @@ fn set_up_family(name: Str) -> Customer {
     never_changes: [
       ([account.holder], "select * from quota where parent_id is null"),
       ([account.holder], "select * from usage_event"),
+      ([account.holder], "select * from top_up where maker = 'operator'"),
     ],
   }
 }

@@ -176,5 +176,24 @@ pub Migrations is db.Schema {
         """,
     ).block_rollback(),
     db.step("validate_within_limit", "alter table quota validate constraint within_limit"),
+    // A top-up outlives its quota, so that has no key.
+    db.step(
+      "create_top_up",
+      """
+        create table top_up (
+          id bigserial primary key,
+          plan_id bigint not null references plan,
+          maker text not null,
+          reference text not null,
+          quota_id bigint not null,
+          allowance text not null,
+          name text not null,
+          bytes bigint not null check (bytes > 0),
+          cycle bigint not null,
+          created_at timestamptz not null,
+          constraint one_for_each_reference unique (plan_id, maker, reference),
+          unique (plan_id, id))
+        """,
+    ),
   ]
 }

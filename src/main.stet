@@ -25,11 +25,13 @@ import ./plans
 import ./resets
 import ./saved_filters
 import ./store
+import ./top_ups
 
 // Only these functions write to the app's tables. Keep the last three away from plans that exist.
 claim never uses Db.write except [
   store.edit_as_holder,
   store.edit_as_operator,
+  store.add_top_up,
   store.record_event,
   store.reset_if_due,
   plans.sell_plan,
@@ -49,6 +51,7 @@ fn add_routes(edit router: http.Router<Text>) {
   accounts.add_routes(edit router)
   plans.add_routes(edit router)
   arranging.add_routes(edit router)
+  top_ups.add_routes(edit router)
   balances.add_routes(edit router)
   saved_filters.add_routes(edit router)
   meters.add_routes(edit router)

@@ -3,13 +3,14 @@
 import error
 import server/db { Tx }
 import server/db_group
-import ./access { Holder, Meter, Operator }
+import ./access { Holder, Meter, Operator, Target }
 import ./charging { Arrival, Books, Event, Usage, Verdict }
 import ./counting { Rule }
 import ./cycles
 import ./database
 import ./saved_filters
 import ./shape
+import ./topping { Ledger, TopUp, TopUpBytes }
 import ./totals
 import ./tree { Plan }
 
@@ -29,6 +30,23 @@ pub fn edit_as_operator(
   change: pure fn(edit Plan) fails error.Error,
 ) -> Plan {
   update(edit tx, plan_id, change)
+}
+
+// Returns the top-up's id, what's now stored, and whether it's a repeat.
+pub fn add_top_up(
+  edit tx: Tx,
+  target: Target,
+  reference: Str,
+  bytes: TopUpBytes,
+) -> (Int, Ledger, Bool) {
+  now = begin(edit tx, target.plan_id)
+  first = access.top_up_with(edit tx, target, reference)
+  id = first else db_group.next_id(edit tx, "top_up (id)")
+  saved = update_ledger(edit tx, target.plan_id, id, now, ledger => {
+    ledger.add(target.place, reference, bytes, now)
+  })
+
+  (id, saved, first is not none)
 }
 
 // Returns the event's verdict, and whether it's a repeat.
@@ -59,7 +77,7 @@ pub fn reset_if_due(edit tx: Tx, plan_id: Int) {
 
 // ## The rules of each change
 
-// Every change first makes a reset that's due, so it doesn't matter if the job is late. These two
+// Every change first makes a reset that's due, so it doesn't matter if the job is late. These three
 // functions are all that happens to a plan between loading and saving it.
 fn reset_and_record(edit books: Books, usage: Usage, rules: [Rule], arrival: Arrival) -> Bool {
   claim if shape.is_sound((old books).plan) { shape.is_sound(books.plan) }
@@ -97,6 +115,15 @@ fn reset_and_record(edit books: Books, usage: Usage, rules: [Rule], arrival: Arr
   }
 
   is_repeat
+}
+
+fn reset_and_top_up(
+  edit ledger: Ledger,
+  now: Moment,
+  change: pure fn(edit Ledger) fails error.Error,
+) {
+  ledger.plan.reset_if_due(now)
+  change(edit ledger)
 }
 
 fn reset_and_rearrange(edit plan: Plan, now: Moment, change: pure fn(edit Plan) fails error.Error) {
@@ -165,6 +192,28 @@ fn update(edit tx: Tx, plan_id: Int, change: pure fn(edit Plan) fails error.Erro
   saved
 }
 
+// `now` is what `begin` returned. A plan may have any number of top-ups, so this loads just one.
+fn update_ledger(
+  edit tx: Tx,
+  plan_id: Int,
+  top_up_id: Int,
+  now: Moment,
+  change: pure fn(edit Ledger) fails error.Error,
+) -> Ledger {
+  (_, saved) = db_group.update_several(
+    edit tx,
+    Ledger { plan: unloaded() },
+    (ledger, groups) => {
+      groups.add(db_group.key(["{plan_id}"]), edit ledger.plan, plan_tables, is_valid)
+      key = db_group.key(["{plan_id}", "{top_up_id}"])
+      groups.add(key, edit ledger.top_up, top_up_tables, _ => true)
+    },
+    ledger => reset_and_top_up(edit ledger, now, change),
+  )
+
+  saved
+}
+
 // Returns the time. The reset job has locked the plan's row before it asks for the group's lock, so
 // every other change takes them in that order too, or the two could deadlock.
 fn begin(edit tx: Tx, plan_id: Int) -> Moment {
@@ -183,6 +232,11 @@ fn plan_tables(edit plan: Plan, edit tables: db_group.Tables) {
 
 fn event_tables(edit event: Event?, edit tables: db_group.Tables) {
   tables.row("usage_event (id)", edit event)
+}
+
+fn top_up_tables(edit top_up: TopUp?, edit tables: db_group.Tables) {
+  tables.row("top_up (plan_id, id)", edit top_up)
+  tables.lock_by(["plan_id"])
 }
 
 fn is_valid(plan: Plan) -> Bool { plan.is_within_limits() and plan.is_well_formed() }

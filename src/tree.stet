@@ -353,6 +353,11 @@ fn Quota.set_limit(edit self, limit_bytes: ByteCount) {
   @limit_bytes = limit_bytes
 }
 
+pub fn Quota.add_to_top_ups(edit self, bytes: Int) {
+  @check_total(@limit_bytes + @top_up_bytes + bytes)
+  @top_up_bytes += bytes
+}
+
 // Fails unless its limit and its top-ups may add up to this.
 fn Quota.check_total(self, bytes: Int) {
   if bytes < @used_bytes {

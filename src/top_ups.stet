@@ -1,0 +1,64 @@
+// The routes for top-ups. Operator staff top up the roots, and the holder all the rest.
+import json { Json }
+import server/db { Tx }
+import server/http { Response }
+import server/verbs { Verbs }
+import ./access { Holder, Operator, Target }
+import ./events { EventId }
+import ./store
+import ./topping { Status, TopUp, TopUpBytes }
+import ./tree { Allowance, Plan }
+
+pub fn add_routes(edit router: http.Router<Text>) {
+  // A top-up's reference is what makes a retry safe, and it never expires.
+  router.change("POST /plans/:plan/allowances/:allowance/top-ups", top_up_allowance, key: :ignored)
+  router.change("POST /plans/:plan/quotas/:id/top-ups", top_up_quota, key: :ignored)
+}
+
+data TopUpView is Json {
+  id: Int,
+  reference: Text,
+  quota_id: Int,
+  allowance: Text,
+  name: Text,
+  bytes: Int,
+  cycle: Int,
+  created_at: Moment,
+  status: Status,
+}
+
+fn view(id: Int, top_up: TopUp, plan: Plan) -> TopUpView {
+  TopUpView {
+    id,
+    reference: top_up.reference,
+    quota_id: top_up.quota_id,
+    allowance: top_up.allowance,
+    name: top_up.name,
+    bytes: top_up.bytes,
+    cycle: top_up.cycle,
+    created_at: top_up.created_at,
+    status: top_up.status(plan),
+  }
+}
+
+data NewTopUp is Json { reference: EventId, bytes: TopUpBytes }
+
+fn top_up_allowance(
+  operator: Operator,
+  edit tx: Tx,
+  plan: Int,
+  allowance: Allowance,
+  new: NewTopUp,
+) -> Response {
+  add(edit tx, operator.allowance(plan, allowance), new)
+}
+
+fn top_up_quota(holder: Holder, edit tx: Tx, id: Int, new: NewTopUp) -> Response {
+  add(edit tx, holder.quota(id), new)
+}
+
+fn add(edit tx: Tx, target: Target, new: NewTopUp) -> Response {
+  (id, saved, is_repeat) = store.add_top_up(edit tx, target, new.reference, new.bytes)
+  top_up = saved.top_up else panic("the top-up was just kept")
+  http.json(if is_repeat { 200 } else { 201 }, json.encode(view(id, top_up, saved.plan)))
+}

@@ -1,0 +1,115 @@
+import tasks
+import server/scenarios { Reply }
+import server/test_db
+import ./accounts { admin, new_staff }
+import ./arranging { Handle, new_account, wrong_handles }
+import ./balances { new_family }
+import ./events { send, with_family }
+import ./main { with_server }
+import ./resets { make_reset_due }
+
+with scenarios
+
+pub fn top_up(handle: Handle, reference: Str, bytes: Int) -> Reply {
+  body = json.object().put("reference", reference).put("bytes", bytes).finish()
+  handle.client.post("{handle.path}/top-ups", body)
+}
+
+test "only whoever sets a limit tops it up, and a refusal doesn't use up the reference" {
+  with_server(() => {
+    ann = new_account("ann")
+    root = ann.allow(admin(), "domestic", 100).int_at("id")
+    pool = ann.pool(root, "Teens", 50).int_at("id")
+    for (handle, status) in wrong_handles(ann, root, pool) {
+      expect top_up(handle, "a", 5).status() == status
+    }
+
+    long = "x".repeat(128)
+    slips: List<(Str, Int)> = [("a", 0), ("a", tree.max_bytes + 1), ("", 5), ("a b", 5), ("é", 5)]
+    for (reference, bytes) in slips {
+      expect top_up(ann.quota(pool), reference, bytes).status() == 400
+    }
+
+    expect top_up(ann.quota(pool), "{long}x", 5).status() == 400
+    expect top_up(ann.quota(pool), long, tree.max_bytes - 49).text_at("code") == "too_large"
+    expect test_db.rows("select id from top_up").is_empty()
+    expect top_up(ann.quota(pool), long, tree.max_bytes - 50).status() == 201
+    expect top_up(ann.quota(pool), long, tree.max_bytes - 50).status() == 200
+    expect top_up(ann.quota(pool), long, tree.max_bytes).text_at("code") == "reference_reused"
+    expect top_up(ann.quota(pool), "a", 1).text_at("code") == "too_large"
+  })
+}
+
+test "operators share a plan's references, and its holder and other plans have their own" {
+  with_family((family, _) => {
+    (account, olga) = (family.account, new_staff("olga", :operator))
+    first = top_up(account.allowance(admin(), "domestic"), "a", 5)
+    again = top_up(account.allowance(olga, "domestic"), "a", 5)
+    expect first.status() == 201 and again.status() == 200 and again.body == first.body
+    expect top_up(account.allowance(olga, "roaming"), "a", 5).text_at("code") == "reference_reused"
+    expect top_up(account.quota(family.teens), "a", 7).status() == 201
+    expect top_up(new_family("bo").account.allowance(olga, "domestic"), "a", 9).status() == 201
+    expect family.shown("top_up_bytes") == [5, 7, 0, 0, 0, 0, 0, 0]
+  })
+}
+
+test "an allowance that's sold again has none of its old top-ups, nor their references" {
+  with_server(() => {
+    (ann, operator) = (new_account("ann"), admin())
+    spare = ann.allowance(operator, "spare")
+    expect ann.allow(operator, "spare", 10).status() == 200
+    expect top_up(spare, "a", 5).status() == 201
+    expect operator.delete(spare.path).status() == 204
+    expect top_up(spare, "a", 5).status() == 404 and top_up(spare, "a", 6).status() == 404
+
+    expect ann.allow(operator, "spare", 10).status() == 200
+    expect top_up(spare, "a", 5).text_at("code") == "reference_reused"
+    expect ann.holder.get(ann.path()).int_at("quotas.0.top_up_bytes") == 0
+  })
+}
+
+test "a repeat shows the top-up as it now stands, even under an idempotency key" {
+  with_family((family, _) => {
+    plain = family.account.quota(family.teens)
+    keyed = Handle { ..plain, client: plain.client.with_header("idempotency-key", "k") }
+    expect top_up(keyed, "a", 5).text_at("status") == "live"
+    make_reset_due()
+    again = top_up(keyed, "a", 5)
+    expect again.status() == 200 and again.text_at("status") == "ended"
+  })
+}
+
+test "a top-up that's made once the reset is due belongs to the new cycle" {
+  with_family((family, meter) => {
+    cap = family.account.quota(family.tam_cap)
+    expect top_up(cap, "a", 15).int_at("cycle") == 1
+    expect send(meter, "e", family.tam, 55).text_at("outcome") == "charged"
+    make_reset_due()
+    expect top_up(cap, "b", 3).int_at("cycle") == 2
+    scenarios.wait(10s)
+    expect family.shown("top_up_bytes")[2] == 3 and family.shown("remaining_bytes")[2] == 43
+  })
+}
+
+test "a reference that's sent several times at once tops up one quota, once" {
+  with_family((family, _) => {
+    ids = [family.teens, family.elders, family.teens, family.elders]
+    simulate(only: [], () => {
+      statuses = tasks.map_index(4, i => top_up(family.account.quota(ids[i]), "a", 5).status())
+      expect statuses.sorted() == [200, 201, 409, 409]
+    })
+
+    expect family.shown("top_up_bytes").sum() == 5
+  })
+}
+
+test "whatever fails, a top-up that's sent again is added once" {
+  set_time_limit(5m)
+  with_family((family, _) => {
+    teens = family.account.quota(family.teens)
+    _ = simulate(() => top_up(teens, "a", 5))
+    expect top_up(teens, "a", 5).text_at("status") == "live"
+    expect family.shown("top_up_bytes") == [0, 5, 0, 0, 0, 0, 0, 0]
+    expect test_db.rows("select bytes from top_up") == [[some("5")]]
+  })
+}
