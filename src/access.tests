@@ -8,7 +8,7 @@ import ./main { with_server }
 import ./meters { new_meter }
 import ./plans
 import ./saved_filters { filter_json, save_filter }
-import ./top_ups { top_up }
+import ./top_ups { top_up, withdraw }
 
 with scenarios
 
@@ -35,6 +35,7 @@ fn set_up_family(name: Str) -> Customer {
   expect account.allow(operator, "spare", 1).status() == 200
   for handle in [account.quota(pool), account.allowance(operator, "spare")] {
     expect handle.book(7).status() == 204
+    expect withdraw(handle, top_up(handle, "mistake-of-{name}", 2).int_at("id")).status() == 204
     expect top_up(handle, "top-up-of-{name}", 3).status() == 201
   }
 

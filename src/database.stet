@@ -191,6 +191,7 @@ pub Migrations is db.Schema {
           bytes bigint not null check (bytes > 0),
           cycle bigint not null,
           created_at timestamptz not null,
+          is_withdrawn boolean not null,
           constraint one_for_each_reference unique (plan_id, maker, reference),
           unique (plan_id, id))
         """,

@@ -32,6 +32,7 @@ claim never uses Db.write except [
   store.edit_as_holder,
   store.edit_as_operator,
   store.add_top_up,
+  store.withdraw_top_up,
   store.record_event,
   store.reset_if_due,
   plans.sell_plan,

@@ -49,6 +49,11 @@ pub fn add_top_up(
   (id, saved, first is not none)
 }
 
+pub fn withdraw_top_up(edit tx: Tx, target: Target, id: Int) {
+  now = begin(edit tx, target.plan_id)
+  _ = update_ledger(edit tx, target.plan_id, id, now, ledger => ledger.withdraw(target.place))
+}
+
 // Returns the event's verdict, and whether it's a repeat.
 pub fn record_event(edit tx: Tx, meter: Meter, event_id: Str, usage: Usage) -> (Verdict, Bool) {
   plan_id = access.plan_for_event(edit tx, meter, event_id, usage.member_id)

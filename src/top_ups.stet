@@ -13,6 +13,12 @@ pub fn add_routes(edit router: http.Router<Text>) {
   // A top-up's reference is what makes a retry safe, and it never expires.
   router.change("POST /plans/:plan/allowances/:allowance/top-ups", top_up_allowance, key: :ignored)
   router.change("POST /plans/:plan/quotas/:id/top-ups", top_up_quota, key: :ignored)
+
+  router.change(
+    "DELETE /plans/:plan/allowances/:allowance/top-ups/:top_up",
+    withdraw_from_allowance,
+  )
+  router.change("DELETE /plans/:plan/quotas/:id/top-ups/:top_up", withdraw_from_quota)
 }
 
 data TopUpView is Json {
@@ -61,4 +67,18 @@ fn add(edit tx: Tx, target: Target, new: NewTopUp) -> Response {
   (id, saved, is_repeat) = store.add_top_up(edit tx, target, new.reference, new.bytes)
   top_up = saved.top_up else panic("the top-up was just kept")
   http.json(if is_repeat { 200 } else { 201 }, json.encode(view(id, top_up, saved.plan)))
+}
+
+fn withdraw_from_allowance(
+  operator: Operator,
+  edit tx: Tx,
+  plan: Int,
+  allowance: Allowance,
+  top_up: Int,
+) {
+  store.withdraw_top_up(edit tx, operator.allowance(plan, allowance), top_up)
+}
+
+fn withdraw_from_quota(holder: Holder, edit tx: Tx, id: Int, top_up: Int) {
+  store.withdraw_top_up(edit tx, holder.quota(id), top_up)
 }

@@ -4,7 +4,7 @@ import server/test_db
 import ./accounts { admin, new_staff }
 import ./arranging { Handle, new_account, wrong_handles }
 import ./balances { new_family }
-import ./events { send, with_family }
+import ./events { adds_up, send, with_family }
 import ./main { with_server }
 import ./resets { make_reset_due }
 
@@ -13,6 +13,10 @@ with scenarios
 pub fn top_up(handle: Handle, reference: Str, bytes: Int) -> Reply {
   body = json.object().put("reference", reference).put("bytes", bytes).finish()
   handle.client.post("{handle.path}/top-ups", body)
+}
+
+pub fn withdraw(handle: Handle, id: Int) -> Reply {
+  handle.client.delete("{handle.path}/top-ups/{id}")
 }
 
 test "only whoever sets a limit tops it up, and a refusal doesn't use up the reference" {
@@ -58,12 +62,13 @@ test "an allowance that's sold again has none of its old top-ups, nor their refe
     (ann, operator) = (new_account("ann"), admin())
     spare = ann.allowance(operator, "spare")
     expect ann.allow(operator, "spare", 10).status() == 200
-    expect top_up(spare, "a", 5).status() == 201
+    id = top_up(spare, "a", 5).int_at("id")
     expect operator.delete(spare.path).status() == 204
     expect top_up(spare, "a", 5).status() == 404 and top_up(spare, "a", 6).status() == 404
 
     expect ann.allow(operator, "spare", 10).status() == 200
     expect top_up(spare, "a", 5).text_at("code") == "reference_reused"
+    expect withdraw(spare, id).status() == 404
     expect ann.holder.get(ann.path()).int_at("quotas.0.top_up_bytes") == 0
   })
 }
@@ -82,9 +87,11 @@ test "a repeat shows the top-up as it now stands, even under an idempotency key"
 test "a top-up that's made once the reset is due belongs to the new cycle" {
   with_family((family, meter) => {
     cap = family.account.quota(family.tam_cap)
-    expect top_up(cap, "a", 15).int_at("cycle") == 1
+    earlier = top_up(cap, "a", 15)
+    expect earlier.int_at("cycle") == 1
     expect send(meter, "e", family.tam, 55).text_at("outcome") == "charged"
     make_reset_due()
+    expect withdraw(cap, earlier.int_at("id")).text_at("code") == "not_live"
     expect top_up(cap, "b", 3).int_at("cycle") == 2
     scenarios.wait(10s)
     expect family.shown("top_up_bytes")[2] == 3 and family.shown("remaining_bytes")[2] == 43
@@ -111,5 +118,60 @@ test "whatever fails, a top-up that's sent again is added once" {
     expect top_up(teens, "a", 5).text_at("status") == "live"
     expect family.shown("top_up_bytes") == [0, 5, 0, 0, 0, 0, 0, 0]
     expect test_db.rows("select bytes from top_up") == [[some("5")]]
+  })
+}
+
+test "a top-up is withdrawn only through its own quota, by whoever sets that limit" {
+  with_server(() => {
+    (ann, cy) = (new_account("ann"), new_account("cy"))
+    root = ann.allow(admin(), "domestic", 100).int_at("id")
+    pool = ann.pool(root, "Teens", 50).int_at("id")
+    (domestic, teens) = (ann.allowance(admin(), "domestic"), ann.quota(pool))
+    ids = [top_up(domestic, "a", 5).int_at("id"), top_up(teens, "a", 7).int_at("id")]
+    for (handle, status) in wrong_handles(ann, root, pool) {
+      for id in ids { expect withdraw(handle, id).status() == status }
+    }
+
+    expect cy.allow(admin(), "domestic", 100).status() == 200
+    expect withdraw(cy.allowance(admin(), "domestic"), ids[0]).status() == 404
+    expect withdraw(domestic, ids[1]).status() == 404 and withdraw(teens, ids[0]).status() == 404
+    for id in [-1, 0, 99] { expect withdraw(teens, id).status() == 404 }
+    expect withdraw(domestic, ids[0]).status() == 204 and withdraw(teens, ids[1]).status() == 204
+    expect withdraw(domestic, ids[1]).status() == 404  // and not `not_live`
+  })
+}
+
+test "a top-up can be withdrawn just when the rest cover what's been used" {
+  with_family((family, meter) => {
+    cap = family.account.quota(family.tam_cap)
+    (small, large) = (top_up(cap, "a", 5).int_at("id"), top_up(cap, "b", 6).int_at("id"))
+    expect send(meter, "e", family.tam, 46).text_at("outcome") == "charged"
+    expect withdraw(cap, large).text_at("code") == "below_usage"
+    expect withdraw(cap, small).status() == 204
+    expect withdraw(cap, small).text_at("code") == "not_live"
+    expect family.shown("top_up_bytes")[2] == 6 and family.shown("remaining_bytes")[2] == 0
+  })
+}
+
+test "of a charge, two withdrawals and a lower limit that race, only those that fit are made" {
+  with_family((family, meter) => {
+    cap = family.account.quota(family.tam_cap)
+    id = top_up(cap, "a", 10).int_at("id")
+    simulate(only: [], () => {
+      is_done = tasks.map_index(4, i => match i {
+        0 => send(meter, "e", family.tam, 45).text_at("outcome") == "charged"
+        1 => family.account.change(family.tam_cap, "limit_bytes", 34).status() == 204
+        else => withdraw(cap, id).status() == 204
+      })
+
+      shown = ["limit_bytes", "top_up_bytes", "used_bytes"].map(field => family.shown(field)[2])
+      if is_done[0] {
+        expect is_done == [true, false, false, false] and shown == [40, 10, 45]
+      } else {
+        expect is_done[1] and is_done[2] != is_done[3] and shown == [34, 0, 0]
+      }
+    })
+
+    expect adds_up()
   })
 }

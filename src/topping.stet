@@ -24,13 +24,15 @@ pub data TopUp is Row {
   bytes: TopUpBytes,
   cycle: Int,
   created_at: Moment,
+  is_withdrawn: Bool = false,
 }
 
-pub type Status = live | ended
+pub type Status = live | withdrawn | ended
 pub Status is Json
 
 // That a top-up has ended isn't stored, so a reset or a removal takes no longer for having many.
 pub fn TopUp.status(self, plan: Plan) -> Status {
+  if @is_withdrawn { return :withdrawn }
   if @cycle == plan.cycle.number and plan.quotas.has(@quota_id) { :live } else { :ended }
 }
 
@@ -64,4 +66,16 @@ pub fn Ledger.add(edit self, place: Place, reference: Str, bytes: TopUpBytes, no
     cycle: @plan.cycle.number,
     created_at: now,
   }
+}
+
+pub fn Ledger.withdraw(edit self, place: Place) {
+  id = @plan.id_at(place)
+  edit top_up = @top_up else fail error.not_found()
+  if top_up.quota_id != id { fail error.not_found() }
+  if top_up.status(@plan) is not :live {
+    fail error.conflict("that top-up has ended or been withdrawn", code: "not_live")
+  }
+
+  @plan.quotas[id].add_to_top_ups(-top_up.bytes)
+  top_up.is_withdrawn = true
 }

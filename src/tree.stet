@@ -353,6 +353,7 @@ fn Quota.set_limit(edit self, limit_bytes: ByteCount) {
   @limit_bytes = limit_bytes
 }
 
+// `bytes` is negative for a withdrawal.
 pub fn Quota.add_to_top_ups(edit self, bytes: Int) {
   @check_total(@limit_bytes + @top_up_bytes + bytes)
   @top_up_bytes += bytes
