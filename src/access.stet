@@ -154,6 +154,14 @@ pub fn visible_quotas(user: MaybeStaff<Text>) -> sql.Rows<Quotas> {
   Quotas.under(Plans.as_parents(user.caller.owner())).readable()
 }
 
+pub fn visible_top_ups(user: MaybeStaff<Text>) -> sql.Rows<TopUps> {
+  if user.staff is some(staff) {
+    return TopUps.whole(Plans.whole()).for_staff(staff).read_only()
+  }
+
+  TopUps.under(Plans.as_parents(user.caller.owner())).readable()
+}
+
 pub fn plans_for(operator: Operator) -> sql.Writable<Plans, sql.Everyone> {
   Plans.whole().for_staff(operator.staff)
 }

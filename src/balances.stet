@@ -44,7 +44,8 @@ data PlanRow is Row { id: Int, holder_id: Text, current: Cycle }
 data MemberRow is Row { id: Int, member: Member }
 data QuotaRow is Row { id: Int, quota: Quota }
 
-fn show_plan(user: MaybeStaff<Text>, edit tx: Tx, plan: Int) -> PlanView {
+// Returns a plan's holder, and the plan as it now stands. Fails with 404 if the user can't see it.
+pub fn read_plan(user: MaybeStaff<Text>, edit tx: Tx, plan: Int) -> (Text, Plan) {
   found = error.found(tx.find<PlanRow>(access.visible_plans(user), plan))
   members = tx.all<MemberRow>(
     "select * from {access.visible_members(user)} where plan_id = {plan} order by id"
@@ -60,9 +61,14 @@ fn show_plan(user: MaybeStaff<Text>, edit tx: Tx, plan: Int) -> PlanView {
   }
 
   loaded.reset_if_due(database.now(edit tx))  // as the next change will, if the job hasn't yet
+  (found.holder_id, loaded)
+}
+
+fn show_plan(user: MaybeStaff<Text>, edit tx: Tx, plan: Int) -> PlanView {
+  (holder_id, loaded) = read_plan(user, edit tx, plan)
   PlanView {
-    id: found.id,
-    holder_id: found.holder_id,
+    id: plan,
+    holder_id,
     billing_day: loaded.cycle.billing_day,
     cycle: loaded.cycle.number,
     resets_at: loaded.cycle.resets_at,

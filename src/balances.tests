@@ -1,10 +1,11 @@
 import server/scenarios { Reply, TestClient, anonymous }
 import server/two_worlds
 import ./accounts { admin, new_holder, new_staff }
-import ./arranging { Account, new_account }
+import ./arranging { Account, Handle, new_account }
 import ./events { save_usual_filters, send }
 import ./main { with_server }
 import ./meters { new_meter }
+import ./top_ups { top_up, withdraw, withdrawal_routes }
 
 with scenarios
 
@@ -94,19 +95,29 @@ test "another holder can't tell what a family uses, or what it has named and lim
     save_usual_filters()
     (ann, bo, meter) = (new_family("ann"), new_family("bo"), new_meter("North").client)
     cy = new_holder("cy").client
+    teens = ann.account.quota(ann.teens)
+    extra = top_up(teens, "a", 3).int_at("id")
     _ = worlds.secretly(
       owner: ann.account.holder,
       outsiders: [bo.account.holder, cy, anonymous()],
       () => {
         expect send(meter, "a", ann.tam, 5).text_at("outcome") == "charged"
         expect ann.account.change(ann.teens, "limit_bytes", 7).status() == 204
+        expect withdraw(teens, extra).status() == 204 and teens.book(9).status() == 204
         ann.account.holder.patch(ann.account.path("/members/{ann.tam}"), `{"name":"Tom"}`)
       },
     )
+
+    holder = bo.account.holder
+    for handle in [Handle { ..teens, client: holder }, bo.account.quota(bo.teens)] {
+      expect withdraw(handle, extra).status() == 404
+    }
+
+    expect withdraw(ann.account.allowance(holder, "domestic"), extra).status() == 403
 
     // The library can't make up a password, so it wouldn't try this route. The call ends its
     // caller's session, so Bo mustn't make it, or all that he tried next would get 401.
     change = `{"password":"password of cy","new_password":"something longer"}`
     expect cy.post("/password", change).status() == 200
-  })
+  }, except: withdrawal_routes)
 }

@@ -193,7 +193,8 @@ pub Migrations is db.Schema {
           created_at timestamptz not null,
           is_withdrawn boolean not null,
           constraint one_for_each_reference unique (plan_id, maker, reference),
-          unique (plan_id, id))
+          unique (plan_id, id));
+        create index top_up_by_cycle on top_up (plan_id, cycle, id)
         """,
     ),
   ]

@@ -6,6 +6,7 @@ import ./events { save_usual_filters, send, with_family }
 import ./main { with_server }
 import ./meters { new_meter }
 import ./resets { restart_at }
+import ./top_ups { top_up, withdraw, withdrawal_routes }
 
 with scenarios
 
@@ -107,5 +108,10 @@ test "a holder can't tell which app a member used, or where" {
       () => send(meter, "a", family.tam, 5, dating),
       () => send(meter, "a", family.tam, 5, homework),
     )
-  })
+
+    (account, cap) = (family.account, family.account.quota(family.tam_cap))
+    id = top_up(cap, "a", 5).int_at("id")
+    expect withdraw(account.allowance(account.holder, "domestic"), id).status() == 403
+    expect withdraw(cap, id).status() == 204
+  }, except: withdrawal_routes)
 }

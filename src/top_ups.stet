@@ -1,9 +1,12 @@
 // The routes for top-ups. Operator staff top up the roots, and the holder all the rest.
 import json { Json }
-import server/db { Tx }
-import server/http { Response }
+import sql { Row }
+import server/db { Page, Tx }
+import server/http { MaybeStaff, Response }
+import server/owned
 import server/verbs { Verbs }
 import ./access { Holder, Operator, Target }
+import ./balances
 import ./events { EventId }
 import ./store
 import ./topping { Status, TopUp, TopUpBytes }
@@ -19,6 +22,7 @@ pub fn add_routes(edit router: http.Router<Text>) {
     withdraw_from_allowance,
   )
   router.change("DELETE /plans/:plan/quotas/:id/top-ups/:top_up", withdraw_from_quota)
+  router.query("GET /plans/:plan/top-ups", list_top_ups)
 }
 
 data TopUpView is Json {
@@ -81,4 +85,22 @@ fn withdraw_from_allowance(
 
 fn withdraw_from_quota(holder: Holder, edit tx: Tx, id: Int, top_up: Int) {
   store.withdraw_top_up(edit tx, holder.quota(id), top_up)
+}
+
+data Wanted is http.Query { cycle: Int? = none }
+data TopUpRow is Row { id: Int, top_up: TopUp }
+
+// Newest first.
+fn list_top_ups(
+  user: MaybeStaff<Text>,
+  edit tx: Tx,
+  plan: Int,
+  wanted: Wanted,
+  paging: owned.Wanted<100>,
+) -> Page<TopUpView> {
+  (_, current) = balances.read_plan(user, edit tx, plan)
+  var top_ups = access.visible_top_ups(user).where("plan_id = {plan}")
+  if wanted.cycle is some(cycle) { top_ups = top_ups.where("cycle = {cycle}") }
+  page = tx.page<TopUpRow>(top_ups, "id desc", paging.page())
+  Page { items: page.items.map(row => view(row.id, row.top_up, current)), next: page.next }
 }

@@ -19,6 +19,17 @@ pub fn withdraw(handle: Handle, id: Int) -> Reply {
   handle.client.delete("{handle.path}/top-ups/{id}")
 }
 
+// `two_worlds` takes many minutes to guess ids that agree for these, so its scenes send them
+// instead.
+pub const withdrawal_routes: [Str] = [
+  "DELETE /plans/:plan/allowances/:allowance/top-ups/:top_up",
+  "DELETE /plans/:plan/quotas/:id/top-ups/:top_up",
+]
+
+pub fn listed(page: Reply) -> List<TopUpView> {
+  json.decode<List<TopUpView>>(page.json_at("items"))
+}
+
 test "only whoever sets a limit tops it up, and a refusal doesn't use up the reference" {
   with_server(() => {
     ann = new_account("ann")
@@ -173,5 +184,36 @@ test "of a charge, two withdrawals and a lower limit that race, only those that 
     })
 
     expect adds_up()
+  })
+}
+
+test "the holder and support page through one plan's top-ups, newest first, under their old names" {
+  with_family((family, _) => {
+    (account, other) = (family.account, new_family("bo"))
+    first = top_up(account.quota(family.tam_cap), "a", 5)
+    expect top_up(account.quota(family.teens), "b", 6).status() == 201
+    expect top_up(account.allowance(admin(), "roaming"), "c", 7).status() == 201
+    expect top_up(other.account.quota(other.teens), "d", 8).status() == 201
+    expect account.holder.patch(account.path("/members/{family.tam}"), `{"name":"Tom"}`).status()
+      == 204
+
+    path = account.path("/top-ups")
+    for client in [account.holder, new_staff("sam", :support)] {
+      page = client.get("{path}?limit=2")
+      expect listed(page).map(item => "{item.reference} {item.name} {item.allowance} {item.bytes}")
+        == ["c roaming roaming 7", "b teens domestic 6"]
+      expect client.get("{path}?after={page.text_at("next")}").json_at("items") == "[{first.body}]"
+      expect listed(client.get("{path}?cycle=2")).is_empty()
+      expect client.get("/plans/99/top-ups").status() == 404
+    }
+
+    expect first.text_at("name") == "Tam"
+      and first.text_at("created_at").starts_with("2027-03-01T09")
+    expect other.account.holder.get(path).status() == 404
+
+    // Removing a member removes their cap.
+    expect account.holder.delete(account.path("/members/{family.tam}")).status() == 204
+    expect listed(account.holder.get(path)).map(item => item.status.name)
+      == ["live", "live", "ended"]
   })
 }
