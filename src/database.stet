@@ -8,6 +8,7 @@ import server/jobs_sql
 import server/members_sql
 import server/row
 import server/session_sql
+import ./top_up_check
 import ./usage_check
 
 pub const accounts: members_sql.Accounts = members_sql.Accounts {}
@@ -197,5 +198,19 @@ pub Migrations is db.Schema {
         create index top_up_by_cycle on top_up (plan_id, cycle, id)
         """,
     ),
+    // Changing or losing a top-up would let its reference be used again.
+    db_rules.on_update(
+      "top_up_is_only_withdrawn",
+      "top_up",
+      """
+        new.is_withdrawn
+          and (new.plan_id, new.maker, new.reference, new.quota_id, new.bytes, new.cycle)
+            = (old.plan_id, old.maker, old.reference, old.quota_id, old.bytes, old.cycle)
+        """,
+    ),
+    db_rules.on_delete("top_up_is_kept", "top_up", "false"),
+    top_up_check.create_check,
+    top_up_check.check_quotas,
+    top_up_check.check_resets,
   ]
 }

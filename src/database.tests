@@ -8,6 +8,7 @@ import ./accounts { admin }
 import ./events { send, with_family }
 import ./main { with_upgraded_server }
 import ./meters { new_meter }
+import ./top_ups { top_up, withdraw }
 
 with scenarios
 
@@ -15,7 +16,7 @@ with scenarios
 fn stopped_by(statement: sql.Statement) -> Text? {
   with db.Pool = db.new_pool(), db.Db = test_db.of_scene() {
     db.transaction(tx => tx.execute(statement)) catch error.Error(e) {
-      return if e.cause is :constraint(name) {
+      return if e.cause is :constraint(name) | :duplicate(name) {
         name
       } else {
         e.reason.trim_prefix("it broke the rule ")
@@ -96,6 +97,52 @@ test "a charge that wouldn't add up gets a 500, so that the meter sends it again
     expect stopped_by("update charged_total set bytes = 5") is none
     expect send(meter, "b", family.tam, 5).body == `{"outcome":"charged","is_repeat":false}`
     expect family.used() == [10, 10, 10, 0, 0, 0, 0, 0]
+  })
+}
+
+// Keeps a copy of each top-up, under this reference.
+fn copy_of_top_up(reference: Str) -> sql.Statement {
+  """
+    insert into top_up (plan_id, maker, reference, quota_id, allowance, name, bytes, cycle,
+      created_at, is_withdrawn)
+    select plan_id, maker, {reference}, quota_id, allowance, name, bytes, cycle, created_at, false
+    from top_up
+    """
+}
+
+test "a quota's top-up bytes can't be saved unless they're the sum of its live top-ups" {
+  with_family((family, _) => {
+    expect top_up(family.account.quota(family.teens), "a", 5).status() == 201
+    expect stopped_by("update quota set top_up_bytes = 0") == "top_ups_add_up"
+    expect stopped_by("update quota set top_up_bytes = 5") == "top_ups_add_up"
+    expect stopped_by("update top_up set is_withdrawn = true") == "top_ups_add_up"
+    expect stopped_by(copy_of_top_up("b")) == "top_ups_add_up"
+    expect stopped_by("""
+      insert into quota (plan_id, allowance, name, limit_bytes, top_up_bytes, used_bytes)
+      values ({family.account.plan_id}, 'spare', 'spare', 9, 1, 0)
+      """)
+      == "top_ups_add_up"
+    expect stopped_by("update quota set used_bytes = 66 where id = {family.teens}")
+      == "within_limit"
+
+    kill()  // or the job would make the reset
+    expect stopped_by("update plan set resets_at = now()") is none
+    expect stopped_by("update plan set cycle = cycle + 1") == "top_ups_add_up"
+  })
+}
+
+test "a top-up's reference can't be freed or used twice, and a withdrawal can't be undone" {
+  with_family((family, _) => {
+    teens = family.account.quota(family.teens)
+    expect withdraw(teens, top_up(teens, "a", 5).int_at("id")).status() == 204
+    expect stopped_by(copy_of_top_up("a")) == "one_for_each_reference"
+    expect stopped_by("update top_up set reference = 'b'") == "top_up_is_only_withdrawn"
+    expect stopped_by("delete from top_up") == "top_up_is_kept"
+    expect stopped_by("""
+      with restored as (update top_up set is_withdrawn = false)
+      update quota set top_up_bytes = 5 where id = {family.teens}
+      """)
+      == "top_up_is_only_withdrawn"
   })
 }
 
