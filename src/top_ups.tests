@@ -26,9 +26,18 @@ pub const withdrawal_routes: [Str] = [
   "DELETE /plans/:plan/quotas/:id/top-ups/:top_up",
 ]
 
-pub fn listed(page: Reply) -> List<TopUpView> {
-  json.decode<List<TopUpView>>(page.json_at("items"))
+pub data Listed is Json {
+  id: Int,
+  reference: Text,
+  quota_id: Int,
+  allowance: Text,
+  name: Text,
+  bytes: Int,
+  cycle: Int,
+  status: Text,
 }
+
+pub fn listed(page: Reply) -> List<Listed> { json.decode<List<Listed>>(page.json_at("items")) }
 
 test "only whoever sets a limit tops it up, and a refusal doesn't use up the reference" {
   with_server(() => {
@@ -213,7 +222,6 @@ test "the holder and support page through one plan's top-ups, newest first, unde
 
     // Removing a member removes their cap.
     expect account.holder.delete(account.path("/members/{family.tam}")).status() == 204
-    expect listed(account.holder.get(path)).map(item => item.status.name)
-      == ["live", "live", "ended"]
+    expect listed(account.holder.get(path)).map(item => item.status) == ["live", "live", "ended"]
   })
 }
