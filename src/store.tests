@@ -1,5 +1,5 @@
-// Runs the server beside a plain model of SPEC.md. The model keeps no balances. It keeps a list of
-// accepted charges, and adds them up whenever it's asked.
+// Runs the server beside a plain model of SPEC.md. The model keeps no balances. It keeps lists of
+// accepted charges and of top-ups, and adds them up whenever it's asked.
 import json { Json }
 import random
 import server/scenarios { Reply, TestClient }
@@ -12,6 +12,7 @@ import ./main { with_server }
 import ./meters { new_meter }
 import ./resets { restart_at }
 import ./saved_filters { filter_json }
+import ./top_ups { listed, top_up, withdraw }
 import ./tree { Allowance, ByteCount }
 
 with scenarios
@@ -20,6 +21,7 @@ with scenarios
 
 data Level { allowance: Text, parent: Int?, member: Int? = none, limit: Int, booked: Int? = none }
 data Charge { bytes: Int, against: List<Int> }
+data Extra { id: Int, reference: Text, is_operators: Bool, level: Int, bytes: Int, status: Text }
 data Sent { member: Int, bytes: ByteCount, traits: Traits }
 
 table Condition | text: Str {
@@ -52,7 +54,7 @@ data Answer is Json {
   shortfalls: List<Short> = [],
 }
 
-data Short is Json { quota_id: Int, limit_bytes: Int, used_bytes: Int }
+data Short is Json { quota_id: Int, limit_bytes: Int, top_up_bytes: Int, used_bytes: Int }
 
 data Model {
   members: List<Int>,
@@ -60,6 +62,7 @@ data Model {
   levels: Map<Int, Level>,
   filters: List<Filter> = [],
   charges: List<Charge> = [],
+  top_ups: List<Extra> = [],
   answers: Map<Text, (Sent, Answer)> = Map(),
 }
 
@@ -86,7 +89,24 @@ fn Model.used(self, id: Int) -> Int {
   @charges.filter(charge => charge.against.has(id)).sum(charge => charge.bytes)
 }
 
-fn Model.remaining(self, id: Int) -> Int { @levels[id].limit - @used(id) }
+fn Model.topped_up(self, id: Int) -> Int {
+  @top_ups.filter(extra => extra.level == id and extra.status == "live").sum(extra => extra.bytes)
+}
+
+fn Model.remaining(self, id: Int) -> Int { @levels[id].limit + @topped_up(id) - @used(id) }
+fn Model.least_limit(self, id: Int) -> Int { @used(id) - @topped_up(id) }
+
+fn Model.end_top_ups(edit self, test: fn(Extra) -> Bool) {
+  for edit extra in @top_ups {
+    if extra.status == "live" and test(extra) { extra.status = "ended" }
+  }
+}
+
+fn Model.remove_levels(edit self, test: fn(Int, Level) -> Bool) {
+  ids = @levels.keys().filter(id => test(id, @levels[id]))
+  @levels.retain((id, _) => not ids.has(id))
+  @end_top_ups(extra => ids.has(extra.level))
+}
 
 fn Model.and_above(self, id: Int) -> List<Int> {
   [id] + @and_above(@levels[id].parent else return [id])
@@ -129,9 +149,13 @@ fn Model.charge(edit self, sent: Sent) -> Answer {
   refused = Answer { outcome: "refused", filter_id: first.id, allowance }
   cap = @cap(sent.member, allowance) else return Answer { ..refused, reason: "no_cap" }
   path = @and_above(cap)
-  shortfalls = path
-    .filter(id => @used(id) + sent.bytes > @levels[id].limit)
-    .map(id => Short { quota_id: id, limit_bytes: @levels[id].limit, used_bytes: @used(id) })
+  shortfalls = path.filter(id => sent.bytes > @remaining(id)).map(id => Short {
+    quota_id: id,
+    limit_bytes: @levels[id].limit,
+    top_up_bytes: @topped_up(id),
+    used_bytes: @used(id),
+  })
+
   if not shortfalls.is_empty() {
     return Answer { ..refused, reason: "no_headroom", path, shortfalls }
   }
@@ -142,6 +166,7 @@ fn Model.charge(edit self, sent: Sent) -> Answer {
 
 fn Model.reset(edit self) {
   @charges.clear()
+  @end_top_ups(_ => true)
   for _, edit level in @levels {
     level.limit = level.booked else level.limit
     level.booked = none
@@ -218,8 +243,8 @@ fn Run.send_again(edit self) {
 
 fn Run.change_limit(edit self) {
   id = @pick_level()
-  limit = @pick_limit(@model.used(id))
-  is_allowed = @model.is_below_root(id) and limit >= @model.used(id)
+  limit = @pick_limit(@model.least_limit(id))
+  is_allowed = @model.is_below_root(id) and limit >= @model.least_limit(id)
   if agrees(@account.change(id, "limit_bytes", limit), is_allowed) {
     @model.levels[id].limit = limit
   }
@@ -255,7 +280,7 @@ fn Run.remove_member(edit self) {
   if not agrees(reply, @model.members.has(id)) { return }
   @model.members.retain(member => member != id)
   @model.removed.push(id)
-  @model.levels.retain((_, level) => level.member != id)
+  @model.remove_levels((_, level) => level.member == id)
 }
 
 fn Run.add_pool(edit self) {
@@ -282,17 +307,17 @@ fn Run.remove_quota(edit self) {
   id = @pick_level()
   reply = @account.holder.delete(@account.path("/quotas/{id}"))
   if agrees(reply, @model.is_below_root(id) and @model.is_empty(id)) {
-    @model.levels.retain((other, _) => other != id)
+    @model.remove_levels((other, _) => other == id)
   }
 }
 
 fn Run.set_allowance(edit self) {
   allowance = @pick_allowance()
   root = @model.root(allowance)
-  used = root.map(id => @model.used(id)) else 0
-  limit = @pick_limit(used)
+  least = root.map(id => @model.least_limit(id)) else 0
+  limit = @pick_limit(least)
   reply = @account.allow(@operator, allowance, limit)
-  if not agrees(reply, limit >= used) { return }
+  if not agrees(reply, limit >= least) { return }
   new = Level { allowance, parent: none, limit }
   @model.levels.get_or_insert(root else reply.int_at("id"), new).limit = limit
 }
@@ -320,7 +345,60 @@ fn Run.remove_allowance(edit self) {
   allowance = @pick_allowance()
   reply = @operator.delete(@account.path("/allowances/{allowance}"))
   if agrees(reply, @model.root(allowance) is some(id) and @model.is_empty(id)) {
-    @model.levels.retain((_, level) => level.allowance != allowance)
+    @model.remove_levels((_, level) => level.allowance == allowance)
+  }
+}
+
+// There are few references and sizes, so that they often come again.
+fn Run.add_top_up(edit self) {
+  (handle, named) = @pick_handle()
+  (reference, bytes) = ("t{@rng.below(40)}", 10 + 10 * @rng.below(2))
+  reply = top_up(handle, reference, bytes)
+  level = named else {
+    expect reply.status() is 403 | 404
+    return
+  }
+
+  is_operators = not @model.is_below_root(level)
+  match @model.top_ups.first_where(
+    extra => extra.reference == reference and extra.is_operators == is_operators
+  ) {
+    some(first) if first.level == level and first.bytes == bytes => expect_repeat(reply, first)
+    some(_) => expect reply.text_at("code") == "reference_reused"
+    none => {
+      expect reply.status() == 201
+      id = reply.int_at("id")
+      @model.top_ups.push(Extra { id, reference, is_operators, level, bytes, status: "live" })
+    }
+  }
+}
+
+fn expect_repeat(reply: Reply, first: Extra) {
+  expect reply.status() == 200 and reply.int_at("id") == first.id
+  expect reply.text_at("status") == first.status
+}
+
+// Sends one of the latest top-ups again, and then tries to withdraw it.
+fn Run.repeat_and_withdraw(edit self) {
+  at = @model.top_ups.size - 1 - @rng.below(8)
+  extra = @model.top_ups.get(at) else return
+  level = @model.levels.get(extra.level) else return
+  handle = if extra.is_operators {
+    @account.allowance(@operator, level.allowance)
+  } else {
+    @account.quota(extra.level)
+  }
+
+  expect_repeat(top_up(handle, extra.reference, extra.bytes), extra)
+
+  reply = withdraw(handle, extra.id)
+  if extra.status != "live" {
+    expect reply.text_at("code") == "not_live"
+  } else if extra.bytes > @model.remaining(extra.level) {
+    expect reply.text_at("code") == "below_usage"
+  } else {
+    expect reply.status() == 204
+    @model.top_ups[at].status = "withdrawn"
   }
 }
 
@@ -404,7 +482,13 @@ fn Run.step(edit self) {
 // depend on them.
 fn Run.billing_step(edit self) {
   swap(edit @rng, edit @billing_rng)
-  if @rng.below(6) == 0 { @book_or_cancel() }
+  match @rng.below(12) {
+    0..=1 => @book_or_cancel()
+    2..=4 => @add_top_up()
+    5..=6 => @repeat_and_withdraw()
+    else => {}
+  }
+
   swap(edit @rng, edit @billing_rng)
 }
 
@@ -418,7 +502,14 @@ fn Run.compare_balances(self) {
     available = @model.and_above(id).map(level => @model.remaining(level)).sorted()[0]
     expect fields.map(field => shown.int_at("quotas.{at}.{field}"))
       == [id, @model.levels[id].limit, @model.used(id), @model.remaining(id), available]
+    expect shown.int_at("quotas.{at}.top_up_bytes") == @model.topped_up(id)
   }
+}
+
+fn Run.compare_top_ups(self) {
+  shown = listed(@account.holder.get(@account.path("/top-ups")))
+  expect shown.reversed().map(item => (item.id, item.quota_id, item.bytes, copy item.status))
+    == @model.top_ups.map(extra => (extra.id, extra.level, extra.bytes, copy extra.status))
 }
 
 data Listed is Json { id: Int, allowance: Allowance? }
@@ -457,6 +548,7 @@ test "the server agrees with a plain model, over three cycles of random use" {
         run.step()
         run.billing_step()
         run.compare_balances()
+        run.compare_top_ups()
         run.compare_filters()
       }
 
@@ -470,5 +562,8 @@ test "the server agrees with a plain model, over three cycles of random use" {
 
     // A run that charged little would show little.
     expect run.model.answers.count((_, answer) => answer.1.outcome == "charged") >= 15
+    for status in ["ended", "withdrawn"] {
+      expect run.model.top_ups.count(extra => extra.status == status) >= 5
+    }
   })
 }
