@@ -1,7 +1,8 @@
 #!/usr/bin/env python3
 # Runs two copies of the built server on one database: races charges between them, kills one,
-# sends the largest plan and filters that the limits allow, and races removals and admins. It needs
-# the program's path in PROGRAM, two free ports from PORT, and an empty database in DATABASE_URL.
+# sends the largest plan and filters that the limits allow, and races removals, top-ups and admins.
+# It needs the program's path in PROGRAM, two free ports from PORT, and an empty database in
+# DATABASE_URL.
 import http.client
 import json
 import os
@@ -61,13 +62,16 @@ class Plan:
     def used(self):
         return {quota["id"]: quota["used_bytes"] for quota in call(holder["token"], "GET", self.path)["quotas"]}
 
-    def events(self):
-        page = call(admin, "GET", f"{self.path}/events")
-        events = page["items"]
+    def listed(self, kind):
+        page = call(admin, "GET", f"{self.path}/{kind}")
+        items = page["items"]
         while page.get("next"):
-            page = call(admin, "GET", f"{self.path}/events?after={page['next']}")
-            events += page["items"]
-        return events
+            page = call(admin, "GET", f"{self.path}/{kind}?after={page['next']}")
+            items += page["items"]
+        return items
+
+    def events(self):
+        return self.listed("events")
 
 
 def send(event_id, member, size, port=PORTS[0], traits={"roaming": False}):
@@ -128,8 +132,33 @@ def race_removals():
     assert plan.used() == {plan.root: list(answers.values()).count("charged")}
 
 
+def race_top_ups():
+    """Sends each top-up to both servers, and then races its withdrawal with a charge that needs it."""
+    plan = Plan(0)
+    member = plan.add("members", name="Tam")
+    plan.add("caps", parent_id=plan.root, member_id=member, limit_bytes=1000)
+    path = f"{plan.path}/allowances/domestic/top-ups"
+    statuses = []
+    with ThreadPoolExecutor(2) as threads:
+        for turn in range(50):
+            new = {"reference": f"t{turn}", "bytes": 10}
+            replies = list(threads.map(lambda port: request(admin, "POST", path, new, port), PORTS))
+            assert sorted(status for status, _ in replies) == [200, 201] and replies[0][1] == replies[1][1]
+
+            charge = threads.submit(send, f"top-up-{turn}", member, 10, PORTS[turn % 2])
+            withdrawal = threads.submit(request, admin, "DELETE", f"{path}/{replies[0][1]['id']}", None, PORTS[1 - turn % 2])
+            result = (charge.result()["outcome"], withdrawal.result()[0])
+            assert result in [("charged", 409), ("refused", 204)], result
+            statuses.insert(0, "live" if result[0] == "charged" else "withdrawn")
+
+    assert [top_up["status"] for top_up in plan.listed("top-ups")] == statuses
+    root = call(admin, "GET", plan.path)["quotas"][0]
+    assert root["top_up_bytes"] == root["used_bytes"] == 10 * statuses.count("live")
+
+
 def largest():
-    """Charges through 200 levels, after 99 filters of 1,000 characters, and is refused by them all."""
+    """Charges through 200 levels, after 99 filters of 1,000 characters, and is refused by them all.
+    All but the root owe their headroom to a top-up, and have a booking."""
     name = "😀" * 100
     slow = ('app like "%😀%😀%😀%x" or ' * 60)[:1000].rsplit(" or ", 1)[0].ljust(1000)
     for _ in range(99):
@@ -141,6 +170,11 @@ def largest():
     for _ in range(198):
         parent = plan.add("pools", parent_id=parent, name=name, limit_bytes=MOST_BYTES)
     plan.add("caps", parent_id=parent, member_id=member, limit_bytes=MOST_BYTES)
+    for quota in list(plan.used())[1:]:
+        path, new = f"{plan.path}/quotas/{quota}", {"reference": str(quota).rjust(128, "x"), "bytes": MOST_BYTES}
+        call(holder["token"], "PATCH", path, {"limit_bytes": 0})
+        top_up = call(holder["token"], "POST", f"{path}/top-ups", new)
+        call(holder["token"], "PUT", f"{path}/next-limit", {"limit_bytes": MOST_BYTES})
 
     traits = {"roaming": False, "app": name, "category": name, "country": name}
     began = time.time()
@@ -150,6 +184,8 @@ def largest():
     for i in range(100):
         assert send(f"over-{i}", member, MOST_BYTES, traits=traits)["reason"] == "no_headroom"
     assert [len(event["shortfalls"]) for event in plan.events()] == [200] * 100 + [0]
+    assert request(holder["token"], "DELETE", f"{path}/top-ups/{top_up['id']}")[1]["code"] == "below_usage"
+    assert [(item["bytes"], item["name"]) for item in plan.listed("top-ups")] == [(MOST_BYTES, name)] * 199
 
 
 def race_dismissals():
@@ -183,6 +219,7 @@ try:
     call(admin, "POST", "/filters", {**everything, "allow_unsold": True})
     race_and_kill()
     race_removals()
+    race_top_ups()
     largest()
     race_dismissals()
 finally:
