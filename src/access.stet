@@ -49,6 +49,8 @@ pub Operator is verbs.Caller<Text> {
 pub type Target { pub readonly plan_id: Int, pub readonly place: Place }
 
 pub fn Holder.quota(self, id: Int) -> Target {
+  claim result.plan_id == @plan_id and result.place == :below_root(id)
+
   Target { plan_id: @plan_id, place: :below_root(id) }
 }
 

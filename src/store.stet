@@ -108,6 +108,10 @@ fn reset_and_record(edit books: Books, usage: Usage, rules: [Rule], arrival: Arr
     }
   }
 
+  claim every made: List<TopUp> {
+    if totals.top_ups_add_up((old books).plan, made) { totals.top_ups_add_up(books.plan, made) }
+  }
+
   books.plan.reset_if_due(arrival.received_at)
   spec reset = books.plan
   is_repeat = books.record(usage, rules, arrival)
@@ -127,6 +131,28 @@ fn reset_and_top_up(
   now: Moment,
   change: pure fn(edit Ledger) fails error.Error,
 ) {
+  claim if succeeds and shape.is_sound((old ledger).plan) { shape.is_sound(ledger.plan) }
+  claim if succeeds and (old ledger).plan.is_within_limits() { ledger.plan.is_within_limits() }
+  claim if succeeds { now < ledger.plan.cycle.resets_at }
+  claim if succeeds and now < (old ledger).plan.cycle.resets_at {
+    ledger.plan.cycle == (old ledger).plan.cycle
+  }
+
+  // The reset comes first, or it would end a top-up that has just been made.
+  claim if succeeds and (old ledger).top_up is none and ledger.top_up is some(top_up) {
+    top_up.cycle == ledger.plan.cycle.number
+  }
+
+  claim every kept: List<Event> {
+    if succeeds and totals.adds_up((old ledger).plan, kept) { totals.adds_up(ledger.plan, kept) }
+  }
+
+  claim every others: List<TopUp> {
+    if succeeds and totals.ledger_adds_up(old ledger, others) {
+      totals.ledger_adds_up(ledger, others)
+    }
+  }
+
   ledger.plan.reset_if_due(now)
   change(edit ledger)
 }
@@ -143,6 +169,14 @@ fn reset_and_rearrange(edit plan: Plan, now: Moment, change: pure fn(edit Plan) 
     }
   }
 
+  claim every made: List<TopUp> {
+    if succeeds
+        and totals.top_ups_add_up(old plan, made)
+        and totals.has_no_old_top_ups(old plan, plan, made) {
+      totals.top_ups_add_up(plan, made)
+    }
+  }
+
   plan.reset_if_due(now)
   rearrange(edit plan, change)
 }
@@ -154,6 +188,13 @@ fn rearrange(edit plan: Plan, change: pure fn(edit Plan) fails error.Error) {
   claim every id: Int {
     if succeeds and plan.quotas.get(id) is some(quota) {
       quota.used_bytes == ((old plan).quotas.get(id)?.used_bytes else 0)
+    }
+  }
+
+  // Nor is any top-up.
+  claim every id: Int {
+    if succeeds and plan.quotas.get(id) is some(quota) {
+      quota.top_up_bytes == ((old plan).quotas.get(id)?.top_up_bytes else 0)
     }
   }
 

@@ -1,6 +1,8 @@
-// What it means for a plan's usage to add up. Only claims use this, so `kept` can be all the events
-// that the plan has ever had, although the server never loads them.
+// What it means for a plan's usage and top-ups to add up. Only claims use this, so `kept` and
+// `made` can be all the events and top-ups that the plan has ever had, although the server never
+// loads them.
 import ./charging { Event }
+import ./topping { Ledger, TopUp }
 import ./tree { Plan }
 
 // Each quota's usage is the sum of this cycle's accepted charges against it. No event is from a
@@ -27,4 +29,37 @@ pub proof fn one_more(before: Plan, after: Plan, kept: [Event], event: Event) {
   require adds_up(before, kept), event.cycle == after.cycle.number
   require charging.is_applied(event.verdict, event.usage.bytes, before, after)
   claim adds_up(after, kept + [event])
+}
+
+// ## Top-ups
+
+// Each quota's `top_up_bytes` is the sum of its live top-ups. None is from a later cycle, or a
+// reset would bring it in.
+pub spec fn top_ups_add_up(plan: Plan, made: [TopUp]) -> Bool {
+  (every top_up in made { top_up.cycle <= plan.cycle.number }) and every id, quota in plan.quotas {
+    quota.top_up_bytes == made.sum(top_up => given_to(top_up, id, plan.cycle.number))
+  }
+}
+
+pub spec fn given_to(top_up: TopUp, id: Int, cycle: Int) -> Int {
+  if top_up.quota_id == id and top_up.cycle == cycle and not top_up.is_withdrawn {
+    top_up.bytes
+  } else {
+    0
+  }
+}
+
+// The same, where `others` are all the top-ups but the ledger's.
+pub spec fn ledger_adds_up(ledger: Ledger, others: [TopUp]) -> Bool {
+  match ledger.top_up {
+    some(top_up) => top_ups_add_up(ledger.plan, others + [top_up])
+    none => top_ups_add_up(ledger.plan, others)
+  }
+}
+
+// No top-up names a quota that has just been added.
+pub spec fn has_no_old_top_ups(before: Plan, after: Plan, made: [TopUp]) -> Bool {
+  every id, _ in after.quotas {
+    before.quotas.has(id) or every top_up in made { top_up.quota_id != id }
+  }
 }

@@ -6,6 +6,7 @@ import sql { Row }
 import ./charging { Event }
 import ./cycles { Cycle }
 import ./shape
+import ./topping { TopUp }
 import ./totals
 
 // A petabyte at most, so that any JSON reader keeps it exact.
@@ -150,7 +151,22 @@ pub fn Plan.root_of(self, allowance: Str) -> Int? {
   none
 }
 
+pub spec fn is_at(place: Place, id: Int, quota: Quota) -> Bool {
+  match place {
+    :allowance(allowance) => quota.parent_id is none and quota.allowance == allowance
+    :below_root(named) => quota.parent_id is not none and id == named
+  }
+}
+
 pub fn Plan.id_at(self, place: Place) -> Int {
+  claim if succeeds {
+    @quotas.get(result) is some(quota) and is_at(place, result, quota)
+  }
+
+  claim if fails {
+    every id, quota in @quotas { not is_at(place, id, quota) }
+  }
+
   match place {
     :allowance(allowance) => error.found(@root_of(allowance))
     :below_root(id) => {
@@ -186,6 +202,10 @@ pub fn Plan.reset_if_due(edit self, now: Moment) {
     if totals.adds_up(old self, kept) { totals.adds_up(self, kept) }
   }
 
+  claim every made: List<TopUp> {
+    if totals.top_ups_add_up(old self, made) { totals.top_ups_add_up(self, made) }
+  }
+
   if now < @cycle.resets_at { return }
   @cycle = @cycle.next(now)
   for _, edit quota in @quotas {
@@ -206,6 +226,16 @@ spec fn renewed(quota: Quota) -> Quota {
 // None cancels the booking, if there is one.
 pub fn Plan.book_limit(edit self, place: Place, limit_bytes: ByteCount?) {
   claim if shape.is_sound(old self) { shape.is_sound(self) }
+
+  // It sets that quota's booking, and changes nothing in this cycle.
+  claim @cycle == (old self).cycle
+  claim every id, was in old @quotas {
+    is_booked = succeeds and is_at(place, id, was)
+    if shape.is_sound(old self) {
+      @quotas.get(id)
+        == if is_booked { Quota { ..was, next_limit_bytes: limit_bytes } } else { was }
+    }
+  }
 
   id = @id_at(place)
   @quotas[id].next_limit_bytes = limit_bytes
