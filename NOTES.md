@@ -58,7 +58,6 @@ No question about the spec is open.
 - A top-up ignores an `idempotency-key`, since its reference does that job.
 - A top-up belongs to the cycle in which it gets its turn at the plan, however little of that is left.
 - Top-ups are kept for ever, and a plan may have any number. They don't slow its events.
-- A booking may be below this cycle's usage, and outlasts a change of today's limit.
 
 ### Events
 - An event id is unique to the network, so an event that's sent again through another meter is still

@@ -6,7 +6,8 @@ cap and every pool above it, or is refused whole. Usage is cleared on each plan'
 
 A plan has one tree for each *allowance* that it was sold, such as `domestic` or `roaming`. Operator
 staff set the root's limit, and the holder arranges the pools and caps below it. Pools and caps are
-both called *quotas*. NOTES.md has the finer rules.
+both called *quotas*. Whoever sets a quota's limit can also top it up for one cycle, or book another
+limit for the next. NOTES.md has the finer rules.
 
 ## Running it
 Build it with `stet build`, and give it a database on Postgres 14 or later. It makes its own tables,
@@ -18,8 +19,9 @@ The first start on a database from a build with no `charged_total` adds up its s
 takes about 25 s for each million. The earlier build can go on serving meanwhile. If stored usage
 doesn't match those events, it stops with "Migration step create_usage_check was rejected".
 
-Once the new build is serving, stop any that don't know `member_removed`, and don't go back to one.
-They answer 500 to a repeat of such an event, and to a list that has one.
+**Stop any older build before anyone tops up or books a limit.** It would refuse events that a top-up
+covers, answer 500 for a plan that has used one or is due to end one, and make a reset without its
+bookings. Once this build has migrated the database, an older one won't start on it.
 
 With no database at hand, leave out DATABASE_URL and run `kit/bin/with-database tmp/main`. Then, on
 an empty database:
@@ -56,7 +58,8 @@ api $admin GET '/plans/1/events?outcome=refused'
 ## Routes
 Send a session's token or a meter's key as a bearer token. The roles are `holder`, `support`,
 `operator` and `admin`, and each kind of staff may do what those before it may. A route that says
-"its holder" is for nobody else. Lists of plans, events and meters take `limit` and `after`.
+"its holder" is for nobody else. Lists of plans, events, top-ups and meters take `limit` and `after`.
+Q is `/plans/:plan/allowances/:name` for an operator, or `/plans/:plan/quotas/:id` for its holder.
 
 | Route | Who | Takes |
 |-|-|-|
@@ -73,6 +76,10 @@ Send a session's token or a meter's key as a bearer token. The roles are `holder
 | `POST /plans/:plan/pools` | its holder | `parent_id`, `name`, `limit_bytes` |
 | `POST /plans/:plan/caps` | its holder | `parent_id`, `member_id`, `limit_bytes` |
 | `PATCH`, `DELETE /plans/:plan/quotas/:id` | its holder | any of `parent_id`, `name` and `limit_bytes` for a PATCH |
+| `POST Q/top-ups` | operator, its holder | `bytes`, `reference` |
+| `DELETE Q/top-ups/:id` | operator, its holder | |
+| `GET /plans/:plan/top-ups` | its holder, support | `?cycle` |
+| `PUT`, `DELETE Q/next-limit` | operator, its holder | `limit_bytes` for a PUT |
 | `GET /plans/:plan/events` | support | `?outcome`, `?member_id`, `?id` |
 | `GET /filters`, `GET /meters` | support | |
 | `POST /filters`, `PUT /filters/:id` | operator | `name`, `priority`, `condition`, `effect`, `allowance`, `allow_unsold` |
@@ -97,17 +104,34 @@ Send a session's token or a meter's key as a bearer token. The roles are `holder
   tests the traits and `bytes`, as in `not roaming and category in ("music", "chat")`.
   If no plan has the allowance, saving the filter gets 409 `unknown_allowance`. To prepare a new
   product, send `"allow_unsold": true`, which skips that check for one request, and isn't saved.
-- **A plan** shows each quota's `remaining_bytes`, and its `available_bytes`, which is the least
-  that remains from there up to the root.
+- **A plan** shows each quota's `limit_bytes`, its `top_up_bytes`, the `remaining_bytes` of the two
+  together, and its `available_bytes`, which is the least that remains from there up to the root.
+- **A top-up** gives headroom to one quota. Its `status` is `live` until it's `withdrawn`, or has
+  `ended` with its cycle or its quota. A `reference` works once in a plan, for ever, and operators
+  share one set while the holder has another. A new one gets 201. Sent again with the same quota and
+  bytes it gets 200 and adds nothing, and otherwise 409 `reference_reused`. A limit and its top-ups
+  can't pass 10^15 together (409 `too_large`). A withdrawal gets 409 `not_live` unless the top-up is
+  live, and 409 `below_usage` if what's left wouldn't cover the usage.
+- **A booked limit** is shown as `next_limit_bytes`, and becomes the limit on the billing day. It may
+  be below this cycle's usage. It outlasts a change of today's limit, and a later booking replaces it.
 - **A kept event** has its filter, its `path` of quotas, and its `shortfalls`: each level that lacked
-  headroom, with its name, limit and usage at the time. A removed member's refusal has none of those.
+  headroom, with its name, limit, top-ups and usage at the time. A removed member's refusal has none
+  of those.
 
 ## What's proved, and what isn't
 **Proved** of the code that works on a plan once it's loaded, for every route:
 - A counted event adds its bytes to the member's cap and to every pool up to its own allowance's
   root, or changes nothing. It never touches another allowance. It's refused just when the member
   has no cap or some level lacks headroom.
-- No charge or rearrangement takes a quota past its limit.
+- No charge, rearrangement, withdrawal or reset leaves a quota used past its limit plus its top-ups,
+  and those two never pass 10^15 together.
+- After any run of changes, each quota's `top_up_bytes` is the sum of its top-ups from this cycle that
+  haven't been withdrawn. Just those have the status `live`.
+- A new top-up adds its bytes to the quota that was named, and a withdrawal takes a live one's bytes
+  from its own quota. Neither changes anything else in the plan.
+- Once the top-up that has a reference is found, sending that again adds nothing, and succeeds only
+  with the same quota and bytes.
+- A booking changes nothing in a quota but its `next_limit_bytes`, and no other quota.
 - An event that fails every counting filter changes no balance. A current member's event that passes
   a filter goes to the allowance of the first that it passes, if that names one.
 - A new event whose member is no longer on the plan is refused with `member_removed` and kept, with no
@@ -115,16 +139,16 @@ Send a session's token or a meter's key as a bearer token. The roles are `holder
 - The filters that judge an event are read after its plan has been locked.
 - Every event that gets an outcome is kept, and one whose id is already kept charges nothing.
 - A current member's refusal is kept with its reason, the filter that counted it, and just the levels
-  that lacked headroom, each with its name, limit and usage.
-- After any run of charges, rearrangements and resets, each quota's usage is the sum of this cycle's
-  accepted charges against it.
-- A reset clears all usage, never before the cycle's end, and keeps the billing day. A new cycle ends
-  at midnight UTC on the first billing date after it begins. A reset that's due comes before a charge.
+  that lacked headroom, each with its name, limit, top-ups and usage.
+- After any run of changes, each quota's usage is the sum of this cycle's accepted charges against it.
+- A reset clears all usage, ends all top-ups and turns each booking into the limit, never before the
+  cycle's end, and keeps the billing day. A new cycle ends at midnight UTC on the first billing date
+  after it begins. A reset that's due comes before a charge or a top-up.
 - Every change leaves one tree for each allowance, with no circles, in which a member has at most
   one cap. A quota never passes to another allowance or member.
-- A holder's edits never add, change or remove an allowance's root.
+- A holder's edits, top-ups, withdrawals and bookings never add, change or remove an allowance's root.
 - A cap's `available_bytes` is the largest charge that would be accepted, and a quota's
-  `remaining_bytes` is its limit less its usage.
+  `remaining_bytes` is its limit and top-ups less its usage.
 - An event's app, category and country change nothing in a plan but which allowance pays, if any.
 
 **Proved** of the routes that save filters and set roles:
@@ -135,26 +159,35 @@ Send a session's token or a meter's key as a bearer token. The roles are `holder
 
 **Where the proofs stop.** They take it as given that a plan is loaded as it was last saved, that
 only this server has changed its trees, and that the database never gives two quotas the same id.
-They also trust that the code around them locks the right plan, and passes in the right event and
-time. They say nothing of a call that panics, which saves nothing. They say what a rearrangement
-can't do, and not that it does what was asked.
+They also trust that the code around them locks the right plan, and passes in the right event,
+top-up and time. They say nothing of a call that panics, which saves nothing. They say what a
+rearrangement can't do, and not that it does what was asked. Nor do they say that a valid top-up,
+withdrawal or booking is accepted.
 
 **Checked at run time.** Before the server saves a change, it checks that no quota is over its limit
-and that each leads up to a root. Postgres checks these at every commit, whichever program makes it:
-- No quota is over its limit.
+plus its top-ups, and that each leads up to a root. Postgres checks these at every commit, whichever
+program makes it:
+- No quota is over its limit plus its top-ups.
+- Each quota's `top_up_bytes` is the sum of its live top-ups. A trigger keeps those sums in
+  `top_up_total`, and the check trusts that nobody edits that table.
+- No two top-ups in one set have the same reference. None is deleted, restored once it's withdrawn,
+  or given another reference, quota, size or cycle.
 - Each quota's usage is the sum of this cycle's accepted charges against it. A trigger keeps those
   sums from the events alone, in `charged_total`, and the check trusts that nobody edits that table.
 - No two events have the same id, and a kept event is never changed or deleted.
 - A plan's cycle only goes up by one, and only once its stored end has come.
 
 **Only tested:**
-- Locking, loading and saving, and finding the event that already has an id. Those tests race
-  requests and two real servers, and inject crashes and lost replies.
+- Locking, loading and saving, and finding the event that already has an id or the top-up that has a
+  reference. Those tests race requests and two real servers, and inject crashes and lost replies.
 - Finding a removed member's plan, even as they're being removed, and the 404 for an unknown member.
 - That an admin is always left. It rests on the library refusing a change whose caller has been
   lowered, and is tested with admins who lower each other at once, also through two real servers.
 - That a valid rearrangement is accepted and does what was asked, and that replies show what's stored.
-  A plain model is compared with the server as members, quotas, allowances and filters come and go.
+  A plain model is compared with the server as members, quotas, allowances, filters, top-ups and
+  bookings come and go.
+- Which refusal a top-up, a withdrawal or a booking gets, and that reads, withdrawals and bookings see
+  a reset that's due but not yet stored.
 - What a filter's condition means, the values that it's given, and the order of the filters.
 - That the job makes each reset on time, and that an event which is held up at midnight is dated in
   the cycle that pays for it.
