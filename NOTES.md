@@ -1,6 +1,12 @@
 # Notes
 
-No question about the spec is open.
+## Open question
+**May moving the billing day bring a reset forward?** The ticket puts the next reset on the new day,
+and allows any number of moves. If that meant the very next such day, a holder who moved it to
+tomorrow each day would get a month's data daily, which breaks rule 7. So a move never ends a cycle
+before it would have ended unmoved. If the reset is due on 15 January, a move to 10 on 7 January gets
+204 and resets on 10 February, and that family makes one allowance last 26 days longer. All of the
+ticket's cases are as written. An earlier reset would need the owner's rule, such as a part allowance.
 
 ## Rules that must always hold
 1. A charge is recorded against the member and every pool above them, or against none of them. It's
@@ -12,7 +18,8 @@ No question about the spec is open.
 5. An event id that's sent twice is charged once.
 6. A refused charge is kept, with what stopped it. No kept event is ever changed or deleted.
 7. A holder reaches only their own plans, and can't give themselves more data than they bought.
-   Nothing that they top up, withdraw or book changes an allowance.
+   Nothing that they top up, withdraw or book changes an allowance. However they move the billing
+   day, no cycle ends before it would have unmoved, and no calendar month has two billing dates.
 8. Only staff see events, since those say which apps a member used, and where.
 9. An event is judged by the filters, the tree and the cycle as they all are at one moment, and it's
    dated in the cycle that it counts in.
@@ -24,6 +31,8 @@ No question about the spec is open.
     `top_up_bytes` is always the sum of its live top-ups.
 15. A reset is one step: usage is cleared, top-ups end, and each booking becomes the limit and is
     gone. Once it's due, every request sees it and belongs to the new cycle, even if it isn't stored.
+16. A plan's next reset is always on the billing day that it shows.
+17. Moving the billing day changes no balance, and no other plan. It isn't a reset.
 
 ## Other rules
 ### Plans and cycles
@@ -41,7 +50,16 @@ No question about the spec is open.
 - A billing day that a month lacks falls on that month's last day. A plan's first cycle runs from
   its sale to the next billing day, with the full allowance. If several billing days pass while the
   service is down, there's one reset.
-- A plan's holder and billing day don't change, and a plan isn't closed. The spec asks for neither.
+- A plan's holder doesn't change, and a plan isn't closed. The spec asks for neither.
+- After a move, the cycle ends on the first of the new billing dates that's still to come, and isn't
+  before the end that the cycle began with. So moves don't add up, and until that end comes, moving
+  back undoes them. Today's date has already begun, so it's never the one.
+- A holder can keep putting a reset off by moving the day again. Top-ups then last longer, and
+  bookings wait, even an operator's.
+- The cycle after a move is a whole month by the new day. So a move from 31 to 28 in February keeps
+  the reset on 28 February, and the next is on 28 March.
+- A move belongs to the cycle in which it gets its turn at the plan, so it can't put off a reset
+  that's already due.
 - A pool or a cap may have a larger limit than the pool that holds it. The smaller one then decides.
 - A member has at most one cap in each allowance, and a quota moves only within its allowance.
 - A pool or an allowance has to be empty to be removed. Removing a member removes their caps.
