@@ -26,6 +26,7 @@ fn set_up_family(name: Str) -> Customer {
   pool = account.pool(family.household, "{name}'s pool", 5).int_at("id")
   expect account.cap(pool, spare, 5).status() == 201
   expect account.change(pool, "limit_bytes", 6).status() == 204
+  expect account.move_day(20).status() == 204
   expect send(new_meter("North").client, "event-of-{name}", family.tam, 5).status() == 200
 
   (operator, support) = (admin(), new_staff("support-for-{name}", :support))

@@ -22,6 +22,17 @@ pub fn Account.allow(self, seller: TestClient, allowance: Str, limit_bytes: Byte
   seller.put(@path("/allowances/{allowance}"), json.encode(NewLimit { limit_bytes }))
 }
 
+pub fn Account.move_day(self, billing_day: Int) -> Reply {
+  @holder.patch(@path(), json.object().put("billing_day", billing_day).finish())
+}
+
+// The plan's billing day, its cycle and the date of its next reset, as its holder sees them.
+pub fn Account.billing(self) -> (Int, Int, Text) {
+  plan = @holder.get(@path())
+  date = plan.text_at("resets_at").trim_suffix("T00:00:00.000Z")
+  (plan.int_at("billing_day"), plan.int_at("cycle"), date)
+}
+
 pub fn Account.member(self, name: Name) -> Int {
   @holder.post(@path("/members"), json.encode(Named { name })).int_at("id")
 }

@@ -5,7 +5,14 @@ import time { Date }
 pub type BillingDay = Int where 1 <= it <= 31
 
 // A plan's current cycle. `number` starts at 1, and goes up by one at each reset.
-pub data Cycle { billing_day: BillingDay, number: Int, resets_at: Moment }
+pub data Cycle {
+  billing_day: BillingDay,
+  number: Int,
+  resets_at: Moment,
+  // What `resets_at` was when the cycle began. It's none until the billing day is moved.
+  moved_from: Moment? = none,
+}
+
 pub Cycle is Row { number as "cycle" }
 
 pub fn first(billing_day: BillingDay, now: Moment) -> Cycle {
@@ -19,7 +26,17 @@ pub fn Cycle.next(self, now: Moment) -> Cycle {
   claim result.billing_day == @billing_day and result.number == @number + 1
   claim ends_next(result, now)
 
-  Cycle { ..self, number: @number + 1, resets_at: next_reset(@billing_day, now) }
+  Cycle { billing_day: @billing_day, number: @number + 1, resets_at: next_reset(@billing_day, now) }
+}
+
+// The cycle never ends before it would have unmoved, or a holder could get a fresh allowance every
+// day. That doesn't go by the latest `resets_at`, or each move back would add a month.
+pub fn Cycle.moved(self, billing_day: BillingDay, now: Moment) -> Cycle {
+  if billing_day == @billing_day { return self }
+
+  moved_from = @moved_from else @resets_at
+  resets_at = next_reset(billing_day, max(now, moved_from - 1us))
+  Cycle { billing_day, number: @number, resets_at, moved_from }
 }
 
 // Whether the cycle ends at the first midnight after `now` that begins one of its billing dates.

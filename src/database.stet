@@ -212,5 +212,9 @@ pub Migrations is db.Schema {
     top_up_check.create_check,
     top_up_check.check_quotas,
     top_up_check.check_resets,
+    // An older build's reset would leave this behind, and a move could then cut the new cycle
+    // short.
+    db.step("add_moved_from", "alter table plan add column moved_from timestamptz")
+      .block_rollback(),
   ]
 }

@@ -31,6 +31,7 @@ import ./top_ups
 claim never uses Db.write except [
   store.edit_as_holder,
   store.edit_as_operator,
+  store.move_billing_day,
   store.add_top_up,
   store.withdraw_top_up,
   store.record_event,

@@ -1,4 +1,4 @@
-// Operator staff sell plans, and holders and staff look at them.
+// Operator staff sell plans, holders and staff look at them, and a holder moves the billing day.
 import error
 import json { Json }
 import sql { Row }
@@ -7,13 +7,15 @@ import server/http { Created, MaybeStaff }
 import server/owned
 import server/row
 import server/verbs { Verbs }
-import ./access { Operator }
+import ./access { Holder, Operator }
 import ./cycles { BillingDay }
 import ./database
+import ./store
 
 pub fn add_routes(edit router: http.Router<Text>) {
   router.change("POST /plans", sell_plan)
   router.read("GET /plans", list_plans)
+  router.change("PATCH /plans/:plan", move_billing_day)
 }
 
 pub data Added is Json, Row { id: Int }
@@ -30,6 +32,12 @@ fn sell_plan(operator: Operator, edit tx: Tx, new: NewPlan) -> Created<Added> {
   }
 
   Created(row.required(added))
+}
+
+data NewDay is Json { billing_day: BillingDay }
+
+fn move_billing_day(holder: Holder, edit tx: Tx, new: NewDay) {
+  store.move_billing_day(edit tx, holder, new.billing_day)
 }
 
 data ListedPlan is Json, Row { id: Int, holder_id: Text, billing_day: BillingDay }

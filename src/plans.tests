@@ -1,5 +1,6 @@
 import server/scenarios { Reply, TestClient }
 import ./accounts { admin, new_holder, new_staff }
+import ./arranging { new_account }
 import ./main { with_server }
 
 with scenarios
@@ -28,5 +29,25 @@ test "staff list every plan, and a holder only their own" {
     expect support.get("/plans?holder_id={bo.id}").text_at("items.0.holder_id") == bo.id
     expect ann.client.get("/plans").int_at("items.size") == 1
     expect ann.client.get("/plans?holder_id={bo.id}").int_at("items.size") == 0
+  })
+}
+
+test "only its holder moves a plan's billing day, to a whole number from 1 to 31" {
+  with_server(() => {
+    ann = new_account("ann")
+    for day in ["0", "32", "-1", "20.5", `"21"`, "null", "true", "[20]"] {
+      expect ann.holder.patch(ann.path(), "\{\"billing_day\":{day}}").status() == 400
+    }
+
+    // As for a new member, the caller is refused before the body is read.
+    for body in [`{"billing_day":20}`, "\{}"] {
+      expect admin().patch(ann.path(), body).status() == 404
+      expect ann.holder.patch("/plans/99", body).status() == 404
+    }
+
+    expect ann.billing() == (15, 1, "2027-03-15")
+    expect ann.move_day(31).status() == 204 and ann.billing() == (31, 1, "2027-03-31")
+    expect ann.move_day(1).status() == 204 and ann.billing() == (1, 1, "2027-04-01")
+    expect ann.move_day(15).status() == 204 and ann.billing() == (15, 1, "2027-03-15")
   })
 }

@@ -6,7 +6,7 @@ import server/db_group
 import ./access { Holder, Meter, Operator, Target }
 import ./charging { Arrival, Books, Event, Usage, Verdict }
 import ./counting { Rule }
-import ./cycles
+import ./cycles { BillingDay }
 import ./database
 import ./saved_filters
 import ./shape
@@ -30,6 +30,14 @@ pub fn edit_as_operator(
   change: pure fn(edit Plan) fails error.Error,
 ) -> Plan {
   update(edit tx, plan_id, change)
+}
+
+pub fn move_billing_day(edit tx: Tx, holder: Holder, billing_day: BillingDay) {
+  now = begin(edit tx, holder.plan_id)
+  key = db_group.key(["{holder.plan_id}"])
+  _ = db_group.update(edit tx, key, unloaded(), plan_tables, is_valid, plan => {
+    reset_and_move_day(edit plan, billing_day, now)
+  })
 }
 
 // Returns the top-up's id, what's now stored, and whether it's a repeat.
@@ -82,7 +90,7 @@ pub fn reset_if_due(edit tx: Tx, plan_id: Int) {
 
 // ## The rules of each change
 
-// Every change first makes a reset that's due, so it doesn't matter if the job is late. These three
+// Every change first makes a reset that's due, so it doesn't matter if the job is late. These four
 // functions are all that happens to a plan between loading and saving it.
 fn reset_and_record(edit books: Books, usage: Usage, rules: [Rule], arrival: Arrival) -> Bool {
   claim if shape.is_sound((old books).plan) { shape.is_sound(books.plan) }
@@ -155,6 +163,11 @@ fn reset_and_top_up(
 
   ledger.plan.reset_if_due(now)
   change(edit ledger)
+}
+
+fn reset_and_move_day(edit plan: Plan, billing_day: BillingDay, now: Moment) {
+  plan.reset_if_due(now)
+  plan.cycle = plan.cycle.moved(billing_day, now)
 }
 
 fn reset_and_rearrange(edit plan: Plan, now: Moment, change: pure fn(edit Plan) fails error.Error) {
