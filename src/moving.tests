@@ -1,16 +1,102 @@
 // Moving a plan's billing day, through the server.
+import tasks
 import time
-import server/scenarios { TestClient, anonymous, move_clock }
+import server/scenarios { TestClient, anonymous, move_clock, wait }
 import ./accounts { admin, log_in_as, new_staff }
 import ./arranging { Account, new_account }
-import ./events { send }
+import ./events { adds_up, held_up, send, with_family }
 import ./main { with_server }
 import ./meters { new_meter }
-import ./resets { restart_at }
+import ./resets { lock_at, make_reset_due, restart_at, stored }
 import ./saved_filters { save_filter }
 import ./top_ups { top_up }
 
 with scenarios
+
+test "a holder who moves the day to tomorrow every day gets no more data for it" {
+  with_family((family, meter) => {
+    expect send(meter, "a", family.tam, 40).text_at("outcome") == "charged"
+    for today in 2..=14 {
+      restart_at("2027-03-{today.zero_pad(2)}T12:00:00Z")
+      expect send(meter, "e{today}", family.tam, 1).text_at("outcome") == "refused"
+      expect family.account.move_day(today + 1).status() == 204
+    }
+
+    expect family.account.billing() == (15, 1, "2027-03-15")
+  })
+}
+
+test "the job makes a moved reset on the new day, and none on the old one" {
+  with_family((family, meter) => {
+    _ = send(meter, "a", family.tam, 40)
+    expect family.account.move_day(10).status() == 204
+    for passed in ["2027-03-10", "2027-03-15"] {
+      restart_at("{passed}T00:00:00Z")
+      wait(5s)
+      expect stored() == ["1 2027-04-10 40"]
+    }
+
+    restart_at("2027-04-09T23:59:50Z")
+    wait(5s)
+    expect stored() == ["1 2027-04-10 40"]
+    wait(10s)
+    expect stored() == ["2 2027-05-10 0"]
+  })
+}
+
+test "a move can't put off a reset that's due, or cut short the cycle that it begins" {
+  with_family((family, meter) => {
+    _ = send(meter, "a", family.tam, 40)
+    make_reset_due()
+    expect stored() == ["1 2027-03-01 40"]  // so the job hasn't run yet
+    expect family.account.move_day(2).status() == 204
+    wait(10s)
+    expect stored() == ["2 2027-04-02 0"] and adds_up()
+  })
+}
+
+test "a move that's waiting at midnight belongs to the cycle in which it gets its turn" {
+  // It waits for its plan, or it has that and waits to load it.
+  (step, expected) = each((2, "2 2027-04-20 0"), (4, "1 2027-03-20 40"), (5, "1 2027-03-20 40"))
+  with_family((family, meter) => {
+    _ = send(meter, "a", family.tam, 40)
+    restart_at("2027-03-14T23:59:50Z")
+    wait((time.parse("2027-03-14T23:59:59Z") else panic("not a time")) - Clock.now())
+    expect held_up(lock_at(step), () => family.account.move_day(20), () => wait(3s)).status() == 204
+    wait(10s)
+    expect stored() == [expected] and adds_up()
+  })
+}
+
+test "when moves race each other and a charge, one day wins whole, and the charge stays" {
+  with_family((family, meter) => {
+    account = family.account
+    simulate(only: [], () => {
+      statuses = tasks.map_index(3, i => match i {
+        0 => account.move_day(10).status()
+        1 => account.move_day(20).status()
+        else => send(meter, "a", family.tam, 5).status()
+      })
+
+      expect statuses == [204, 204, 200]
+    })
+
+    billing = account.billing()
+    expect billing == (10, 1, "2027-04-10") or billing == (20, 1, "2027-03-20")
+    expect family.used() == [5, 5, 5, 0, 0, 0, 0, 0]
+  })
+}
+
+test "whatever fails, a move is saved whole or not at all" {
+  set_time_limit(5m)
+  with_family((family, _) => {
+    account = family.account
+    is_saved = simulate(() => account.move_day(10)).end is :status(204)
+    billing = account.billing()
+    expect billing == (10, 1, "2027-04-10") or (not is_saved and billing == (15, 1, "2027-03-15"))
+    expect account.move_day(15).status() == 204 and account.billing() == (15, 1, "2027-03-15")
+  })
+}
 
 // ## Two families over five months. Each function goes on from the one before.
 

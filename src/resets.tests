@@ -26,7 +26,7 @@ pub fn make_reset_due() {
 }
 
 // Each plan's cycle, next billing date and total usage of its allowances, as they're stored.
-fn stored() -> List<Text> {
+pub fn stored() -> List<Text> {
   test_db.rows("""
     select concat_ws(' ', cycle, (resets_at at time zone 'UTC')::date,
       (select sum(used_bytes) from quota where plan_id = plan.id and parent_id is null))
@@ -126,7 +126,7 @@ test "charges that race with the reset all count in the new cycle" {
 }
 
 // Each thing that an event waits for, in the order that it does.
-table lock_at(step: Int) -> sql.Statement {
+pub table lock_at(step: Int) -> sql.Statement {
   0    => "lock table st_key"
   1    => "lock table usage_event"
   2    => "select from plan for update"
