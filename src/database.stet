@@ -212,9 +212,14 @@ pub Migrations is db.Schema {
     top_up_check.create_check,
     top_up_check.check_quotas,
     top_up_check.check_resets,
-    // An older build's reset would leave this behind, and a move could then cut the new cycle
-    // short.
+    // An older build's reset would leave this behind, so that a move could cut the new cycle short.
     db.step("add_moved_from", "alter table plan add column moved_from timestamptz")
       .block_rollback(),
+    // This stops one that's still serving. A reset may be saved along with the new cycle's move.
+    db_rules.on_update(
+      "move_ends_with_cycle",
+      "plan",
+      "new.cycle = old.cycle or new.moved_from is null or new.moved_from > old.resets_at",
+    ),
   ]
 }

@@ -5,6 +5,7 @@ import sql
 import server/scenarios { kill, run_command }
 import server/test_db
 import ./accounts { admin }
+import ./arranging { Account }
 import ./events { send, with_family }
 import ./main { with_upgraded_server }
 import ./meters { new_meter }
@@ -49,6 +50,16 @@ test "a cycle can't end early, or go back to an earlier one" {
   with_family((_, _) => {
     expect stopped_by("update plan set cycle = cycle + 1") == "cycle_has_ended"
     expect stopped_by("update plan set cycle = cycle - 1") == "cycle_has_ended"
+  })
+}
+
+test "a new cycle can't begin with the last one's move" {
+  with_family((family, _) => {
+    expect family.account.move_day(20).status() == 204
+    kill()  // or the job would make the reset
+    expect stopped_by("update plan set resets_at = now(), moved_from = now()") is none
+    expect stopped_by("update plan set cycle = cycle + 1") == "move_ends_with_cycle"
+    expect stopped_by("update plan set cycle = cycle + 1, moved_from = null") is none
   })
 }
 
@@ -204,5 +215,16 @@ test "a refusal from before top-ups shows none, and can still be repeated" {
     plan = admin().get("/plans/1")
     expect plan.int_at("quotas.0.top_up_bytes") == 0 and not plan.contains("next_limit_bytes")
     expect plan.int_at("quotas.0.remaining_bytes") == 7200
+  })
+}
+
+test "a plan from before moves can be moved, but not to before the end that it had" {
+  with_upgraded_server(15, [old_rows], () => {
+    expect stopped_by("update plan set holder_id = (select id from st_member where name = 'admin')")
+      is none
+    account = Account { holder: admin(), plan_id: 1 }
+    expect account.billing() == (15, 2, "2027-03-15")
+    expect account.move_day(14).status() == 204 and account.billing() == (14, 2, "2027-04-14")
+    expect account.move_day(16).status() == 204 and account.billing() == (16, 2, "2027-03-16")
   })
 }
