@@ -2,6 +2,7 @@
 // accepted charges and of top-ups, and adds them up whenever it's asked.
 import json { Json }
 import random
+import time { Date }
 import server/scenarios { Reply, TestClient }
 import ./accounts { admin }
 import ./arranging { Account, Handle }
@@ -64,6 +65,11 @@ data Model {
   charges: List<Charge> = [],
   top_ups: List<Extra> = [],
   answers: Map<Text, (Sent, Answer)> = Map(),
+  billing_day: Int = 15,
+  cycle: Int = 1,
+  today: Date = Date { year: 2027, month: 3, day: 1 },
+  // The date that this cycle's data was bought to last until.
+  bought_until: Date = Date { year: 2027, month: 3, day: 15 },
 }
 
 fn model_of(family: Family) -> Model {
@@ -164,7 +170,21 @@ fn Model.charge(edit self, sent: Sent) -> Answer {
   Answer { outcome: "charged", filter_id: first.id, allowance, path }
 }
 
+fn day_after(date: Date) -> Date { date.plus_days(1) else panic("the calendar has ended") }
+
+fn Model.next_reset(self) -> Date {
+  var date = day_after(@today)
+  loop {
+    is_month_too_short = day_after(date).day == 1 and date.day < @billing_day
+    if date >= @bought_until and (date.day == @billing_day or is_month_too_short) { return date }
+    date = day_after(date)
+  }
+}
+
 fn Model.reset(edit self) {
+  @today = @next_reset()
+  @bought_until = @next_reset()
+  @cycle += 1
   @charges.clear()
   @end_top_ups(_ => true)
   for _, edit level in @levels {
@@ -402,6 +422,25 @@ fn Run.repeat_and_withdraw(edit self) {
   }
 }
 
+fn Run.move_day(edit self) {
+  day = @rng.below(33)
+  if agrees(@account.move_day(day), 1 <= day <= 31) { @model.billing_day = day }
+}
+
+fn Run.catch_up_with_model(edit self) {
+  restart_at("{@model.today}T00:00:00Z")
+  @account.holder = accounts.log_in_as("ann")  // A session lasts 30 days.
+  @operator = admin()
+}
+
+// Goes to a later day of this cycle, if it has one. That may be past the billing day it began with.
+fn Run.pass_days(edit self) {
+  days_left = @model.next_reset().day_number() - @model.today.day_number() - 1
+  if days_left == 0 { return }
+  for _ in 0..=@billing_rng.below(days_left) { @model.today = day_after(@model.today) }
+  @catch_up_with_model()
+}
+
 // There are few priorities, so that they often tie.
 fn Run.pick_filter(edit self) -> Filter {
   Filter {
@@ -486,6 +525,7 @@ fn Run.billing_step(edit self) {
     0..=1 => @book_or_cancel()
     2..=4 => @add_top_up()
     5..=6 => @repeat_and_withdraw()
+    7 => @move_day()
     else => {}
   }
 
@@ -493,6 +533,7 @@ fn Run.billing_step(edit self) {
 }
 
 fn Run.compare_balances(self) {
+  expect @account.billing() == (@model.billing_day, @model.cycle, "{@model.next_reset()}")
   shown = @account.holder.get(@account.path())
   expect shown.int_at("members.size") == @model.members.size
   expect shown.int_at("quotas.size") == @model.levels.size
@@ -542,9 +583,10 @@ test "the server agrees with a plain model, over three cycles of random use" {
       meter: new_meter("North").client,
     }
 
-    for billing_date in ["2027-03-15", "2027-04-15", "2027-05-15"] {
+    for _ in 0..3 {
       run.restore_filters()
-      for _ in 0..80 {
+      for turn in 0..80 {
+        if turn == 40 { run.pass_days() }
         run.step()
         run.billing_step()
         run.compare_balances()
@@ -552,10 +594,8 @@ test "the server agrees with a plain model, over three cycles of random use" {
         run.compare_filters()
       }
 
-      restart_at("{billing_date}T00:00:00Z")
       run.model.reset()
-      run.account.holder = accounts.log_in_as("ann")  // A session lasts 30 days.
-      run.operator = admin()
+      run.catch_up_with_model()
     }
 
     run.compare_history()
