@@ -1,14 +1,15 @@
 #!/usr/bin/env python3
 # Runs two copies of the built server on one database: races charges between them, kills one,
-# sends the largest plan and filters that the limits allow, and races removals, top-ups and admins.
-# It needs the program's path in PROGRAM, two free ports from PORT, and an empty database in
-# DATABASE_URL.
+# sends the largest plan and filters that the limits allow, and races removals, top-ups, moves of
+# the billing day and admins. It needs the program's path in PROGRAM, two free ports from PORT, and
+# an empty database in DATABASE_URL.
 import http.client
 import json
 import os
 import subprocess
 import time
 from concurrent.futures import ThreadPoolExecutor
+from datetime import date, timedelta
 
 PORTS = [int(os.environ["PORT"]), int(os.environ["PORT"]) + 1]
 PASSWORD = "a password for tests"
@@ -156,6 +157,30 @@ def race_top_ups():
     assert root["top_up_bytes"] == root["used_bytes"] == 10 * statuses.count("live")
 
 
+def race_moves():
+    """Moves the billing day through both servers, among charges, and then moves it back."""
+    plan = Plan(1000)
+    member = plan.add("members", name="Tam")
+    plan.add("caps", parent_id=plan.root, member_id=member, limit_bytes=1000)
+    sold = call(admin, "GET", plan.path)
+    first_end = date.fromisoformat(sold["resets_at"][:10])
+
+    def attempt(n):
+        call(holder["token"], "PATCH", plan.path, {"billing_day": 31 - n % 31}, PORTS[n % 2])
+        assert send(f"move-{n}", member, 1, PORTS[1 - n % 2])["outcome"] == "charged"
+        shown = call(admin, "GET", plan.path)
+        day, end = shown["billing_day"], date.fromisoformat(shown["resets_at"][:10])
+        assert end.day == day or (end.day < day and (end + timedelta(1)).day == 1), shown
+        assert shown["cycle"] == 1 and first_end <= end < first_end + timedelta(31), shown
+
+    with ThreadPoolExecutor(8) as threads:
+        list(threads.map(attempt, range(124)))
+
+    call(holder["token"], "PATCH", plan.path, {"billing_day": sold["billing_day"]})
+    assert call(admin, "GET", plan.path)["resets_at"] == sold["resets_at"]
+    assert list(plan.used().values()) == [124, 124]
+
+
 def largest():
     """Charges through 200 levels, after 99 filters of 1,000 characters, and is refused by them all.
     All but the root owe their headroom to a top-up, and have a booking."""
@@ -181,6 +206,10 @@ def largest():
     assert send("x" * 128, member, MOST_BYTES, traits=traits)["outcome"] == "charged"
     print(f"the largest charge took {time.time() - began:.3f} s")
     assert list(plan.used().values()) == [MOST_BYTES] * 200
+    quotas, began = call(admin, "GET", plan.path)["quotas"], time.time()
+    call(holder["token"], "PATCH", plan.path, {"billing_day": 31})
+    print(f"moving the largest plan's day took {time.time() - began:.3f} s")
+    assert call(admin, "GET", plan.path)["quotas"] == quotas
     for i in range(100):
         assert send(f"over-{i}", member, MOST_BYTES, traits=traits)["reason"] == "no_headroom"
     assert [len(event["shortfalls"]) for event in plan.events()] == [200] * 100 + [0]
@@ -220,6 +249,7 @@ try:
     race_and_kill()
     race_removals()
     race_top_ups()
+    race_moves()
     largest()
     race_dismissals()
 finally:
