@@ -15,8 +15,20 @@ pub data Cycle {
 
 pub Cycle is Row { number as "cycle" }
 
+// When the cycle would end if its billing day had never been moved.
+pub spec fn unmoved_end(cycle: Cycle) -> Moment { cycle.moved_from else cycle.resets_at }
+
+// The cycle ends as one of its billing dates begins, and no sooner than it would have unmoved.
+// src/store.stet proves that every change keeps this so.
+pub spec fn is_on_schedule(cycle: Cycle) -> Bool {
+  unmoved_end(cycle) <= cycle.resets_at and any date: Date {
+    is_billed_on(cycle.billing_day, date) and cycle.resets_at == date.start_of_day()
+  }
+}
+
 pub fn first(billing_day: BillingDay, now: Moment) -> Cycle {
   claim result.billing_day == billing_day and result.number == 1 and ends_next(result, now)
+  claim is_on_schedule(result) and unmoved_end(result) == result.resets_at
 
   Cycle { billing_day, number: 1, resets_at: next_reset(billing_day, now) }
 }
@@ -25,6 +37,18 @@ pub fn first(billing_day: BillingDay, now: Moment) -> Cycle {
 pub fn Cycle.next(self, now: Moment) -> Cycle {
   claim result.billing_day == @billing_day and result.number == @number + 1
   claim ends_next(result, now)
+  claim is_on_schedule(result) and unmoved_end(result) == result.resets_at
+
+  // However the new cycle is moved, it ends in a later month than this one did.
+  claim every ended: Date {
+    every ends: Date {
+      if is_on_schedule(self)
+          and ended.start_of_day() == @resets_at <= now
+          and unmoved_end(result) <= ends.start_of_day() {
+        ended.year * 12 + ended.month < ends.year * 12 + ends.month
+      }
+    }
+  }
 
   Cycle { billing_day: @billing_day, number: @number + 1, resets_at: next_reset(@billing_day, now) }
 }
@@ -32,6 +56,16 @@ pub fn Cycle.next(self, now: Moment) -> Cycle {
 // The cycle never ends before it would have unmoved, or a holder could get a fresh allowance every
 // day. That doesn't go by the latest `resets_at`, or each move back would add a month.
 pub fn Cycle.moved(self, billing_day: BillingDay, now: Moment) -> Cycle {
+  claim result.billing_day == billing_day and result.number == @number
+  claim unmoved_end(result) == unmoved_end(self)
+  claim if is_on_schedule(self) { is_on_schedule(result) }
+  claim if billing_day == @billing_day { result == self } else { ends_when_it_may(result, now) }
+
+  // Nor can moves pile up, and leave a family waiting for months.
+  claim if billing_day != @billing_day and now.ms() >= time.min_millis {
+    result.resets_at <= max(now, unmoved_end(self)) + 31 * 24h
+  }
+
   if billing_day == @billing_day { return self }
 
   moved_from = @moved_from else @resets_at
@@ -42,6 +76,16 @@ pub fn Cycle.moved(self, billing_day: BillingDay, now: Moment) -> Cycle {
 // Whether the cycle ends at the first midnight after `now` that begins one of its billing dates.
 pub spec fn ends_next(cycle: Cycle, now: Moment) -> Bool {
   is_next_reset(cycle.billing_day, now, cycle.resets_at)
+}
+
+// Whether it ends on the first billing date that's still to come and isn't before its unmoved end.
+pub spec fn ends_when_it_may(cycle: Cycle, now: Moment) -> Bool {
+  now < cycle.resets_at and is_on_schedule(cycle) and every date: Date {
+    at = date.start_of_day()
+    if now.ms() >= time.min_millis and now < at < cycle.resets_at and unmoved_end(cycle) <= at {
+      not is_billed_on(cycle.billing_day, date)
+    }
+  }
 }
 
 spec fn is_next_reset(billing_day: Int, now: Moment, at: Moment) -> Bool {

@@ -95,6 +95,7 @@ pub fn reset_if_due(edit tx: Tx, plan_id: Int) {
 fn reset_and_record(edit books: Books, usage: Usage, rules: [Rule], arrival: Arrival) -> Bool {
   claim if shape.is_sound((old books).plan) { shape.is_sound(books.plan) }
   claim if (old books).plan.is_within_limits() { books.plan.is_within_limits() }
+  claim if cycles.is_on_schedule((old books).plan.cycle) { cycles.is_on_schedule(books.plan.cycle) }
   claim if succeeds { arrival.received_at < books.plan.cycle.resets_at }
   claim if arrival.received_at < (old books).plan.cycle.resets_at {
     books.plan.cycle == (old books).plan.cycle
@@ -141,6 +142,10 @@ fn reset_and_top_up(
 ) {
   claim if succeeds and shape.is_sound((old ledger).plan) { shape.is_sound(ledger.plan) }
   claim if succeeds and (old ledger).plan.is_within_limits() { ledger.plan.is_within_limits() }
+  claim if succeeds and cycles.is_on_schedule((old ledger).plan.cycle) {
+    cycles.is_on_schedule(ledger.plan.cycle)
+  }
+
   claim if succeeds { now < ledger.plan.cycle.resets_at }
   claim if succeeds and now < (old ledger).plan.cycle.resets_at {
     ledger.plan.cycle == (old ledger).plan.cycle
@@ -166,6 +171,34 @@ fn reset_and_top_up(
 }
 
 fn reset_and_move_day(edit plan: Plan, billing_day: BillingDay, now: Moment) {
+  claim if shape.is_sound(old plan) { shape.is_sound(plan) }
+  claim if (old plan).is_within_limits() { plan.is_within_limits() }
+  claim if cycles.is_on_schedule((old plan).cycle) { cycles.is_on_schedule(plan.cycle) }
+  claim plan.cycle.billing_day == billing_day and now < plan.cycle.resets_at
+  claim if billing_day != (old plan).cycle.billing_day { cycles.ends_when_it_may(plan.cycle, now) }
+
+  // A move isn't a reset, and changes nothing but the billing day and the cycle's end.
+  claim if now < (old plan).cycle.resets_at {
+    identical(plan, Plan { ..old plan, cycle: plan.cycle })
+      and plan.cycle.number == (old plan).cycle.number
+      and cycles.unmoved_end(plan.cycle) == cycles.unmoved_end((old plan).cycle)
+      and (billing_day != (old plan).cycle.billing_day or plan.cycle == (old plan).cycle)
+  }
+
+  // A reset that's due comes first, and by the old day. Or a move could put it off, or follow it
+  // with another tomorrow.
+  claim if now >= (old plan).cycle.resets_at and (old plan).cycle.next(now) returns next {
+    plan.cycle.number == next.number and cycles.unmoved_end(plan.cycle) == next.resets_at
+  }
+
+  claim every kept: List<Event> {
+    if totals.adds_up(old plan, kept) { totals.adds_up(plan, kept) }
+  }
+
+  claim every made: List<TopUp> {
+    if totals.top_ups_add_up(old plan, made) { totals.top_ups_add_up(plan, made) }
+  }
+
   plan.reset_if_due(now)
   plan.cycle = plan.cycle.moved(billing_day, now)
 }
@@ -173,6 +206,10 @@ fn reset_and_move_day(edit plan: Plan, billing_day: BillingDay, now: Moment) {
 fn reset_and_rearrange(edit plan: Plan, now: Moment, change: pure fn(edit Plan) fails error.Error) {
   claim if succeeds and shape.is_sound(old plan) { shape.is_sound(plan) }
   claim if succeeds and (old plan).is_within_limits() { plan.is_within_limits() }
+  claim if succeeds and cycles.is_on_schedule((old plan).cycle) {
+    cycles.is_on_schedule(plan.cycle)
+  }
+
   claim if succeeds { now < plan.cycle.resets_at }
   claim if succeeds and now < (old plan).cycle.resets_at { plan.cycle == (old plan).cycle }
 

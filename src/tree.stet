@@ -193,6 +193,8 @@ pub fn Plan.reset_if_due(edit self, now: Moment) {
   // The billing day stays, and the new cycle runs until the next one.
   claim @cycle.billing_day == (old self).cycle.billing_day
   claim if now >= (old self).cycle.resets_at { cycles.ends_next(@cycle, now) }
+  claim if now >= (old self).cycle.resets_at { cycles.unmoved_end(@cycle) == @cycle.resets_at }
+  claim if cycles.is_on_schedule((old self).cycle) { cycles.is_on_schedule(@cycle) }
 
   // So a job that runs again, or races with a request, can't clear the new cycle's usage.
   claim now < @cycle.resets_at
