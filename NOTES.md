@@ -59,7 +59,8 @@ ticket's cases are as written. An earlier reset would need the owner's rule, suc
 - The cycle after a move is a whole month by the new day. So a move from 31 to 28 in February keeps
   the reset on 28 February, and the next is on 28 March.
 - A move belongs to the cycle in which it gets its turn at the plan, so it can't put off a reset
-  that's already due.
+  that's already due. If it's still being saved as midnight passes, a read in that moment shows the
+  reset that it then puts off. No change is made on that view.
 - A pool or a cap may have a larger limit than the pool that holds it. The smaller one then decides.
 - A member has at most one cap in each allowance, and a quota moves only within its allowance.
 - A pool or an allowance has to be empty to be removed. Removing a member removes their caps.

@@ -2,7 +2,8 @@
 
 An HTTP service on Postgres that charges data usage through a family plan's nested pools. Network
 meters post events, staff's filters decide which of them count, and each charge goes to the member's
-cap and every pool above it, or is refused whole. Usage is cleared on each plan's billing day.
+cap and every pool above it, or is refused whole. Usage is cleared on each plan's billing day,
+which its holder can move.
 
 A plan has one tree for each *allowance* that it was sold, such as `domestic` or `roaming`. Operator
 staff set the root's limit, and the holder arranges the pools and caps below it. Pools and caps are
@@ -22,6 +23,9 @@ doesn't match those events, it stops with "Migration step create_usage_check was
 **Stop any older build before anyone tops up or books a limit.** It would refuse events that a top-up
 covers, answer 500 for a plan that has used one or is due to end one, and make a reset without its
 bookings. Once this build has migrated the database, an older one won't start on it.
+
+A build from before billing days could be moved may go on serving, but Postgres refuses its reset of
+a moved plan. Its changes to that plan then get 500 until this build has made the reset.
 
 With no database at hand, leave out DATABASE_URL and run `kit/bin/with-database tmp/main`. Then, on
 an empty database:
@@ -71,6 +75,7 @@ Q is `/plans/:plan/allowances/:name` for an operator, or `/plans/:plan/quotas/:i
 | `POST /plans` | operator | `holder_id`, `billing_day` |
 | `PUT`, `DELETE /plans/:plan/allowances/:name` | operator | `limit_bytes` for a PUT |
 | `GET /plans`, `GET /plans/:plan` | its holder, support | `?holder_id` for the list |
+| `PATCH /plans/:plan` | its holder | `billing_day` |
 | `POST /plans/:plan/members` | its holder | `name` |
 | `PATCH`, `DELETE /plans/:plan/members/:id` | its holder | `name` for a PATCH |
 | `POST /plans/:plan/pools` | its holder | `parent_id`, `name`, `limit_bytes` |
@@ -106,6 +111,10 @@ Q is `/plans/:plan/allowances/:name` for an operator, or `/plans/:plan/quotas/:i
   product, send `"allow_unsold": true`, which skips that check for one request, and isn't saved.
 - **A plan** shows each quota's `limit_bytes`, its `top_up_bytes`, the `remaining_bytes` of the two
   together, and its `available_bytes`, which is the least that remains from there up to the root.
+- **Moving the billing day** makes this cycle end on the new day, and never sooner than it would have
+  unmoved. If the reset is due on 15 January, a move to 20 puts it on 20 January, and a move to 10 on
+  10 February. The longer cycle has no more data, so check `resets_at`. Moving back before 15 January
+  undoes it.
 - **A top-up** gives headroom to one quota. Its `status` is `live` until it's `withdrawn`, or has
   `ended` with its cycle or its quota. A `reference` works once in a plan, for ever, and operators
   share one set while the holder has another. A new one gets 201. Sent again with the same quota and
@@ -143,7 +152,14 @@ Q is `/plans/:plan/allowances/:name` for an operator, or `/plans/:plan/quotas/:i
 - After any run of changes, each quota's usage is the sum of this cycle's accepted charges against it.
 - A reset clears all usage, ends all top-ups and turns each booking into the limit, never before the
   cycle's end, and keeps the billing day. A new cycle ends at midnight UTC on the first billing date
-  after it begins. A reset that's due comes before a charge or a top-up.
+  after it begins, unless it's moved. A reset that's due comes before a charge, a top-up or a move of
+  the billing day.
+- After any run of changes, a plan's next reset is at midnight UTC on its billing day, or on the last
+  day of a month that lacks it. It's never before the end that the cycle began with, and each cycle
+  ends in a later calendar month than the one before.
+- A move sets the billing day, and ends the cycle on the first such date that's still to come and
+  isn't before the end that it began with. That's within 31 days of the later of those two times.
+  Unless a reset is due, it changes nothing else in the plan, and the same day changes nothing at all.
 - Every change leaves one tree for each allowance, with no circles, in which a member has at most
   one cap. A quota never passes to another allowance or member.
 - A holder's edits, top-ups, withdrawals and bookings never add, change or remove an allowance's root.
@@ -160,7 +176,7 @@ Q is `/plans/:plan/allowances/:name` for an operator, or `/plans/:plan/quotas/:i
 **Where the proofs stop.** They take it as given that a plan is loaded as it was last saved, that
 only this server has changed its trees, and that the database never gives two quotas the same id.
 They also trust that the code around them locks the right plan, and passes in the right event,
-top-up and time. They say nothing of a call that panics, which saves nothing. They say what a
+top-up, day and time. They say nothing of a call that panics, which saves nothing. They say what a
 rearrangement can't do, and not that it does what was asked. Nor do they say that a valid top-up,
 withdrawal or booking is accepted.
 
@@ -175,7 +191,8 @@ program makes it:
 - Each quota's usage is the sum of this cycle's accepted charges against it. A trigger keeps those
   sums from the events alone, in `charged_total`, and the check trusts that nobody edits that table.
 - No two events have the same id, and a kept event is never changed or deleted.
-- A plan's cycle only goes up by one, and only once its stored end has come.
+- A plan's cycle only goes up by one, and only once its stored end has come. A new cycle doesn't
+  keep the end that the last one was moved from.
 
 **Only tested:**
 - Locking, loading and saving, and finding the event that already has an id or the top-up that has a
@@ -185,7 +202,8 @@ program makes it:
   lowered, and is tested with admins who lower each other at once, also through two real servers.
 - That a valid rearrangement is accepted and does what was asked, and that replies show what's stored.
   A plain model is compared with the server as members, quotas, allowances, filters, top-ups and
-  bookings come and go.
+  bookings come and go, and the billing day moves.
+- That moving one plan's billing day leaves other plans alone.
 - Which refusal a top-up, a withdrawal or a booking gets, and that reads, withdrawals and bookings see
   a reset that's due but not yet stored.
 - What a filter's condition means, the values that it's given, and the order of the filters.
