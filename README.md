@@ -20,12 +20,12 @@ The first start on a database from a build with no `charged_total` adds up its s
 takes about 25 s for each million. The earlier build can go on serving meanwhile. If stored usage
 doesn't match those events, it stops with "Migration step create_usage_check was rejected".
 
-**Stop any older build before anyone tops up or books a limit.** It would refuse events that a top-up
-covers, answer 500 for a plan that has used one or is due to end one, and make a reset without its
-bookings. Once this build has migrated the database, an older one won't start on it.
+**Stop any build without top-ups before anyone tops up or books a limit.** It would refuse events that
+a top-up covers, answer 500 for a plan that has used one or is due to end one, and make a reset without
+its bookings. Once this build has migrated the database, an older one won't start on it.
 
-A build from before billing days could be moved may go on serving, but Postgres refuses its reset of
-a moved plan. Its changes to that plan then get 500 until this build has made the reset.
+A build that has top-ups but can't move a billing day may go on serving. Postgres refuses its reset
+of a moved plan, so its changes to that plan get 500 until this build has made the reset.
 
 With no database at hand, leave out DATABASE_URL and run `kit/bin/with-database tmp/main`. Then, on
 an empty database:
