@@ -128,57 +128,68 @@ Q is `/plans/:plan/allowances/:name` for an operator, or `/plans/:plan/quotas/:i
   of those.
 
 ## What's proved, and what isn't
-**Proved** of the code that works on a plan once it's loaded, for every route:
+These rules are **proved** of the code that changes a plan once it's loaded. Every change first makes
+any reset that's due, so "changes nothing" below means nothing apart from that reset.
+
+*Events*
 - A counted event adds its bytes to the member's cap and to every pool up to its own allowance's
   root, or changes nothing. It never touches another allowance. It's refused just when the member
   has no cap or some level lacks headroom.
-- No charge, rearrangement, withdrawal or reset leaves a quota used past its limit plus its top-ups,
-  and those two never pass 10^15 together.
-- After any run of changes, each quota's `top_up_bytes` is the sum of its top-ups from this cycle that
-  haven't been withdrawn. Just those have the status `live`.
-- A new top-up adds its bytes to the quota that was named, and a withdrawal takes a live one's bytes
-  from its own quota. Neither changes anything else in the plan.
-- Once the top-up that has a reference is found, sending that again adds nothing, and succeeds only
-  with the same quota and bytes.
-- A booking changes nothing in a quota but its `next_limit_bytes`, and no other quota.
-- An event that fails every counting filter changes no balance. A current member's event that passes
-  a filter goes to the allowance of the first that it passes, if that names one.
-- A new event whose member is no longer on the plan is refused with `member_removed` and kept, with no
-  filter, path or shortfalls. It changes no balance, and no other event gets that reason.
+- The first filter that a current member's event passes decides which allowance pays, or that none
+  does. An event that fails every counting filter changes no balance.
 - The filters that judge an event are read after its plan has been locked.
 - Every event that gets an outcome is kept, and one whose id is already kept charges nothing.
 - A current member's refusal is kept with its reason, the filter that counted it, and just the levels
   that lacked headroom, each with its name, limit, top-ups and usage.
-- After any run of changes, each quota's usage is the sum of this cycle's accepted charges against it.
-- A reset clears all usage, ends all top-ups and turns each booking into the limit, never before the
-  cycle's end, and keeps the billing day. A new cycle ends at midnight UTC on the first billing date
-  after it begins, unless it's moved. A reset that's due comes before a charge, a top-up or a move of
-  the billing day.
-- After any run of changes, a plan's next reset is at midnight UTC on its billing day, or on the last
-  day of a month that lacks it. It's never before the end that the cycle began with, and each cycle
-  ends in a later calendar month than the one before.
-- A move sets the billing day, and ends the cycle on the first such date that's still to come and
-  isn't before the end that it began with. That's within 31 days of the later of those two times.
-  Unless a reset is due, it changes nothing else in the plan, and the same day changes nothing at all.
-- Every change leaves one tree for each allowance, with no circles, in which a member has at most
-  one cap. A quota never passes to another allowance or member.
-- A holder's edits, top-ups, withdrawals and bookings never add, change or remove an allowance's root.
-- A cap's `available_bytes` is the largest charge that would be accepted, and a quota's
-  `remaining_bytes` is its limit and top-ups less its usage.
+- A removed member's new event is refused with `member_removed` and kept, with no filter, path or
+  shortfalls. It changes no balance, and no other event gets that reason.
 - An event's app, category and country change nothing in a plan but which allowance pays, if any.
 
-**Proved** of the routes that save filters and set roles:
-- A request to save a counting filter succeeds only if it has `allow_unsold`, or a lookup found a plan
-  with its allowance. The lookup itself is only tested.
-- No request sets its caller's own role. Making an admin, or using the permission that can reach one,
-  comes only after a password has been confirmed. The account library's own checks are only tested.
+*Balances and trees*
+- No quota is ever used past its limit plus its top-ups, and those two never pass 10^15 together.
+- Each quota's usage is always the sum of this cycle's accepted charges against it.
+- A cap's `available_bytes` is the largest charge that would be accepted, and a quota's
+  `remaining_bytes` is its limit and top-ups less its usage.
+- Each allowance is always one tree, with no circles, in which a member has at most one cap. A quota
+  never passes to another allowance or member.
+- A holder's edits, top-ups, withdrawals and bookings never add, change or remove an allowance's root.
 
-**Where the proofs stop.** They take it as given that a plan is loaded as it was last saved, that
-only this server has changed its trees, and that the database never gives two quotas the same id.
-They also trust that the code around them locks the right plan, and passes in the right event,
-top-up, day and time. They say nothing of a call that panics, which saves nothing. They say what a
-rearrangement can't do, and not that it does what was asked. Nor do they say that a valid top-up,
-withdrawal or booking is accepted.
+*Top-ups and bookings*
+- Each quota's `top_up_bytes` is always the sum of its top-ups from this cycle that haven't been
+  withdrawn. Just those have the status `live`.
+- A new top-up adds its bytes to the quota that was named, and a withdrawal takes a live one's bytes
+  from its own quota. Neither changes anything else in the plan.
+- Sending a reference again adds nothing, and succeeds only with the same quota and bytes. Finding the
+  earlier top-up is only tested.
+- A booking changes nothing in a quota but its `next_limit_bytes`, and no other quota.
+
+*Resets and the billing day*
+- A reset clears all usage, ends all top-ups, turns each booking into the limit, and keeps the billing
+  day. It never comes before the cycle's end.
+- A plan's next reset is always at midnight UTC on its billing day, or on the last day of a month that
+  lacks it. Unless the day is moved, it's the first such date after the cycle began.
+- However the day is moved, no cycle ends sooner than it would have unmoved, and no two cycles end in
+  the same calendar month.
+- A move puts the reset on the first of the new billing dates that's still to come and isn't sooner
+  than the unmoved reset. It changes nothing else, and sending the same day changes nothing at all.
+- After a move, the reset is at most 31 days past the unmoved one, or past the move if that's later.
+  This doesn't limit a cycle's length. A holder who keeps moving the day can put a reset off for
+  ever, and so keep an operator's top-up alive and their booking waiting.
+
+These are **proved** of the routes that save filters and set roles:
+- A counting filter is saved only if the request has `allow_unsold`, or a lookup found a plan with its
+  allowance. The lookup itself is only tested.
+- Nobody sets their own role, and nobody is made an admin until a password has been confirmed. It's
+  only tested that the password is the caller's, and that lowering an admin needs one too.
+
+**Where the proofs stop.**
+- They trust that each route locks the right plan and calls the proved code, with the right event,
+  quota, top-up, day and time.
+- They take it as given that a plan is sold with the right first reset and loaded as it was last
+  saved, that only this server has changed it, and that no two quotas ever get the same id.
+- They say what a rearrangement can't do, and not that it does what was asked. Nor do they say that a
+  valid top-up, withdrawal or booking is accepted.
+- They say nothing of a call that panics, which saves nothing.
 
 **Checked at run time.** Before the server saves a change, it checks that no quota is over its limit
 plus its top-ups, and that each leads up to a root. Postgres checks these at every commit, whichever
@@ -191,8 +202,8 @@ program makes it:
 - Each quota's usage is the sum of this cycle's accepted charges against it. A trigger keeps those
   sums from the events alone, in `charged_total`, and the check trusts that nobody edits that table.
 - No two events have the same id, and a kept event is never changed or deleted.
-- A plan's cycle only goes up by one, and only once its stored end has come. A new cycle doesn't
-  keep the end that the last one was moved from.
+- A plan's cycle only goes up by one, and only once its stored end has come. A move of the billing
+  day in one cycle can't be left behind to shorten the next.
 
 **Only tested:**
 - Locking, loading and saving, and finding the event that already has an id or the top-up that has a
