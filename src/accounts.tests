@@ -46,6 +46,31 @@ test "only an admin gives out roles, and only staff look accounts up" {
   })
 }
 
+test "staff find an account by its name, whatever that looks like, and in any case" {
+  names = [
+    ("ann@example.com", "ANN@EXAMPLE.COM"),
+    ("Sam+Plans@Example.com", "sam+plans@example.com"),
+    ("tam@", "TAM@"),
+    ("@tam", "@Tam"),
+    ("tam@home", "Tam@Home"),
+    ("zoë@müller.de", "ZOË@MÜLLER.DE"),
+    ("a/b@example.com", "A/B@example.com"),
+    ("Gus O'Neil & 100% co", "gus o'neil & 100% CO"),
+  ]
+
+  with_server(() => {
+    support = new_staff("sam", :support)
+    for (name, respelled) in names {
+      expect support.get("/accounts?name={name.percent_encode()}").status() == 404
+      id = new_holder(name).id
+      for spelling in [name, respelled] {
+        found = support.get("/accounts?name={spelling.percent_encode()}")
+        expect found.status() == 200 and found.text_at("id") == id
+      }
+    }
+  })
+}
+
 test "an admin is dismissed by another, who gives their password" {
   with_server(() => {
     (first, bea, sam) = (enter("/login", "admin"), new_holder("bea"), new_holder("sam"))
