@@ -95,6 +95,9 @@ Q is `/plans/:plan/allowances/:name` for an operator, or `/plans/:plan/quotas/:i
 | `POST /events` | a meter | `id`, `member_id`, `bytes`, `traits` |
 | `GET /healthz` | anyone | |
 
+- **Staff find any account** by its name, ignoring case. A name may be an email address, but **nobody
+  checks who owns that address.** Anyone could have signed up with it, so make sure that it's the right
+  person's account before you sell it a plan or give it a role. In `?name`, write a `+` as `%2B`.
 - **To dismiss someone,** give them the role `holder`. It applies from their next request, and a
   restart doesn't undo it, even if ADMIN_NAME names them. Making an admin or setting an admin's role
   gets 400 without your `password`, and 403 `bad_password` with a wrong one. Guesses are limited.

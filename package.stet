@@ -15,3 +15,6 @@ limits src/main.stet
 
   // This permission reaches any account, even the last admin's.
   only src/accounts may use members.allowed_by_app
+
+  // Nobody checks who owns an address that's used as a name, so only staff's lookup goes by one.
+  only src/accounts may use members_sql.any_by_name

@@ -50,8 +50,9 @@ fn change_password(caller: SignedIn<Text>, request: Request, form: NewPassword) 
 
 data ByName is http.Query { name: Text }
 
+// `by_name` would pass over a name that looks like an email address, since we never confirm one.
 fn find_account(_: Staff<Text>, wanted: ByName) -> Response {
-  error.found(members_sql.by_name(wanted.name)).to_response()
+  error.found(members_sql.any_by_name(wanted.name)).to_response()
 }
 
 // ## Roles

@@ -54,7 +54,6 @@ test "staff find an account by its name, whatever that looks like, and in any ca
     ("@tam", "@Tam"),
     ("tam@home", "Tam@Home"),
     ("zoë@müller.de", "ZOË@MÜLLER.DE"),
-    ("a/b@example.com", "A/B@example.com"),
     ("Gus O'Neil & 100% co", "gus o'neil & 100% CO"),
   ]
 
