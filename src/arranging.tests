@@ -22,8 +22,10 @@ pub fn Account.allow(self, seller: TestClient, allowance: Str, limit_bytes: Byte
   seller.put(@path("/allowances/{allowance}"), json.encode(NewLimit { limit_bytes }))
 }
 
-pub fn Account.move_day(self, billing_day: Int) -> Reply {
-  @holder.patch(@path(), json.object().put("billing_day", billing_day).finish())
+pub fn Account.move_day(self, billing_day: Int, allow_long_cycle: Bool? = none) -> Reply {
+  var body = json.object().put("billing_day", billing_day)
+  if allow_long_cycle is some(flag) { body = body.put("allow_long_cycle", flag) }
+  @holder.patch(@path(), body.finish())
 }
 
 // The plan's billing day, its cycle and the date of its next reset, as its holder sees them.

@@ -13,6 +13,29 @@ import ./top_ups { top_up }
 
 with scenarios
 
+test "a move that adds more than 14 days to a cycle has to say so, each time" {
+  with_server(() => {
+    ann = new_account("ann")
+    before = ann.holder.get(ann.path()).body
+    for refused in [ann.move_day(14), ann.move_day(14, allow_long_cycle: false)] {
+      expect refused.status() == 409 and refused.text_at("code") == "long_cycle"
+      expect refused.text_at("error").contains("2027-04-14")
+    }
+
+    expect ann.holder.get(ann.path()).body == before
+
+    // The days are counted from the unmoved end, so small moves can't creep past the check.
+    expect ann.move_day(29).status() == 204
+    expect ann.move_day(30).text_at("code") == "long_cycle"
+
+    expect ann.move_day(14, allow_long_cycle: true).status() == 204
+    expect ann.move_day(14).status() == 204
+    expect ann.move_day(13).text_at("code") == "long_cycle"
+    expect ann.billing() == (14, 1, "2027-04-14")
+    expect not ann.holder.get(ann.path()).contains("long")
+  })
+}
+
 test "a holder who moves the day to tomorrow every day gets no more data for it" {
   with_family((family, meter) => {
     expect send(meter, "a", family.tam, 40).text_at("outcome") == "charged"
