@@ -18,6 +18,10 @@ pub Cycle is Row { number as "cycle" }
 // When the cycle would end if its billing day had never been moved.
 pub spec fn unmoved_end(cycle: Cycle) -> Moment { cycle.moved_from else cycle.resets_at }
 
+pub spec fn is_late_by_at_most(cycle: Cycle, days: Int) -> Bool {
+  cycle.resets_at <= unmoved_end(cycle) + days * 24h
+}
+
 // The cycle ends as one of its billing dates begins, and no sooner than it would have unmoved.
 // src/store.stet proves that every change keeps this so.
 pub spec fn is_on_schedule(cycle: Cycle) -> Bool {

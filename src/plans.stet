@@ -34,10 +34,10 @@ fn sell_plan(operator: Operator, edit tx: Tx, new: NewPlan) -> Created<Added> {
   Created(row.required(added))
 }
 
-data NewDay is Json { billing_day: BillingDay }
+data NewDay is Json { billing_day: BillingDay, allow_long_cycle: Bool = false }
 
 fn move_billing_day(holder: Holder, edit tx: Tx, new: NewDay) {
-  store.move_billing_day(edit tx, holder, new.billing_day)
+  store.move_billing_day(edit tx, holder, new.billing_day, new.allow_long_cycle)
 }
 
 data ListedPlan is Json, Row { id: Int, holder_id: Text, billing_day: BillingDay }

@@ -32,11 +32,16 @@ pub fn edit_as_operator(
   update(edit tx, plan_id, change)
 }
 
-pub fn move_billing_day(edit tx: Tx, holder: Holder, billing_day: BillingDay) {
+pub fn move_billing_day(
+  edit tx: Tx,
+  holder: Holder,
+  billing_day: BillingDay,
+  allow_long_cycle: Bool,
+) {
   now = begin(edit tx, holder.plan_id)
   key = db_group.key(["{holder.plan_id}"])
   _ = db_group.update(edit tx, key, unloaded(), plan_tables, is_valid, plan => {
-    reset_and_move_day(edit plan, billing_day, now)
+    reset_and_move_day(edit plan, billing_day, allow_long_cycle, now)
   })
 }
 
@@ -101,6 +106,8 @@ fn reset_and_record(edit books: Books, usage: Usage, rules: [Rule], arrival: Arr
     books.plan.cycle == (old books).plan.cycle
   }
 
+  claim is_not_put_off((old books).plan, books.plan)
+
   // The reset comes first, or it would wipe the charge, and old usage could refuse the event.
   claim if (old books).event is none and books.event is some(event) {
     event.arrival == arrival and event.cycle == books.plan.cycle.number
@@ -151,6 +158,8 @@ fn reset_and_top_up(
     ledger.plan.cycle == (old ledger).plan.cycle
   }
 
+  claim if succeeds { is_not_put_off((old ledger).plan, ledger.plan) }
+
   // The reset comes first, or it would end a top-up that has just been made.
   claim if succeeds and (old ledger).top_up is none and ledger.top_up is some(top_up) {
     top_up.cycle == ledger.plan.cycle.number
@@ -170,12 +179,22 @@ fn reset_and_top_up(
   change(edit ledger)
 }
 
-fn reset_and_move_day(edit plan: Plan, billing_day: BillingDay, now: Moment) {
+fn reset_and_move_day(
+  edit plan: Plan,
+  billing_day: BillingDay,
+  allow_long_cycle: Bool,
+  now: Moment,
+) {
   claim if shape.is_sound(old plan) { shape.is_sound(plan) }
   claim if (old plan).is_within_limits() { plan.is_within_limits() }
   claim if cycles.is_on_schedule((old plan).cycle) { cycles.is_on_schedule(plan.cycle) }
   claim plan.cycle.billing_day == billing_day and now < plan.cycle.resets_at
   claim if billing_day != (old plan).cycle.billing_day { cycles.ends_when_it_may(plan.cycle, now) }
+
+  // A family's data never has to last over 14 days longer, unless they've said that it may.
+  claim if succeeds and plan.cycle != (old plan).cycle and not allow_long_cycle {
+    cycles.is_late_by_at_most(plan.cycle, days: 14)
+  }
 
   // A move isn't a reset, and changes nothing but the billing day and the cycle's end.
   claim if now < (old plan).cycle.resets_at {
@@ -212,6 +231,7 @@ fn reset_and_rearrange(edit plan: Plan, now: Moment, change: pure fn(edit Plan) 
 
   claim if succeeds { now < plan.cycle.resets_at }
   claim if succeeds and now < (old plan).cycle.resets_at { plan.cycle == (old plan).cycle }
+  claim if succeeds { is_not_put_off(old plan, plan) }
 
   claim every kept: List<Event> {
     if succeeds and totals.adds_up(old plan, kept) and totals.has_fresh_ids(old plan, plan, kept) {
@@ -270,6 +290,11 @@ fn keep_roots(edit plan: Plan, change: pure fn(edit Plan) fails error.Error) {
   }
 
   change(edit plan)
+}
+
+// Only a move puts a reset off. Any other change keeps the cycle, or begins one that ends on time.
+spec fn is_not_put_off(was: Plan, plan: Plan) -> Bool {
+  plan.cycle == was.cycle or cycles.is_late_by_at_most(plan.cycle, days: 0)
 }
 
 spec fn is_root(plan: Plan, id: Int) -> Bool {
