@@ -33,6 +33,7 @@ ticket's cases are as written. An earlier reset would need the owner's rule, suc
     gone. Once it's due, every request sees it and belongs to the new cycle, even if it isn't stored.
 16. A plan's next reset is always on the billing day that it shows.
 17. Moving the billing day changes no balance, and no other plan. It isn't a reset.
+18. No move makes a cycle end more than 14 days after its unmoved end, unless it says to.
 
 ## Other rules
 ### Plans and cycles
@@ -54,6 +55,8 @@ ticket's cases are as written. An earlier reset would need the owner's rule, suc
 - After a move, the cycle ends on the first of the new billing dates that's still to come, and isn't
   before the end that the cycle began with. So moves don't add up, and until that end comes, moving
   back undoes them. Today's date has already begun, so it's never the one.
+- A move's days are counted from the unmoved end, and not from the last move. So `allow_long_cycle` is
+  needed even to shorten a long cycle, if it would still end more than 14 days late.
 - A holder can keep putting a reset off by moving the day again. Top-ups then last longer, and
   bookings wait, even an operator's.
 - The cycle after a move is a whole month by the new day. So a move from 31 to 28 in February keeps

@@ -75,7 +75,7 @@ Q is `/plans/:plan/allowances/:name` for an operator, or `/plans/:plan/quotas/:i
 | `POST /plans` | operator | `holder_id`, `billing_day` |
 | `PUT`, `DELETE /plans/:plan/allowances/:name` | operator | `limit_bytes` for a PUT |
 | `GET /plans`, `GET /plans/:plan` | its holder, support | `?holder_id` for the list |
-| `PATCH /plans/:plan` | its holder | `billing_day` |
+| `PATCH /plans/:plan` | its holder | `billing_day`, `allow_long_cycle` |
 | `POST /plans/:plan/members` | its holder | `name` |
 | `PATCH`, `DELETE /plans/:plan/members/:id` | its holder | `name` for a PATCH |
 | `POST /plans/:plan/pools` | its holder | `parent_id`, `name`, `limit_bytes` |
@@ -116,8 +116,10 @@ Q is `/plans/:plan/allowances/:name` for an operator, or `/plans/:plan/quotas/:i
   together, and its `available_bytes`, which is the least that remains from there up to the root.
 - **Moving the billing day** makes this cycle end on the new day, and never sooner than it would have
   unmoved. If the reset is due on 15 January, a move to 20 puts it on 20 January, and a move to 10 on
-  10 February. The longer cycle has no more data, so check `resets_at`. Moving back before 15 January
-  undoes it.
+  10 February. Moving back before 15 January undoes it. The longer cycle has no more data, so a move
+  that would end it more than 14 days after its unmoved end gets 409 `long_cycle`, with the date in
+  the message. Send `"allow_long_cycle": true` to skip that check for one request. It isn't saved.
+  Sending the day that the plan already has always gets 204.
 - **A top-up** gives headroom to one quota. Its `status` is `live` until it's `withdrawn`, or has
   `ended` with its cycle or its quota. A `reference` works once in a plan, for ever, and operators
   share one set while the holder has another. A new one gets 201. Sent again with the same quota and

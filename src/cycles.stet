@@ -1,4 +1,5 @@
 // When a plan's billing cycle ends. Days begin at midnight UTC.
+import error
 import sql { Row }
 import time { Date }
 
@@ -57,9 +58,39 @@ pub fn Cycle.next(self, now: Moment) -> Cycle {
   Cycle { billing_day: @billing_day, number: @number + 1, resets_at: next_reset(@billing_day, now) }
 }
 
+// A longer cycle has no more data, so a move that adds much to it fails with 409 unless it's meant.
+pub fn Cycle.move_day(edit self, billing_day: BillingDay, allow_long_cycle: Bool, now: Moment) {
+  claim if (old self).moved(billing_day, now) returns moved {
+    if billing_day == old @billing_day or allow_long_cycle or is_late_by_at_most(moved, days: 14) {
+      succeeds and self == moved
+    } else {
+      fails and self == old self
+    }
+  }
+
+  if billing_day == @billing_day { return }
+
+  moved = @moved(billing_day, now)
+  delay = moved.resets_at - (@moved_from else @resets_at)
+  if delay > 14 * 24h and not allow_long_cycle {
+    fail error.conflict(
+      "this cycle's data would have to last until {date_for_message(moved.resets_at)}, so send allow_long_cycle if that's meant",
+      code: "long_cycle",
+    )
+  }
+
+  self = moved
+}
+
+// As in 2027-03-01. An error's message can hold numbers, but not a Date or padded text.
+fn date_for_message(at: Moment) -> error.Sentence {
+  Date { year, month, day } = time.date(at)
+  "{year}-{month / 10}{month % 10}-{day / 10}{day % 10}"
+}
+
 // The cycle never ends before it would have unmoved, or a holder could get a fresh allowance every
 // day. That doesn't go by the latest `resets_at`, or each move back would add a month.
-pub fn Cycle.moved(self, billing_day: BillingDay, now: Moment) -> Cycle {
+fn Cycle.moved(self, billing_day: BillingDay, now: Moment) -> Cycle {
   claim result.billing_day == billing_day and result.number == @number
   claim unmoved_end(result) == unmoved_end(self)
   claim if is_on_schedule(self) { is_on_schedule(result) }

@@ -224,7 +224,8 @@ test "a plan from before moves can be moved, but not to before the end that it h
       is none
     account = Account { holder: admin(), plan_id: 1 }
     expect account.billing() == (15, 2, "2027-03-15")
-    expect account.move_day(14).status() == 204 and account.billing() == (14, 2, "2027-04-14")
+    expect account.move_day(14, allow_long_cycle: true).status() == 204
+    expect account.billing() == (14, 2, "2027-04-14")
     expect account.move_day(16).status() == 204 and account.billing() == (16, 2, "2027-03-16")
   })
 }

@@ -42,7 +42,7 @@ test "a holder who moves the day to tomorrow every day gets no more data for it"
     for today in 2..=14 {
       restart_at("2027-03-{today.zero_pad(2)}T12:00:00Z")
       expect send(meter, "e{today}", family.tam, 1).text_at("outcome") == "refused"
-      expect family.account.move_day(today + 1).status() == 204
+      expect family.account.move_day(today + 1, allow_long_cycle: true).status() == 204
     }
 
     expect family.account.billing() == (15, 1, "2027-03-15")
@@ -52,7 +52,7 @@ test "a holder who moves the day to tomorrow every day gets no more data for it"
 test "the job makes a moved reset on the new day, and none on the old one" {
   with_family((family, meter) => {
     _ = send(meter, "a", family.tam, 40)
-    expect family.account.move_day(10).status() == 204
+    expect family.account.move_day(10, allow_long_cycle: true).status() == 204
     for passed in ["2027-03-10", "2027-03-15"] {
       restart_at("{passed}T00:00:00Z")
       wait(5s)
@@ -72,7 +72,7 @@ test "a move can't put off a reset that's due, or cut short the cycle that it be
     _ = send(meter, "a", family.tam, 40)
     make_reset_due()
     expect stored() == ["1 2027-03-01 40"]  // so the job hasn't run yet
-    expect family.account.move_day(2).status() == 204
+    expect family.account.move_day(2, allow_long_cycle: true).status() == 204
     wait(10s)
     expect stored() == ["2 2027-04-02 0"] and adds_up()
   })
@@ -96,7 +96,7 @@ test "when moves race each other and a charge, one day wins whole, and the charg
     account = family.account
     simulate(only: [], () => {
       statuses = tasks.map_index(3, i => match i {
-        0 => account.move_day(10).status()
+        0 => account.move_day(10, allow_long_cycle: true).status()
         1 => account.move_day(20).status()
         else => send(meter, "a", family.tam, 5).status()
       })
@@ -114,7 +114,7 @@ test "whatever fails, a move is saved whole or not at all" {
   set_time_limit(5m)
   with_family((family, _) => {
     account = family.account
-    is_saved = simulate(() => account.move_day(10)).end is :status(204)
+    is_saved = simulate(() => account.move_day(10, allow_long_cycle: true)).end is :status(204)
     billing = account.billing()
     expect billing == (10, 1, "2027-04-10") or (not is_saved and billing == (15, 1, "2027-03-15"))
     expect account.move_day(15).status() == 204 and account.billing() == (15, 1, "2027-03-15")

@@ -46,8 +46,11 @@ test "only its holder moves a plan's billing day, to a whole number from 1 to 31
     }
 
     expect ann.billing() == (15, 1, "2027-03-15")
-    expect ann.move_day(31).status() == 204 and ann.billing() == (31, 1, "2027-03-31")
-    expect ann.move_day(1).status() == 204 and ann.billing() == (1, 1, "2027-04-01")
+    for (day, reset) in [(31, "2027-03-31"), (1, "2027-04-01")] {
+      expect ann.move_day(day, allow_long_cycle: true).status() == 204
+      expect ann.billing() == (day, 1, reset)
+    }
+
     expect ann.move_day(15).status() == 204 and ann.billing() == (15, 1, "2027-03-15")
   })
 }

@@ -188,8 +188,13 @@ fn reset_and_move_day(
   claim if shape.is_sound(old plan) { shape.is_sound(plan) }
   claim if (old plan).is_within_limits() { plan.is_within_limits() }
   claim if cycles.is_on_schedule((old plan).cycle) { cycles.is_on_schedule(plan.cycle) }
-  claim plan.cycle.billing_day == billing_day and now < plan.cycle.resets_at
-  claim if billing_day != (old plan).cycle.billing_day { cycles.ends_when_it_may(plan.cycle, now) }
+  claim now < plan.cycle.resets_at
+  claim if succeeds { plan.cycle.billing_day == billing_day }
+  claim if succeeds and billing_day != (old plan).cycle.billing_day {
+    cycles.ends_when_it_may(plan.cycle, now)
+  }
+
+  claim if fails and now < (old plan).cycle.resets_at { identical(plan, old plan) }
 
   // A family's data never has to last over 14 days longer, unless they've said that it may.
   claim if succeeds and plan.cycle != (old plan).cycle and not allow_long_cycle {
@@ -219,7 +224,7 @@ fn reset_and_move_day(
   }
 
   plan.reset_if_due(now)
-  plan.cycle = plan.cycle.moved(billing_day, now)
+  plan.cycle.move_day(billing_day, allow_long_cycle, now)
 }
 
 fn reset_and_rearrange(edit plan: Plan, now: Moment, change: pure fn(edit Plan) fails error.Error) {

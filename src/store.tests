@@ -181,6 +181,14 @@ fn Model.next_reset(self) -> Date {
   }
 }
 
+// Returns the code that a move to this day is refused with, if it is.
+fn Model.refusal_of_move(self, day: Int, allow_long_cycle: Bool) -> Text? {
+  if day == @billing_day { return none }
+  reset = Model { ..self, billing_day: day }.next_reset()
+  days_late = reset.day_number() - @bought_until.day_number()
+  if days_late > 14 and not allow_long_cycle { "long_cycle" } else { none }
+}
+
 fn Model.reset(edit self) {
   @today = @next_reset()
   @bought_until = @next_reset()
@@ -423,8 +431,16 @@ fn Run.repeat_and_withdraw(edit self) {
 }
 
 fn Run.move_day(edit self) {
-  day = @rng.below(33)
-  if agrees(@account.move_day(day), 1 <= day <= 31) { @model.billing_day = day }
+  (day, allow_long_cycle) = (@rng.below(33), @rng.below(2) == 0)
+  reply = @account.move_day(day, allow_long_cycle)
+  if not 1 <= day <= 31 {
+    expect reply.status() == 400
+  } else if @model.refusal_of_move(day, allow_long_cycle) is some(code) {
+    expect reply.status() == 409 and reply.text_at("code") == code
+  } else {
+    expect reply.status() == 204
+    @model.billing_day = day
+  }
 }
 
 fn Run.catch_up_with_model(edit self) {

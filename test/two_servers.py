@@ -166,7 +166,7 @@ def race_moves():
     first_end = date.fromisoformat(sold["resets_at"][:10])
 
     def attempt(n):
-        call(holder["token"], "PATCH", plan.path, {"billing_day": 31 - n % 31}, PORTS[n % 2])
+        call(holder["token"], "PATCH", plan.path, {"billing_day": 31 - n % 31, "allow_long_cycle": True}, PORTS[n % 2])
         assert send(f"move-{n}", member, 1, PORTS[1 - n % 2])["outcome"] == "charged"
         shown = call(admin, "GET", plan.path)
         day, end = shown["billing_day"], date.fromisoformat(shown["resets_at"][:10])
@@ -207,7 +207,7 @@ def largest():
     print(f"the largest charge took {time.time() - began:.3f} s")
     assert list(plan.used().values()) == [MOST_BYTES] * 200
     quotas, began = call(admin, "GET", plan.path)["quotas"], time.time()
-    call(holder["token"], "PATCH", plan.path, {"billing_day": 31})
+    call(holder["token"], "PATCH", plan.path, {"billing_day": 31, "allow_long_cycle": True})
     print(f"moving the largest plan's day took {time.time() - began:.3f} s")
     assert call(admin, "GET", plan.path)["quotas"] == quotas
     for i in range(100):
