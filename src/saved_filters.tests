@@ -2,7 +2,7 @@ import tasks
 import server/scenarios { Reply, TestClient }
 import ./accounts { admin, new_holder, new_staff }
 import ./arranging { new_account }
-import ./events { held_up, send }
+import ./events { held_up, send, with_family }
 import ./main { with_server }
 import ./meters { new_meter }
 
@@ -152,5 +152,33 @@ test "a filter isn't saved if its allowance's last plan loses it meanwhile" {
       () => {},
     )
     expect reply.text_at("code") == "unknown_allowance" and listed_ids(operator).is_empty()
+  })
+}
+
+// ## An allowance's last counting filter
+
+test "a sold allowance's last counting filter stays, unless the request says otherwise" {
+  with_family((family, meter) => {
+    operator = admin()
+    before = operator.get("/filters").body
+    path = "/filters/{listed_ids(operator)[2]}"  // the one for "domestic"
+    for query in ["", "?allow_uncounted=false"] {
+      refusals = [
+        operator.delete("{path}{query}"),
+        operator.put("{path}{query}", filter_json(3, "true", none)),
+        operator.put("{path}{query}", filter_json(3, "true", "roaming")),
+      ]
+      for reply in refusals {
+        expect reply.status() == 409 and reply.text_at("code") == "last_filter"
+      }
+    }
+
+    expect operator.put(path, filter_json(3, "ture", none)).status() == 400
+    expect operator.delete("{path}?allow_uncounted=perhaps").status() == 400
+    expect operator.get("/filters").body == before
+    expect send(meter, "a", family.tam, 5).text_at("outcome") == "charged"
+
+    expect operator.put("{path}?allow_uncounted=true", filter_json(3, "true", none)).status() == 204
+    expect send(meter, "b", family.tam, 5).text_at("outcome") == "not_counted"
   })
 }
