@@ -182,3 +182,28 @@ test "a sold allowance's last counting filter stays, unless the request says oth
     expect send(meter, "b", family.tam, 5).text_at("outcome") == "not_counted"
   })
 }
+
+type Way = delete | exclude | count_elsewhere
+
+fn take_away(operator: TestClient, id: Int, way: Way) -> Reply {
+  match way {
+    :delete => operator.delete("/filters/{id}")
+    :exclude => operator.put("/filters/{id}", filter_json(3, "false", none))
+    :count_elsewhere => operator.put("/filters/{id}", filter_json(3, "false", "roaming"))
+  }
+}
+
+test "however the last two counting filters are taken away at once, data is still charged" {
+  ways = [each(Way.all), each(Way.all)]
+  with_family((family, meter) => {
+    operator = admin()
+    ids = [listed_ids(operator)[2], save_filter(operator, 3, "true", "domestic").int_at("id")]
+    simulate(only: [], () => {
+      replies = tasks.map_index(2, i => take_away(operator, ids[i], ways[i]))
+      expect replies.map(reply => reply.status()).sorted() == [204, 409]
+      expect replies.all(reply => reply.status() == 204 or reply.text_at("code") == "last_filter")
+    })
+
+    expect send(meter, "a", family.tam, 5).text_at("outcome") == "charged"
+  })
+}

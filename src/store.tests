@@ -142,6 +142,14 @@ fn Model.may_save(self, filter: Filter, allow_unsold: Bool) -> Bool {
   allow_unsold or @root(filter.allowance else return true) is not none
 }
 
+// Whether some allowance that's sold, and has a filter to count against it, would have none.
+fn Model.would_go_uncounted(self, filters: [Filter]) -> Bool {
+  @levels.any((_, level) => {
+    @filters.any(filter => filter.allowance == level.allowance)
+      and not filters.any(filter => filter.allowance == level.allowance)
+  })
+}
+
 fn Model.charge(edit self, sent: Sent) -> Answer {
   if @removed.has(sent.member) {
     return Answer { outcome: "refused", reason: "member_removed" }
@@ -484,23 +492,31 @@ fn Run.add_filter(edit self, filter: Filter, allow_unsold: Bool) {
 
 fn Run.replace_or_remove_filter(edit self) {
   id = @pick_id(@model.filters.map(filter => filter.id))
-  at = @model.filters.find_where(filter => filter.id == id)
-  if @rng.below(2) == 0 {
-    _ = agrees(@operator.delete("/filters/{id}"), at is not none)
-    _ = @model.filters.remove(at else return)
+  new: Filter? = if @rng.below(2) == 0 { none } else { Filter { ..@pick_filter(), id } }
+  (allow_unsold, allow_uncounted) = (@rng.below(3) == 0, @rng.below(3) == 0)
+  path = "/filters/{id}?allow_uncounted={allow_uncounted}"
+  reply = match new {
+    some(filter) => @operator.put(path, filter.to_json(allow_unsold))
+    none => @operator.delete(path)
+  }
+
+  after = @model.filters.filter_map(filter => if filter.id == id { new } else { filter })
+  if not @model.filters.any(filter => filter.id == id) {
+    expect reply.status() == 404
+  } else if new is some(filter) and not @model.may_save(filter, allow_unsold) {
+    expect reply.status() == 409 and reply.text_at("code") == "unknown_allowance"
+  } else if @model.would_go_uncounted(after) and not allow_uncounted {
+    expect reply.status() == 409 and reply.text_at("code") == "last_filter"
   } else {
-    (new, allow_unsold) = (Filter { ..@pick_filter(), id }, @rng.below(3) == 0)
-    reply = @operator.put("/filters/{id}", new.to_json(allow_unsold))
-    if agrees(reply, at is not none and @model.may_save(new, allow_unsold)) {
-      @model.filters[at else return] = new
-    }
+    expect reply.status() == 204
+    @model.filters = after
   }
 }
 
 // Each cycle starts with these, since random changes soon leave filters that count almost nothing.
 fn Run.restore_filters(edit self) {
   for filter in @model.filters {
-    expect @operator.delete("/filters/{filter.id}").status() == 204
+    expect @operator.delete("/filters/{filter.id}?allow_uncounted=true").status() == 204
   }
 
   @model.filters.clear()
