@@ -34,6 +34,7 @@ ticket's cases are as written. An earlier reset would need the owner's rule, suc
 16. A plan's next reset is always on the billing day that it shows.
 17. Moving the billing day changes no balance, and no other plan. It isn't a reset.
 18. No move makes a cycle end more than 14 days after its unmoved end, unless it says to.
+19. No request takes away a sold allowance's last counting filter, unless it says to.
 
 ## Other rules
 ### Plans and cycles
@@ -103,6 +104,8 @@ ticket's cases are as written. An earlier reset would need the owner's rule, suc
 - A filter may name an allowance that a plan lacks. Its events are then refused with `no_cap`. A saved
   filter goes on working even if no plan has its allowance, but replacing it needs `allow_unsold`.
 - A 400 or a 404 for a filter comes before 409 `unknown_allowance`.
+- An allowance counts as sold while any plan has it, even with a limit of 0. Selling one doesn't check
+  that a filter counts against it.
 - A trait that's left out is `null` to a filter. Text is compared exactly by `=` and `in`.
 - A filter that names an unknown trait, or compares unlike values, is refused when it's saved.
 

@@ -87,8 +87,8 @@ Q is `/plans/:plan/allowances/:name` for an operator, or `/plans/:plan/quotas/:i
 | `PUT`, `DELETE Q/next-limit` | operator, its holder | `limit_bytes` for a PUT |
 | `GET /plans/:plan/events` | support | `?outcome`, `?member_id`, `?id` |
 | `GET /filters`, `GET /meters` | support | |
-| `POST /filters`, `PUT /filters/:id` | operator | `name`, `priority`, `condition`, `effect`, `allowance`, `allow_unsold` |
-| `DELETE /filters/:id` | operator | |
+| `POST /filters`, `PUT /filters/:id` | operator | `name`, `priority`, `condition`, `effect`, `allowance`, `allow_unsold`, and `?allow_uncounted` for a PUT |
+| `DELETE /filters/:id` | operator | `?allow_uncounted` |
 | `POST /meters` | operator | `name` |
 | `GET`, `POST /meters/:id/keys` | operator | the operator's `password` for a POST |
 | `DELETE /meters/:id/keys/:key` | operator | |
@@ -112,6 +112,11 @@ Q is `/plans/:plan/allowances/:name` for an operator, or `/plans/:plan/quotas/:i
   tests the traits and `bytes`, as in `not roaming and category in ("music", "chat")`.
   If no plan has the allowance, saving the filter gets 409 `unknown_allowance`. To prepare a new
   product, send `"allow_unsold": true`, which skips that check for one request, and isn't saved.
+- **An allowance's last counting filter** can't be deleted, or replaced with one that doesn't count
+  against it, while some plan has that allowance. That gets 409 `last_filter`, after any 400, 404 or
+  `unknown_allowance`. `?allow_uncounted=true` skips the check for one request. **The check ignores
+  conditions and priorities, so a careless filter can still make data free,** as when the last one's
+  condition is `false`, or one that excludes everything comes before it.
 - **A plan** shows each quota's `limit_bytes`, its `top_up_bytes`, the `remaining_bytes` of the two
   together, and its `available_bytes`, which is the least that remains from there up to the root.
 - **Moving the billing day** makes this cycle end on the new day, and never sooner than it would have

@@ -228,6 +228,12 @@ Filters is tables.Shared { name = "usage_filter" }
 pub fn all_filters() -> sql.Rows<Filters> { Filters.rows().read_only() }
 pub fn filters_for(_: Operator) -> sql.Writable<Filters, sql.Everyone> { Filters.rows() }
 
+// Waits for any other transaction that has called this, and holds up the next until this one ends.
+// It's a lock of its own, since filters come and go, and an event that reads them mustn't wait.
+pub fn lock_filters(edit tx: Tx, _: Operator) {
+  tx.execute("select pg_advisory_xact_lock(hashtextextended(current_schema() || '.filters', 0))")
+}
+
 // ## Meters
 
 pub type Meters {}

@@ -45,7 +45,9 @@ fn set_up_family(name: Str) -> Customer {
   for allow_unsold in [false, true] {
     body = filter_json(9, "false", "spare", allow_unsold)
     expect operator.post("/filters", body).status() == 201
-    expect operator.put("/filters/{filter}", body).status() == 204
+    for query in ["", "?allow_uncounted=true"] {
+      expect operator.put("/filters/{filter}{query}", body).status() == 204
+    }
   }
 
   holder_id = account.holder.get(account.path()).text_at("holder_id")

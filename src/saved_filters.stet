@@ -97,18 +97,48 @@ fn add_filter(operator: Operator, edit tx: Tx, new: NewFilter) -> Created<Added>
   Created(row.required(added))
 }
 
-fn replace_filter(operator: Operator, edit tx: Tx, id: Int, new: NewFilter) {
+data Consent is http.Query { allow_uncounted: Bool = false }
+
+fn replace_filter(operator: Operator, edit tx: Tx, id: Int, consent: Consent, new: NewFilter) {
   claim if succeeds { may_be_saved(new) }
 
   new.check()
-  tx.must_change("""
-    update {access.filters_for(operator)} set name = {new.name}, priority = {new.priority},
-      condition = {new.condition}, effect = {new.effect}, allowance = {new.allowance}
-    where id = {id}
-    """)
-  new.check_sold(edit tx, operator)
+  keep_counted(edit tx, operator, id, consent, same => {
+    same.must_change("""
+      update {access.filters_for(operator)} set name = {new.name}, priority = {new.priority},
+        condition = {new.condition}, effect = {new.effect}, allowance = {new.allowance}
+      where id = {id}
+      """)
+    new.check_sold(edit same, operator)
+  })
 }
 
-fn remove_filter(operator: Operator, edit tx: Tx, id: Int) {
-  tx.must_change("delete from {access.filters_for(operator)} where id = {id}")
+fn remove_filter(operator: Operator, edit tx: Tx, id: Int, consent: Consent) {
+  keep_counted(edit tx, operator, id, consent, same => {
+    same.must_change("delete from {access.filters_for(operator)} where id = {id}")
+  })
+}
+
+// Runs a change to one filter, and rolls it back if that was the last to count against an allowance
+// that's sold, whose data would then be free. The change's own refusals come first. Changes take
+// turns, or two at once could each rely on the other's filter.
+fn keep_counted(
+  edit tx: Tx,
+  operator: Operator,
+  id: Int,
+  consent: Consent,
+  change: fn(edit Tx) fails error.Error,
+) {
+  access.lock_filters(edit tx, operator)
+  was = tx.find<Saved>(access.all_filters(), id)
+  change(edit tx)
+
+  allowance = was?.allowance else return
+  if consent.allow_uncounted or load(edit tx).any(saved => saved.allowance == allowance) { return }
+  if access.hold_if_sold(edit tx, operator, allowance) {
+    fail error.conflict(
+      "no other filter counts against that allowance, so send ?allow_uncounted=true if its data is meant to be free",
+      code: "last_filter",
+    )
+  }
 }

@@ -1,8 +1,8 @@
 #!/usr/bin/env python3
 # Runs two copies of the built server on one database: races charges between them, kills one,
 # sends the largest plan and filters that the limits allow, and races removals, top-ups, moves of
-# the billing day and admins. It needs the program's path in PROGRAM, two free ports from PORT, and
-# an empty database in DATABASE_URL.
+# the billing day, filters and admins. It needs the program's path in PROGRAM, two free ports from
+# PORT, and an empty database in DATABASE_URL.
 import http.client
 import json
 import os
@@ -181,6 +181,26 @@ def race_moves():
     assert list(plan.used().values()) == [124, 124]
 
 
+def race_last_filters():
+    """Deletes or replaces the last two counting filters at once, each through a server of its own."""
+    def take_away(i, filter_id, is_deleted):
+        method, body = ("DELETE", None) if is_deleted else ("PUT", {**everything, "allowance": "unsold", "allow_unsold": True})
+        status, reply = request(admin, method, f"/filters/{filter_id}", body, PORTS[i])
+        return status, reply and reply["code"]
+
+    [left] = [item["id"] for item in call(admin, "GET", "/filters")["items"]]
+    with ThreadPoolExecutor(2) as threads:
+        for turn in range(100):
+            ids, ways = [left, call(admin, "POST", "/filters", everything)["id"]], [turn % 2 == 0, turn % 4 < 2]
+            answers = list(threads.map(take_away, [0, 1], ids, ways))
+            assert sorted(answers) == [(204, None), (409, "last_filter")], answers
+            gone = answers.index((204, None))
+            if not ways[gone]:
+                call(admin, "DELETE", f"/filters/{ids[gone]}")
+            left = ids[1 - gone]
+            assert call(admin, "GET", "/filters")["items"] == [{**everything, "id": left}]
+
+
 def largest():
     """Charges through 200 levels, after 99 filters of 1,000 characters, and is refused by them all.
     All but the root owe their headroom to a top-up, and have a booking."""
@@ -188,6 +208,10 @@ def largest():
     slow = ('app like "%😀%😀%😀%x" or ' * 60)[:1000].rsplit(" or ", 1)[0].ljust(1000)
     for _ in range(99):
         call(admin, "POST", "/filters", {"name": name, "priority": 0, "condition": slow, "effect": "exclude"})
+
+    counting, began = call(admin, "GET", "/filters")["items"][-1], time.time()
+    assert request(admin, "DELETE", f"/filters/{counting['id']}")[1]["code"] == "last_filter"
+    print(f"finding that the last of 100 filters is needed took {time.time() - began:.3f} s")
 
     plan = Plan(MOST_BYTES)
     member = [plan.add("members", name=name) for _ in range(50)][-1]
@@ -250,6 +274,7 @@ try:
     race_removals()
     race_top_ups()
     race_moves()
+    race_last_filters()
     largest()
     race_dismissals()
 finally:
