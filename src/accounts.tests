@@ -98,6 +98,16 @@ test "an admin is dismissed by another, who gives their password" {
   })
 }
 
+test "an admin's session alone can't make an operator, who could then make a meter's key" {
+  with_server(() => {
+    (stolen, thief) = (admin(), new_holder("thief"))
+    keys = "/meters/{stolen.post("/meters", `{"name":"North"}`).int_at("id")}/keys"
+    reply = give_role(stolen, thief.id, :operator)
+    expect thief.client.post(keys, `{"password":"password of thief"}`).status() == 403
+    expect reply.status() == 400 and reply.text_at("field") == "password"
+  })
+}
+
 fn role_of(staff: TestClient, name: Str) -> Role {
   Role.all[staff.get("/accounts?name={name}").int_at("role")]
 }
