@@ -16,5 +16,8 @@ limits src/main.stet
   // This permission reaches any account, even the last admin's.
   only src/accounts may use members.allowed_by_app
 
+  // Its claims say which changes of role take a password.
+  only src/accounts may use members.set_role
+
   // Nobody checks who owns an address that's used as a name, so only staff's lookup goes by one.
   only src/accounts may use members_sql.any_by_name

@@ -59,7 +59,10 @@ fn find_account(_: Staff<Text>, wanted: ByName) -> Response {
 
 // The password is read from the request. As an `account.Password`, it would mark the whole route.
 data NewRole is Json { role: Role, password: json.RawJson? = none }
-data RoleChange { id: Text, role: Role, is_confirmed: Bool }
+
+type RoleChange { id: Text, role: Role, is_confirmed: Bool }
+  // A role outlasts the session that gives it, so a session alone makes nobody staff.
+  claim @role is :holder or @is_confirmed
 
 // This runs before the transaction, since hashing a password is slow.
 fn confirm_change(
@@ -70,7 +73,7 @@ fn confirm_change(
   new: NewRole,
 ) -> RoleChange {
   claim if succeeds { result.id != admin.staff.id and result.role == new.role }
-  claim if succeeds and new.role is :admin { result.is_confirmed }
+  claim if succeeds and new.role is not :holder { result.is_confirmed }
   claim if succeeds and result.is_confirmed { members.confirm_password returned _ }
 
   sent = account.password_if_sent(request)  // first, since it also marks the request as sensitive
@@ -93,6 +96,9 @@ fn confirm_change(
 fn set_role(admin: Admin, edit tx: Tx, change: RoleChange) {
   claim if not change.is_confirmed { members.allowed_by_app never called }
   claim before members.set_role(_, id, role, _, _) { id == change.id and role == Int(change.role) }
+  claim before members.set_role(_, _, role, _, _) {
+    role == Int(Role.holder) or change.is_confirmed
+  }
 
   // `as_staff` doesn't reach an admin, not even one who has been made since `confirm_change`.
   permission = if change.is_confirmed {

@@ -121,14 +121,13 @@ table password_for(attempt: Attempt) -> Str? {
 }
 
 table status_for(was: Role, new: Role, attempt: Attempt) -> Int {
-  :admin | _      | :no_password    => 400
-  _      | :admin | :no_password    => 400
-  :admin | _      | :wrong_password => 403
-  _      | :admin | :wrong_password => 403
-  _      | _      | _               => 204
+  :holder or :support or :operator | :holder | _               => 204
+  _                                | _       | :no_password    => 400
+  _                                | _       | :wrong_password => 403
+  _                                | _       | :right_password => 204
 }
 
-test "an admin can give anyone else any role, and needs a password just to or from admin" {
+test "an admin can give anyone else any role, and needs a password just to make staff or lower an admin" {
   (was, new) = (each(Role.all), each(Role.all))
   with_server(() => {
     first = admin()
