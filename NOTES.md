@@ -24,7 +24,8 @@ ticket's cases are as written. An earlier reset would need the owner's rule, suc
 9. An event is judged by the filters, the tree and the cycle as they all are at one moment, and it's
    dated in the cycle that it counts in.
 10. No change of role leaves the service without an admin.
-11. A session alone can't make an admin or set an admin's role. That takes the caller's password.
+11. A session alone can't give anyone the role `support`, `operator` or `admin`, or set an admin's
+    role. That takes the caller's password.
 12. No request saves a filter that counts against an allowance that nobody has, unless it says to.
 13. A member who's cut off by being removed has each refusal kept, and no balance changes for it.
 14. A top-up is added once, and gives headroom only to its own quota, in its own cycle. So a quota's

@@ -71,7 +71,7 @@ Q is `/plans/:plan/allowances/:name` for an operator, or `/plans/:plan/quotas/:i
 | `POST /logout` | any person | |
 | `POST /password` | any person | `password`, `new_password` |
 | `GET /accounts` | support | `?name` |
-| `PUT /accounts/:id/role` | admin, for anyone else | `role`, and the caller's `password` to or from `admin` |
+| `PUT /accounts/:id/role` | admin, for anyone else | `role`, and the caller's `password` to any staff role or from `admin` |
 | `POST /plans` | operator | `holder_id`, `billing_day` |
 | `PUT`, `DELETE /plans/:plan/allowances/:name` | operator | `limit_bytes` for a PUT |
 | `GET /plans`, `GET /plans/:plan` | its holder, support | `?holder_id` for the list |
@@ -99,8 +99,9 @@ Q is `/plans/:plan/allowances/:name` for an operator, or `/plans/:plan/quotas/:i
   checks who owns that address.** Anyone could have signed up with it, so make sure that it's the right
   person's account before you sell it a plan or give it a role. In `?name`, write a `+` as `%2B`.
 - **To dismiss someone,** give them the role `holder`. It applies from their next request, and a
-  restart doesn't undo it, even if ADMIN_NAME names them. Making an admin or setting an admin's role
-  gets 400 without your `password`, and 403 `bad_password` with a wrong one. Guesses are limited.
+  restart doesn't undo it, even if ADMIN_NAME names them. That needs no password, unless they're an
+  admin. Any other change of role gets 400 without your `password`, and 403 `bad_password` with a
+  wrong one. Guesses are limited.
 - **Warning: dismissing someone doesn't revoke the meter keys that they made.** A key can charge any
   member until it's revoked, so replace each one that they may have kept.
 - **An event's** `traits` are `roaming`, and optionally `category`, `app` and `country`. The reply is
@@ -189,8 +190,9 @@ any reset that's due, so "changes nothing" below means nothing apart from that r
 These are **proved** of the routes that save filters and set roles:
 - A counting filter is saved only if the request has `allow_unsold`, or a lookup found a plan with its
   allowance. The lookup itself is only tested.
-- Nobody sets their own role, and nobody is made an admin until a password has been confirmed. It's
-  only tested that the password is the caller's, and that lowering an admin needs one too.
+- Nobody sets their own role, and nobody is made support, an operator or an admin until a password has
+  been confirmed. It's only tested that the password is the caller's, and that making an admin a
+  holder needs one too.
 
 **Where the proofs stop.**
 - They trust that each route locks the right plan and calls the proved code, with the right event,

@@ -82,7 +82,7 @@ fn confirm_change(
     fail error.forbidden("nobody sets their own role", code: "outranked")
   }
 
-  needs_password = new.role is :admin or target.role >= Int(Role.admin)
+  needs_password = new.role is not :holder or target.role >= Int(Role.admin)
   if needs_password {
     password = error.check_field("password", sent, "is needed")
     members.confirm_password(request, http.caller_of_staff(admin.staff), password, accounts)

@@ -37,11 +37,12 @@ test "only an admin gives out roles, and only staff look accounts up" {
     expect operator.get("/accounts?name=ann").text_at("id") == ann.id
     expect operator.get("/accounts?name=nobody").status() == 404
 
-    for client in [ann.client, operator] {
-      expect client.put("/accounts/{ann.id}/role", `{"role":"support"}`).status() == 403
+    for (client, password) in [(ann.client, "password of ann"), (operator, "password of olga")] {
+      expect give_role(client, ann.id, :support).status() == 403
+      expect give_role(client, ann.id, :support, password).status() == 403
     }
 
-    expect admin().put("/accounts/{ann.id}/role", `{"role":"support"}`).status() == 204
+    expect give_role(admin(), ann.id, :support, "password of admin").status() == 204
     expect ann.client.get("/accounts?name=ann").status() == 200
   })
 }
@@ -79,7 +80,7 @@ test "an admin is dismissed by another, who gives their password" {
     expect guessed.status() == 403 and guessed.text_at("code") == "bad_password"
     expect bea.client.get("/filters").status() == 403
     expect give_role(first.client, bea.id, :admin, "password of admin").status() == 204
-    expect give_role(first.client, sam.id, :support).status() == 204
+    expect give_role(first.client, sam.id, :support, "password of admin").status() == 204
 
     expect give_role(bea.client, bea.id, :holder, "password of bea").text_at("code") == "outranked"
     expect give_role(bea.client, first.id, :support).status() == 400
@@ -205,7 +206,7 @@ test "a change with no password doesn't reach someone who's made an admin while 
     (first, bea, cy) = (admin(), new_staff("bea", :admin), new_holder("cy"))
     reply = held_up(
       "select from st_member where name = 'bea' for update",
-      () => give_role(bea, cy.id, :support),
+      () => give_role(bea, cy.id, :holder),
       () => {
         expect give_role(first, cy.id, :admin, "password of admin").status() == 204
       },
@@ -222,18 +223,21 @@ test "guesses at a change of role count with those at a meter's key, unless they
     keys = "/meters/{first.post("/meters", `{"name":"North"}`).int_at("id")}/keys"
     guess = "a wrong guess"
     for _ in 0..11 {
-      expect give_role(first, bea.id, :support, guess).status() == 204
+      expect give_role(first, bea.id, :holder, guess).status() == 204
     }
 
     // The library allows ten in all.
-    for _ in 0..5 {
-      expect give_role(first, bea.id, :admin, guess).status() == 403
+    for role in [Role.admin, Role.support, Role.operator, Role.support, Role.admin] {
+      expect give_role(first, bea.id, role, guess).status() == 403
       expect first.post(keys, json.object().put("password", guess).finish()).status() == 403
     }
 
     expect first.post(keys, `{"password":"password of admin"}`).status() == 429
-    expect give_role(first, bea.id, :admin, "password of admin").status() == 429
-    expect role_of(first, "bea") is :support
+    for role in Role.all[1..] {
+      expect give_role(first, bea.id, role, "password of admin").status() == 429
+    }
+
+    expect role_of(first, "bea") is :holder
   })
 }
 
@@ -241,11 +245,11 @@ test "a repeated change of role gets its first reply, but nothing is kept of one
   with_server(() => {
     bea = new_holder("bea")
     keyed = admin().with_header("idempotency-key", "plain")
-    for _ in 0..2 { expect give_role(keyed, bea.id, :support).status() == 204 }
-    expect give_role(keyed, bea.id, :operator).text_at("code") == "key_reused"
+    for _ in 0..2 { expect give_role(keyed, bea.id, :holder).status() == 204 }
+    expect give_role(keyed, new_holder("cy").id, :holder).text_at("code") == "key_reused"
 
-    // If requests were compared, a repeat would test a guess. Only the second needs its password.
-    for role in [Role.operator, Role.admin] {
+    // If requests were compared, a repeat would test a guess. The first needs no password.
+    for role in Role.all {
       secret = admin().with_header("idempotency-key", role.name)
       expect give_role(secret, bea.id, role, "password of admin").status() == 204
       for guess in ["password of admin", "a wrong guess"] {
