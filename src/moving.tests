@@ -36,6 +36,33 @@ test "a move that adds more than 14 days to a cycle has to say so, each time" {
   })
 }
 
+test "a holder who moves the day before each reset can't outrun an operator's booking" {
+  with_server(() => {
+    var ann = new_account("ann")
+    expect ann.allow(admin(), "domestic", 1000).status() == 200
+    domestic = ann.allowance(admin(), "domestic")
+    expect top_up(domestic, "t1", 100).status() == 201 and domestic.book(0).status() == 204
+    expect ann.move_day(10, allow_long_cycle: true).status() == 204
+
+    // The cycle's unmoved end was 15 March, so 14 April is as late as it can be.
+    restart_at("2027-04-09T12:00:00Z")
+    ann.holder = log_in_as("ann")
+    for day in [8, 15] {
+      for allow_long_cycle in [true, false] {
+        refused = ann.move_day(day, allow_long_cycle)
+        expect refused.status() == 409 and refused.text_at("code") == "too_late"
+      }
+    }
+
+    expect ann.billing() == (10, 1, "2027-04-10")
+    expect ann.move_day(14, allow_long_cycle: true).status() == 204
+
+    restart_at("2027-04-14T00:00:00Z")
+    plan = ann.holder.get(ann.path())
+    expect plan.int_at("cycle") == 2 and plan.int_at("quotas.0.remaining_bytes") == 0
+  })
+}
+
 test "a holder who moves the day to tomorrow every day gets no more data for it" {
   with_family((family, meter) => {
     expect send(meter, "a", family.tam, 40).text_at("outcome") == "charged"
