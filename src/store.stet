@@ -201,6 +201,10 @@ fn reset_and_move_day(
     cycles.is_late_by_at_most(plan.cycle, days: 14)
   }
 
+  // However often it's moved, a cycle that ended by 30 days late still does. One that an older
+  // build put off further keeps its date.
+  claim plan.cycle == (old plan).cycle or cycles.is_late_by_at_most(plan.cycle, days: 30)
+
   // A move isn't a reset, and changes nothing but the billing day and the cycle's end.
   claim if now < (old plan).cycle.resets_at {
     identical(plan, Plan { ..old plan, cycle: plan.cycle })
