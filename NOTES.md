@@ -34,7 +34,8 @@ ticket's cases are as written. An earlier reset would need the owner's rule, suc
     gone. Once it's due, every request sees it and belongs to the new cycle, even if it isn't stored.
 16. A plan's next reset is always on the billing day that it shows.
 17. Moving the billing day changes no balance, and no other plan. It isn't a reset.
-18. No move makes a cycle end more than 14 days after its unmoved end, unless it says to.
+18. No move makes a cycle end more than 30 days after its unmoved end, or more than 14 unless it says
+    to.
 19. No request takes away a sold allowance's last counting filter, unless it says to.
 
 ## Other rules
@@ -59,8 +60,9 @@ ticket's cases are as written. An earlier reset would need the owner's rule, suc
   back undoes them. Today's date has already begun, so it's never the one.
 - A move's days are counted from the unmoved end, and not from the last move. So `allow_long_cycle` is
   needed even to shorten a long cycle, if it would still end more than 14 days late.
-- A holder can keep putting a reset off by moving the day again. Top-ups then last longer, and
-  bookings wait, even an operator's.
+- While a reset is put off, top-ups last longer and bookings wait, even an operator's.
+- A plan that an older build put off by more than 30 days keeps its date. Any move that would leave it
+  more than 30 days late gets `too_late`, even one to a sooner date.
 - The cycle after a move is a whole month by the new day. So a move from 31 to 28 in February keeps
   the reset on 28 February, and the next is on 28 March.
 - A move belongs to the cycle in which it gets its turn at the plan, so it can't put off a reset

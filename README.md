@@ -125,7 +125,8 @@ Q is `/plans/:plan/allowances/:name` for an operator, or `/plans/:plan/quotas/:i
   10 February. Moving back before 15 January undoes it. The longer cycle has no more data, so a move
   that would end it more than 14 days after its unmoved end gets 409 `long_cycle`, with the date in
   the message. Send `"allow_long_cycle": true` to skip that check for one request. It isn't saved.
-  Sending the day that the plan already has always gets 204.
+  More than 30 days gets 409 `too_late`, with or without it. Sending the day that the plan already has
+  always gets 204.
 - **A top-up** gives headroom to one quota. Its `status` is `live` until it's `withdrawn`, or has
   `ended` with its cycle or its quota. A `reference` works once in a plan, for ever, and operators
   share one set while the holder has another. A new one gets 201. Sent again with the same quota and
@@ -183,9 +184,9 @@ any reset that's due, so "changes nothing" below means nothing apart from that r
   the same calendar month.
 - A move puts the reset on the first of the new billing dates that's still to come and isn't sooner
   than the unmoved reset. It changes nothing else, and sending the same day changes nothing at all.
-- After a move, the reset is at most 31 days past the unmoved one, or past the move if that's later.
-  This doesn't limit a cycle's length. A holder who keeps moving the day can put a reset off for
-  ever, and so keep an operator's top-up alive and their booking waiting.
+- However many moves there are, none puts a reset more than 30 days past the unmoved one, or more than
+  14 without `allow_long_cycle`. A move is refused just when it would, and then changes nothing. No
+  other change puts a reset off.
 
 These are **proved** of the routes that save filters and set roles:
 - A counting filter is saved only if the request has `allow_unsold`, or a lookup found a plan with its
@@ -226,7 +227,7 @@ program makes it:
 - That a valid rearrangement is accepted and does what was asked, and that replies show what's stored.
   A plain model is compared with the server as members, quotas, allowances, filters, top-ups and
   bookings come and go, and the billing day moves.
-- That moving one plan's billing day leaves other plans alone.
+- That moving one plan's billing day leaves other plans alone, and which refusal a move gets.
 - Which refusal a top-up, a withdrawal or a booking gets, and that reads, withdrawals and bookings see
   a reset that's due but not yet stored.
 - What a filter's condition means, the values that it's given, and the order of the filters.

@@ -58,10 +58,12 @@ pub fn Cycle.next(self, now: Moment) -> Cycle {
   Cycle { billing_day: @billing_day, number: @number + 1, resets_at: next_reset(@billing_day, now) }
 }
 
-// A longer cycle has no more data, so a move that adds much to it fails with 409 unless it's meant.
+// Fails with 409 if the cycle would end too long after its unmoved end. A longer cycle has no more
+// data, and it keeps top-ups live and bookings waiting.
 pub fn Cycle.move_day(edit self, billing_day: BillingDay, allow_long_cycle: Bool, now: Moment) {
   claim if (old self).moved(billing_day, now) returns moved {
-    if billing_day == old @billing_day or allow_long_cycle or is_late_by_at_most(moved, days: 14) {
+    most_days = if allow_long_cycle { 30 } else { 14 }
+    if billing_day == old @billing_day or is_late_by_at_most(moved, most_days) {
       succeeds and self == moved
     } else {
       fails and self == old self
@@ -72,6 +74,10 @@ pub fn Cycle.move_day(edit self, billing_day: BillingDay, allow_long_cycle: Bool
 
   moved = @moved(billing_day, now)
   delay = moved.resets_at - (@moved_from else @resets_at)
+  if delay > 30 * 24h {
+    fail error.conflict("a reset can't be put off by more than 30 days in all", code: "too_late")
+  }
+
   if delay > 14 * 24h and not allow_long_cycle {
     fail error.conflict(
       "this cycle's data would have to last until {date_for_message(moved.resets_at)}, so send allow_long_cycle if that's meant",

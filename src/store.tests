@@ -194,6 +194,7 @@ fn Model.refusal_of_move(self, day: Int, allow_long_cycle: Bool) -> Text? {
   if day == @billing_day { return none }
   reset = Model { ..self, billing_day: day }.next_reset()
   days_late = reset.day_number() - @bought_until.day_number()
+  if days_late > 30 { return "too_late" }
   if days_late > 14 and not allow_long_cycle { "long_cycle" } else { none }
 }
 
