@@ -17,7 +17,7 @@ pub fn new_holder(name: Str) -> Person { enter("/signup", name) }
 pub fn log_in_as(name: Str) -> TestClient { enter("/login", name).client }
 pub fn admin() -> TestClient { log_in_as("admin") }
 
-fn give_role(by: TestClient, id: Str, role: Role, password: Str? = none) -> Reply {
+pub fn give_role(by: TestClient, id: Str, role: Role, password: Str? = none) -> Reply {
   var body = json.object().put("role", role.name)
   if password is some(text) { body = body.put("password", text) }
   by.put("/accounts/{id}/role", body.finish())
