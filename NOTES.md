@@ -1,13 +1,5 @@
 # Notes
 
-## Open question
-**May moving the billing day bring a reset forward?** The ticket puts the next reset on the new day,
-and allows any number of moves. If that meant the very next such day, a holder who moved it to
-tomorrow each day would get a month's data daily, which breaks rule 7. So a move never ends a cycle
-before it would have ended unmoved. If the reset is due on 15 January, a move to 10 on 7 January gets
-204 and resets on 10 February, and that family makes one allowance last 26 days longer. All of the
-ticket's cases are as written. An earlier reset would need the owner's rule, such as a part allowance.
-
 ## Rules that must always hold
 1. A charge is recorded against the member and every pool above them, or against none of them. It's
    refused whole if any one lacks headroom.
@@ -32,11 +24,14 @@ ticket's cases are as written. An earlier reset would need the owner's rule, suc
     `top_up_bytes` is always the sum of its live top-ups.
 15. A reset is one step: usage is cleared, top-ups end, and each booking becomes the limit and is
     gone. Once it's due, every request sees it and belongs to the new cycle, even if it isn't stored.
+    The one exception is a move that got its turn before midnight and is still being saved. A read in
+    that moment shows the reset that the move then puts off, and no change is made on that view.
 16. A plan's next reset is always on the billing day that it shows.
 17. Moving the billing day changes no balance, and no other plan. It isn't a reset.
 18. No move makes a cycle end more than 30 days after its unmoved end, or more than 14 unless it says
     to.
 19. No request takes away a sold allowance's last counting filter, unless it says to.
+20. Staff can find every account by its name.
 
 ## Other rules
 ### Plans and cycles
@@ -55,6 +50,8 @@ ticket's cases are as written. An earlier reset would need the owner's rule, suc
   its sale to the next billing day, with the full allowance. If several billing days pass while the
   service is down, there's one reset.
 - A plan's holder doesn't change, and a plan isn't closed. The spec asks for neither.
+- A move never brings a reset before the cycle's unmoved end, and there's no part allowance. However
+  long a cycle is, it has one month's data.
 - After a move, the cycle ends on the first of the new billing dates that's still to come, and isn't
   before the end that the cycle began with. So moves don't add up, and until that end comes, moving
   back undoes them. Today's date has already begun, so it's never the one.
@@ -66,8 +63,7 @@ ticket's cases are as written. An earlier reset would need the owner's rule, suc
 - The cycle after a move is a whole month by the new day. So a move from 31 to 28 in February keeps
   the reset on 28 February, and the next is on 28 March.
 - A move belongs to the cycle in which it gets its turn at the plan, so it can't put off a reset
-  that's already due. If it's still being saved as midnight passes, a read in that moment shows the
-  reset that it then puts off. No change is made on that view.
+  that's already due.
 - A pool or a cap may have a larger limit than the pool that holds it. The smaller one then decides.
 - A member has at most one cap in each allowance, and a quota moves only within its allowance.
 - A pool or an allowance has to be empty to be removed. Removing a member removes their caps.

@@ -2,8 +2,8 @@
 
 An HTTP service on Postgres that charges data usage through a family plan's nested pools. Network
 meters post events, staff's filters decide which of them count, and each charge goes to the member's
-cap and every pool above it, or is refused whole. Usage is cleared on each plan's billing day,
-which its holder can move.
+cap and every pool above it, or is refused whole. Meters ask before data flows, so a refused event's
+data isn't delivered. Usage is cleared on each plan's billing day, which its holder can move.
 
 A plan has one tree for each *allowance* that it was sold, such as `domestic` or `roaming`. Operator
 staff set the root's limit, and the holder arranges the pools and caps below it. Pools and caps are
@@ -26,6 +26,9 @@ its bookings. Once this build has migrated the database, an older one won't star
 
 A build that has top-ups but can't move a billing day may go on serving. Postgres refuses its reset
 of a moved plan, so its changes to that plan get 500 until this build has made the reset.
+
+An older build that's still serving doesn't make the checks that it lacks. Stop it before you rely on
+`long_cycle`, `too_late`, `last_filter` or the password for a staff role.
 
 With no database at hand, leave out DATABASE_URL and run `kit/bin/with-database tmp/main`. Then, on
 an empty database:
@@ -222,6 +225,9 @@ program makes it:
 - Locking, loading and saving, and finding the event that already has an id or the top-up that has a
   reference. Those tests race requests and two real servers, and inject crashes and lost replies.
 - Finding a removed member's plan, even as they're being removed, and the 404 for an unknown member.
+- That staff find every account by its name.
+- That a sold allowance keeps its last counting filter. That's compared with the model below, and
+  tested with the last two taken away at once, also through two real servers.
 - That an admin is always left. It rests on the library refusing a change whose caller has been
   lowered, and is tested with admins who lower each other at once, also through two real servers.
 - That a valid rearrangement is accepted and does what was asked, and that replies show what's stored.

@@ -84,3 +84,8 @@ These follow from NOTES.md or README.md, so they aren't bugs. Each was seen, and
 3. **Only the holder can stop one member.** An admin got 404 for removing a member or lowering a cap,
    and 409 `not_empty` for removing the allowance. There's no password reset or change of holder, so
    once a holder loses their password, staff can only cut the whole allowance. Should they do more?
+
+## The owner's answers to both reviews
+The bug is fixed. So are the first review's questions 1 and 2, the stolen session in its question 4, and
+deleting the last counting filter in the second's question 2. Meters ask before data flows, which
+answers the second's question 1. The owner accepts the rest as it stands.
