@@ -201,7 +201,7 @@ fn reset_and_move_day(
     cycles.is_late_by_at_most(plan.cycle, days: 14)
   }
 
-  // However often it's moved, a cycle that ended by 30 days late still does. One that an older
+  // However many moves there are, none makes a cycle end over 30 days late. A cycle that an older
   // build put off further keeps its date.
   claim plan.cycle == (old plan).cycle or cycles.is_late_by_at_most(plan.cycle, days: 30)
 
