@@ -1,14 +1,13 @@
 import server/access_test { Customer }
 import server/scenarios
 import server/test_db
-import ./accounts { admin, new_staff }
 import ./balances { new_family }
-import ./events { save_usual_filters, send }
 import ./main { with_server }
-import ./meters { new_meter }
 import ./plans
-import ./saved_filters { filter_json, save_filter }
 import ./top_ups { top_up, withdraw }
+import ./testing/filtering { filter_json, save_filter, save_usual_filters }
+import ./testing/metering { new_meter, send }
+import ./testing/people { admin, new_staff }
 
 with scenarios
 

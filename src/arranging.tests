@@ -1,8 +1,8 @@
 import tasks
 import server/scenarios { Reply, TestClient }
 import server/test_db
-import ./accounts { admin, new_holder, new_staff }
 import ./main { with_server }
+import ./testing/people { admin, new_holder, new_staff }
 
 with scenarios
 

@@ -1,11 +1,11 @@
-import server/scenarios { Reply, TestClient, anonymous }
+import server/scenarios { Reply, anonymous }
 import server/two_worlds
-import ./accounts { admin, new_holder, new_staff }
 import ./arranging { Account, Handle, new_account }
-import ./events { save_usual_filters, send }
 import ./main { with_server }
-import ./meters { new_meter }
 import ./top_ups { top_up, withdraw, withdrawal_routes }
+import ./testing/filtering { save_usual_filters }
+import ./testing/metering { new_meter, send }
+import ./testing/people { admin, new_holder, new_staff }
 
 with scenarios
 

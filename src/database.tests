@@ -4,12 +4,12 @@ import error
 import sql
 import server/scenarios { kill, run_command }
 import server/test_db
-import ./accounts { admin }
 import ./arranging { Account }
-import ./events { send, with_family }
+import ./events { with_family }
 import ./main { with_upgraded_server }
-import ./meters { new_meter }
 import ./top_ups { top_up, withdraw }
+import ./testing/metering { new_meter, send }
+import ./testing/people { admin }
 
 with scenarios
 

@@ -1,74 +1,21 @@
 import sql
 import tasks
-import server/db
-import server/scenarios { Reply, TestClient, anonymous, wait }
+import server/scenarios { TestClient, anonymous }
 import server/test_db
-import ./accounts { admin }
 import ./balances { Family, new_family }
 import ./main { with_server }
-import ./meters { new_meter }
-import ./saved_filters { filter_json, save_filter }
+import ./testing/filtering { filter_json, save_filter, save_usual_filters }
+import ./testing/metering { new_meter, send }
+import ./testing/people { admin }
+import ./testing/postgres { adds_up, held_up }
 
 with scenarios
-
-pub fn send(
-  meter: TestClient,
-  id: EventId,
-  member_id: Int,
-  bytes: ByteCount,
-  traits: Traits = Traits { roaming: false },
-) -> Reply {
-  meter.post("/events", json.encode(NewEvent { id, member_id, bytes, traits }))
-}
-
-// Roaming counts against its own allowance, music is free at home, and the rest is domestic.
-pub fn save_usual_filters() {
-  operator = admin()
-  expect save_filter(operator, 1, "roaming", "roaming").status() == 201
-  expect save_filter(operator, 2, `category = "music"`, none).status() == 201
-  expect save_filter(operator, 3, "true", "domestic").status() == 201
-}
 
 pub fn with_family(scene: fn(Family, TestClient)) {
   with_server(() => {
     save_usual_filters()
     scene(new_family("ann"), new_meter("North").client)
   })
-}
-
-// Returns the reply to `request`, which `lock` keeps waiting until `meanwhile` is done, as a busy
-// database might.
-pub fn held_up<R: Owned>(lock: sql.Statement, request: concurrent fn() -> R, meanwhile: fn()) -> R {
-  var locker = test_db.of_scene()
-  locker.idle_transaction_timeout = none  // It's in real time, which a slow machine could use up.
-  (freed_at, (reply, answered_at)) = tasks.all(
-    () => with db.Pool = db.new_pool(), db.Db = locker {
-      db.transaction_no_retry(tx => {
-        _ = tx.execute_and_count(lock)
-        wait(500ms)
-        meanwhile()
-        Clock.now()
-      })
-    },
-    () => {
-      wait(100ms)
-      (request(), Clock.now())
-    },
-  )
-
-  expect answered_at >= freed_at
-  reply
-}
-
-// Whether each quota's usage is the sum of this cycle's accepted charges against it.
-pub fn adds_up() -> Bool {
-  test_db.rows("""
-    select quota.id from quota join plan on plan.id = quota.plan_id
-    where used_bytes <> (
-      select coalesce(sum(bytes), 0) from usage_event event
-      where event.cycle = plan.cycle and outcome = 'charged' and path @> to_jsonb(quota.id))
-    """)
-    .is_empty()
 }
 
 test "a charge reaches every enclosing pool, and is refused whole by any that's short" {

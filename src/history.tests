@@ -1,12 +1,13 @@
 import server/scenarios { anonymous, kill, start }
 import server/two_worlds
-import ./accounts { new_staff }
 import ./balances { new_family }
-import ./events { save_usual_filters, send, with_family }
+import ./events { with_family }
 import ./main { with_server }
-import ./meters { new_meter }
-import ./resets { restart_at }
 import ./top_ups { top_up, withdraw, withdrawal_routes }
+import ./testing/clock { restart_at }
+import ./testing/filtering { save_usual_filters }
+import ./testing/metering { new_meter, send }
+import ./testing/people { new_staff }
 
 with scenarios
 

@@ -1,22 +1,11 @@
-import server/scenarios { TestClient, as_user }
-import ./accounts { admin, new_holder, new_staff }
+import server/scenarios
 import ./main { with_server }
+import ./testing/metering { new_meter }
+import ./testing/people { admin, new_holder, new_staff }
 
 with scenarios
 
 const admins_password: Str = `{"password":"password of admin"}`
-
-pub data TestMeter { client: TestClient, key_path: Text }
-
-pub fn new_meter(name: Name) -> TestMeter {
-  operator = admin()
-  id = operator.post("/meters", json.encode(NewMeter { name })).int_at("id")
-  key = operator.post("/meters/{id}/keys", admins_password)
-  TestMeter {
-    client: as_user(name).with_header("authorization", "Bearer {key.text_at("key")}"),
-    key_path: "/meters/{id}/keys/{key.text_at("id")}",
-  }
-}
 
 test "making a meter's key takes operator staff and their password" {
   with_server(() => {

@@ -2,14 +2,15 @@
 import tasks
 import time
 import server/scenarios { TestClient, anonymous, move_clock, wait }
-import ./accounts { admin, log_in_as, new_staff }
 import ./arranging { Account, new_account }
-import ./events { adds_up, held_up, send, with_family }
+import ./events { with_family }
 import ./main { with_server }
-import ./meters { new_meter }
-import ./resets { lock_at, make_reset_due, restart_at, stored }
-import ./saved_filters { save_filter }
 import ./top_ups { top_up }
+import ./testing/clock { restart_at }
+import ./testing/filtering { save_filter }
+import ./testing/metering { new_meter, send }
+import ./testing/people { admin, log_in_as, new_staff }
+import ./testing/postgres { adds_up, held_up, lock_at, make_reset_due, stored }
 
 with scenarios
 

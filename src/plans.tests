@@ -1,7 +1,7 @@
 import server/scenarios { Reply, TestClient }
-import ./accounts { admin, new_holder, new_staff }
 import ./arranging { new_account }
 import ./main { with_server }
+import ./testing/people { admin, new_holder, new_staff }
 
 with scenarios
 

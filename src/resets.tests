@@ -1,39 +1,14 @@
-import sql
 import tasks
 import time
-import server/db
-import server/scenarios { becomes_true, kill, start, wait }
-import server/test_db
-import ./accounts { admin }
+import server/scenarios { becomes_true, wait }
 import ./balances { new_family }
-import ./events { adds_up, held_up, send, with_family }
+import ./events { with_family }
+import ./testing/clock { restart_at }
+import ./testing/metering { send }
+import ./testing/people { admin }
+import ./testing/postgres { adds_up, held_up, lock_at, make_reset_due, stored }
 
 with scenarios
-
-// Time passes quickest while the server is off.
-pub fn restart_at(at: Str) {
-  kill()
-  wait((time.parse(at) else panic("not a time")) - Clock.now())
-  start([])
-}
-
-// Ends each plan's cycle now, before the job next looks.
-pub fn make_reset_due() {
-  wait(100ms)
-  with db.Pool = db.new_pool(), db.Db = test_db.of_scene() {
-    db.transaction(tx => tx.execute("update plan set resets_at = now()"))
-  }
-}
-
-// Each plan's cycle, next billing date and total usage of its allowances, as they're stored.
-pub fn stored() -> List<Text> {
-  test_db.rows("""
-    select concat_ws(' ', cycle, (resets_at at time zone 'UTC')::date,
-      (select sum(used_bytes) from quota where plan_id = plan.id and parent_id is null))
-    from plan order by id
-    """)
-    .map(row => row[0] else panic("concat_ws is never null"))
-}
 
 test "usage is cleared on a plan's own billing day, and not before" {
   with_family((family, meter) => {
@@ -123,16 +98,6 @@ test "charges that race with the reset all count in the new cycle" {
     wait(10s)
     expect stored() == ["2 2027-04-15 40"] and adds_up()
   })
-}
-
-// Each thing that an event waits for, in the order that it does.
-pub table lock_at(step: Int) -> sql.Statement {
-  0    => "lock table st_key"
-  1    => "lock table usage_event"
-  2    => "select from plan for update"
-  3    => "lock table usage_filter"
-  4    => "lock table st_group"
-  else => "lock table quota"
 }
 
 test "wherever an event is waiting at midnight, it's charged to the cycle that it's dated in" {

@@ -6,15 +6,14 @@ import server/db
 import server/scenarios { Reply, TestClient, move_clock }
 import server/test_db
 import ./access { Role }
-import ./accounts { Person, admin, give_role, log_in_as, new_holder }
 import ./arranging { Account }
-import ./events { send }
 import ./main { with_server }
-import ./meters { new_meter }
 import ./plans
-import ./resets { restart_at }
-import ./saved_filters { filter_json }
 import ./top_ups { top_up }
+import ./testing/clock { restart_at }
+import ./testing/filtering { filter_json }
+import ./testing/metering { new_meter, send }
+import ./testing/people { Person, admin, give_role, log_in_as, new_holder }
 
 with scenarios
 

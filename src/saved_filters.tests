@@ -1,37 +1,14 @@
 import tasks
 import server/scenarios { Reply, TestClient }
-import ./accounts { admin, new_holder, new_staff }
 import ./arranging { new_account }
-import ./events { held_up, send, with_family }
+import ./events { with_family }
 import ./main { with_server }
-import ./meters { new_meter }
+import ./testing/filtering { filter_json, save_filter }
+import ./testing/metering { new_meter, send }
+import ./testing/people { admin, new_holder, new_staff }
+import ./testing/postgres { held_up }
 
 with scenarios
-
-// The filter is named after its condition. With no allowance, it excludes.
-pub fn filter_json(
-  priority: i32,
-  condition: Name,
-  allowance: Allowance?,
-  allow_unsold: Bool? = none,
-) -> Text {
-  effect: Effect = if allowance is none { :exclude } else { :count }
-  var body = json.object().put("name", condition).put("priority", priority)
-  body = body.put("condition", condition).put("effect", effect.name)
-  if allowance is some(name) { body = body.put("allowance", name) }
-  if allow_unsold is some(flag) { body = body.put("allow_unsold", flag) }
-  body.finish()
-}
-
-// Most scenes save their filters before they sell any plan.
-pub fn save_filter(
-  staff: TestClient,
-  priority: i32,
-  condition: Name,
-  allowance: Allowance?,
-) -> Reply {
-  staff.post("/filters", filter_json(priority, condition, allowance, allow_unsold: true))
-}
 
 fn listed_ids(staff: TestClient) -> List<Int> {
   reply = staff.get("/filters")

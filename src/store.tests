@@ -4,17 +4,16 @@ import json { Json }
 import random
 import time { Date }
 import server/scenarios { Reply, TestClient }
-import ./accounts { admin }
 import ./arranging { Account, Handle }
 import ./balances { Family, bookings, new_family }
 import ./counting { Traits }
-import ./events { send }
 import ./main { with_server }
-import ./meters { new_meter }
-import ./resets { restart_at }
-import ./saved_filters { filter_json }
 import ./top_ups { listed, top_up, withdraw }
 import ./tree { Allowance, ByteCount }
+import ./testing/clock { restart_at }
+import ./testing/filtering { filter_json }
+import ./testing/metering { new_meter, send }
+import ./testing/people { admin, log_in_as }
 
 with scenarios
 
@@ -454,7 +453,7 @@ fn Run.move_day(edit self) {
 
 fn Run.catch_up_with_model(edit self) {
   restart_at("{@model.today}T00:00:00Z")
-  @account.holder = accounts.log_in_as("ann")  // A session lasts 30 days.
+  @account.holder = log_in_as("ann")  // A session lasts 30 days.
   @operator = admin()
 }
 

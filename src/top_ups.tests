@@ -1,12 +1,13 @@
 import tasks
 import server/scenarios { Reply }
 import server/test_db
-import ./accounts { admin, new_staff }
 import ./arranging { Handle, new_account, wrong_handles }
 import ./balances { new_family }
-import ./events { adds_up, send, with_family }
+import ./events { with_family }
 import ./main { with_server }
-import ./resets { make_reset_due }
+import ./testing/metering { send }
+import ./testing/people { admin, new_staff }
+import ./testing/postgres { adds_up, make_reset_due }
 
 with scenarios
 

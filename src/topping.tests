@@ -2,16 +2,15 @@
 import tasks
 import server/scenarios { TestClient, becomes_true, kill, start }
 import server/test_db
-import ./accounts { admin, new_holder, new_staff }
 import ./arranging { Account, Handle, new_account }
 import ./balances { bookings }
 import ./charging { Shortfalls }
-import ./events { send }
 import ./main { with_server }
-import ./meters { new_meter }
-import ./resets { make_reset_due }
-import ./saved_filters { save_filter }
 import ./top_ups { listed, top_up, withdraw }
+import ./testing/filtering { save_filter }
+import ./testing/metering { new_meter, send }
+import ./testing/people { admin, new_holder, new_staff }
+import ./testing/postgres { make_reset_due }
 
 with scenarios
 
