@@ -1,13 +1,13 @@
 import server/access_test { Customer }
 import server/scenarios
 import server/test_db
-import ./balances { new_family }
 import ./main { with_server }
-import ./plans
-import ./top_ups { top_up, withdraw }
+import ./testing/families { new_family }
 import ./testing/filtering { filter_json, save_filter, save_usual_filters }
 import ./testing/metering { new_meter, send }
 import ./testing/people { admin, new_staff }
+import ./testing/selling { sell }
+import ./testing/topping_up { top_up, withdraw }
 
 with scenarios
 
@@ -20,20 +20,20 @@ fn with_filters(scene: fn()) {
 
 fn set_up_family(name: Str) -> Customer {
   family = new_family(name)
-  account = family.account
-  spare = account.member("{name}'s guest")
-  pool = account.pool(family.household, "{name}'s pool", 5).int_at("id")
-  expect account.cap(pool, spare, 5).status() == 201
-  expect account.change(pool, "limit_bytes", 6).status() == 204
-  expect account.move_day(20).status() == 204
+  plan = family.plan
+  spare = plan.member("{name}'s guest")
+  pool = plan.pool(family.household, "{name}'s pool", 5).int_at("id")
+  expect plan.cap(pool, spare, 5).status() == 201
+  expect plan.change(pool, "limit_bytes", 6).status() == 204
+  expect plan.move_day(20).status() == 204
   expect send(new_meter("North").client, "event-of-{name}", family.tam, 5).status() == 200
 
   (operator, support) = (admin(), new_staff("support-for-{name}", :support))
   _ = new_staff("admin-for-{name}", :admin)
-  expect account.allow(operator, "spare", 1).status() == 200
-  expect operator.delete(account.path("/allowances/spare")).status() == 204
-  expect account.allow(operator, "spare", 1).status() == 200
-  for handle in [account.quota(pool), account.allowance(operator, "spare")] {
+  expect plan.allow(operator, "spare", 1).status() == 200
+  expect operator.delete(plan.path("/allowances/spare")).status() == 204
+  expect plan.allow(operator, "spare", 1).status() == 200
+  for handle in [plan.quota(pool), plan.allowance(operator, "spare")] {
     expect handle.book(7).status() == 204
     expect withdraw(handle, top_up(handle, "mistake-of-{name}", 2).int_at("id")).status() == 204
     expect top_up(handle, "top-up-of-{name}", 3).status() == 201
@@ -49,11 +49,11 @@ fn set_up_family(name: Str) -> Customer {
     }
   }
 
-  holder_id = account.holder.get(account.path()).text_at("holder_id")
-  expect plans.sell(operator, holder_id).status() == 201
-  _ = account.holder.get("/plans?after={account.holder.get("/plans?limit=1").text_at("next")}")
+  holder_id = plan.get().text_at("holder_id")
+  expect sell(operator, holder_id).status() == 201
+  _ = plan.holder.get("/plans?after={plan.holder.get("/plans?limit=1").text_at("next")}")
   Customer {
-    people: [account.holder],
+    people: [plan.holder],
     staff: [operator, support],
     staff_only: [
       "POST /plans",
@@ -65,9 +65,9 @@ fn set_up_family(name: Str) -> Customer {
     ],
     refused: [(support, "POST PUT PATCH DELETE /* except /login /logout /password /signup")],
     never_changes: [
-      ([account.holder], "select * from quota where parent_id is null"),
-      ([account.holder], "select * from usage_event"),
-      ([account.holder], "select * from top_up where maker = 'operator'"),
+      ([plan.holder], "select * from quota where parent_id is null"),
+      ([plan.holder], "select * from usage_event"),
+      ([plan.holder], "select * from top_up where maker = 'operator'"),
     ],
   }
 }

@@ -4,12 +4,12 @@ import error
 import sql
 import server/scenarios { kill, run_command }
 import server/test_db
-import ./arranging { Account }
-import ./events { with_family }
 import ./main { with_upgraded_server }
-import ./top_ups { top_up, withdraw }
+import ./testing/families { with_family }
 import ./testing/metering { new_meter, send }
 import ./testing/people { admin }
+import ./testing/selling { TestPlan }
+import ./testing/topping_up { top_up, withdraw }
 
 with scenarios
 
@@ -55,7 +55,7 @@ test "a cycle can't end early, or go back to an earlier one" {
 
 test "a new cycle can't begin with the last one's move" {
   with_family((family, _) => {
-    expect family.account.move_day(20).status() == 204
+    expect family.plan.move_day(20).status() == 204
     kill()  // or the job would make the reset
     expect stopped_by("update plan set resets_at = now(), moved_from = now()") is none
     expect stopped_by("update plan set cycle = cycle + 1") == "move_ends_with_cycle"
@@ -84,7 +84,7 @@ test "usage can't be saved unless it's the sum of this cycle's accepted charges"
     expect stopped_by(copy_of_event("refused")) is none
     expect stopped_by("""
       insert into quota (plan_id, allowance, name, limit_bytes, used_bytes)
-      values ({family.account.plan_id}, 'spare', 'spare', 9, 1)
+      values ({family.plan.id}, 'spare', 'spare', 9, 1)
       """)
       == "usage_adds_up"
     expect family.used() == [5, 5, 5, 0, 0, 0, 0, 0]
@@ -123,14 +123,14 @@ fn copy_of_top_up(reference: Str) -> sql.Statement {
 
 test "a quota's top-up bytes can't be saved unless they're the sum of its live top-ups" {
   with_family((family, _) => {
-    expect top_up(family.account.quota(family.teens), "a", 5).status() == 201
+    expect top_up(family.plan.quota(family.teens), "a", 5).status() == 201
     expect stopped_by("update quota set top_up_bytes = 0") == "top_ups_add_up"
     expect stopped_by("update quota set top_up_bytes = 5") == "top_ups_add_up"
     expect stopped_by("update top_up set is_withdrawn = true") == "top_ups_add_up"
     expect stopped_by(copy_of_top_up("b")) == "top_ups_add_up"
     expect stopped_by("""
       insert into quota (plan_id, allowance, name, limit_bytes, top_up_bytes, used_bytes)
-      values ({family.account.plan_id}, 'spare', 'spare', 9, 1, 0)
+      values ({family.plan.id}, 'spare', 'spare', 9, 1, 0)
       """)
       == "top_ups_add_up"
     expect stopped_by("update quota set used_bytes = 66 where id = {family.teens}")
@@ -144,7 +144,7 @@ test "a quota's top-up bytes can't be saved unless they're the sum of its live t
 
 test "a top-up's reference can't be freed or used twice, and a withdrawal can't be undone" {
   with_family((family, _) => {
-    teens = family.account.quota(family.teens)
+    teens = family.plan.quota(family.teens)
     expect withdraw(teens, top_up(teens, "a", 5).int_at("id")).status() == 204
     expect stopped_by(copy_of_top_up("a")) == "one_for_each_reference"
     expect stopped_by("update top_up set reference = 'b'") == "top_up_is_only_withdrawn"
@@ -222,10 +222,10 @@ test "a plan from before moves can be moved, but not to before the end that it h
   with_upgraded_server(15, [old_rows], () => {
     expect stopped_by("update plan set holder_id = (select id from st_member where name = 'admin')")
       is none
-    account = Account { holder: admin(), plan_id: 1 }
-    expect account.billing() == (15, 2, "2027-03-15")
-    expect account.move_day(14, allow_long_cycle: true).status() == 204
-    expect account.billing() == (14, 2, "2027-04-14")
-    expect account.move_day(16).status() == 204 and account.billing() == (16, 2, "2027-03-16")
+    plan = TestPlan { id: 1, holder_name: "admin", holder: admin() }
+    expect plan.billing() == (15, 2, "2027-03-15")
+    expect plan.move_day(14, allow_long_cycle: true).status() == 204
+    expect plan.billing() == (14, 2, "2027-04-14")
+    expect plan.move_day(16).status() == 204 and plan.billing() == (16, 2, "2027-03-16")
   })
 }

@@ -1,22 +1,14 @@
 import sql
 import tasks
-import server/scenarios { TestClient, anonymous }
+import server/scenarios { anonymous }
 import server/test_db
-import ./balances { Family, new_family }
-import ./main { with_server }
-import ./testing/filtering { filter_json, save_filter, save_usual_filters }
+import ./testing/families { new_family, with_family }
+import ./testing/filtering { filter_json, save_filter }
 import ./testing/metering { new_meter, send }
 import ./testing/people { admin }
 import ./testing/postgres { adds_up, held_up }
 
 with scenarios
-
-pub fn with_family(scene: fn(Family, TestClient)) {
-  with_server(() => {
-    save_usual_filters()
-    scene(new_family("ann"), new_meter("North").client)
-  })
-}
 
 test "a charge reaches every enclosing pool, and is refused whole by any that's short" {
   with_family((family, meter) => {
@@ -27,9 +19,9 @@ test "a charge reaches every enclosing pool, and is refused whole by any that's 
     expect family.used() == [35, 35, 35, 0, 0, 0, 0, 0]
 
     expect send(meter, "e", family.gus, 65).text_at("outcome") == "charged"
-    expect family.shown("remaining_bytes") == [0, 25, 5, 40, 5, 25, 30, 20]
-    expect family.shown("available_bytes") == [0, 0, 0, 0, 0, 0, 30, 20]
-    expect family.account.change(family.teens, "limit_bytes", 34).text_at("code") == "below_usage"
+    expect family.plan.shown("remaining_bytes") == [0, 25, 5, 40, 5, 25, 30, 20]
+    expect family.plan.shown("available_bytes") == [0, 0, 0, 0, 0, 0, 30, 20]
+    expect family.plan.change(family.teens, "limit_bytes", 34).text_at("code") == "below_usage"
     expect adds_up()
   })
 }
@@ -48,7 +40,7 @@ test "an id gets its first answer again, from any meter and whatever has changed
   with_family((family, meter) => {
     expect send(meter, "a", family.tam, 30).body == `{"outcome":"charged","is_repeat":false}`
     expect send(meter, "b", family.tam, 20).text_at("outcome") == "refused"
-    expect family.account.change(family.tam_cap, "limit_bytes", 60).status() == 204
+    expect family.plan.change(family.tam_cap, "limit_bytes", 60).status() == 204
 
     other = new_meter("South").client
     expect send(other, "a", family.tam, 30).body == `{"outcome":"charged","is_repeat":true}`
@@ -57,8 +49,8 @@ test "an id gets its first answer again, from any meter and whatever has changed
       expect send(meter, "a", member, 30).text_at("code") == "id_reused"
     }
 
-    account = family.account
-    expect account.holder.delete(account.path("/members/{family.tam}")).status() == 204
+    plan = family.plan
+    expect plan.holder.delete(plan.path("/members/{family.tam}")).status() == 204
     expect send(meter, "a", family.tam, 30).text_at("outcome") == "charged"
     expect send(meter, "c", family.tam, 1).text_at("reason") == "member_removed"
     expect family.used() == [30, 30, 0, 0, 0, 0]
@@ -68,7 +60,7 @@ test "an id gets its first answer again, from any meter and whatever has changed
 test "usage stays with the pools that it was recorded against" {
   with_family((family, meter) => {
     _ = send(meter, "a", family.tam, 10)
-    expect family.account.change(family.tam_cap, "parent_id", family.elders).status() == 204
+    expect family.plan.change(family.tam_cap, "parent_id", family.elders).status() == 204
     _ = send(meter, "b", family.tam, 5)
     expect family.used() == [15, 10, 15, 0, 5, 0, 0, 0] and adds_up()
   })
@@ -78,7 +70,7 @@ test "only a meter with a live key posts events, and only valid ones" {
   with_family((family, meter) => {
     revoked = new_meter("South")
     expect admin().delete(revoked.key_path).status() == 204
-    for client in [anonymous(), family.account.holder, admin(), revoked.client] {
+    for client in [anonymous(), family.plan.holder, admin(), revoked.client] {
       expect send(client, "a", family.tam, 1).status() == 401
     }
 
@@ -136,12 +128,12 @@ test "whatever fails, an event that's sent again is charged once, at every level
 
 test "a charge that races with a lower limit and a move is judged before or after each of them" {
   with_family((family, meter) => {
-    account = family.account
+    plan = family.plan
     simulate(only: [], () => {
       is_done = tasks.map_index(3, i => match i {
         0 => send(meter, "a", family.tam, 30).text_at("outcome") == "charged"
-        1 => account.change(family.tam_cap, "limit_bytes", 29).status() == 204
-        else => account.change(family.tam_cap, "parent_id", family.elders).status() == 204
+        1 => plan.change(family.tam_cap, "limit_bytes", 29).status() == 204
+        else => plan.change(family.tam_cap, "parent_id", family.elders).status() == 204
       })
 
       expect is_done[0] != is_done[1] and is_done[2]
@@ -157,7 +149,7 @@ test "a charge that races with a lower limit and a move is judged before or afte
 
 test "a member isn't cut off while their traffic is moved from one allowance to another" {
   with_family((family, meter) => {
-    (account, operator) = (family.account, admin())
+    (plan, operator) = (family.plan, admin())
     filter = save_filter(operator, 0, "true", "domestic").int_at("id")
 
     // Tam has a cap in both, and loses the old one only once nothing counts against it.
@@ -166,7 +158,7 @@ test "a member isn't cut off while their traffic is moved from one allowance to 
       () => send(meter, "a", family.tam, 5),
       () => {
         expect operator.put("/filters/{filter}", filter_json(0, "true", "roaming")).status() == 204
-        expect account.holder.delete(account.path("/quotas/{family.tam_cap}")).status() == 204
+        expect plan.holder.delete(plan.path("/quotas/{family.tam_cap}")).status() == 204
       },
     )
 
@@ -177,10 +169,10 @@ test "a member isn't cut off while their traffic is moved from one allowance to 
 
 test "an event that races its member's removal is judged wholly before it or after it" {
   with_family((family, meter) => {
-    account = family.account
+    plan = family.plan
     simulate(only: [], () => {
       (removal, reply) = tasks.all(
-        () => account.holder.delete(account.path("/members/{family.tam}")),
+        () => plan.holder.delete(plan.path("/members/{family.tam}")),
         () => send(meter, "a", family.tam, 5),
       )
 

@@ -1,13 +1,12 @@
 import server/scenarios { anonymous, kill, start }
 import server/two_worlds
-import ./balances { new_family }
-import ./events { with_family }
 import ./main { with_server }
-import ./top_ups { top_up, withdraw, withdrawal_routes }
 import ./testing/clock { restart_at }
+import ./testing/families { new_family, with_family }
 import ./testing/filtering { save_usual_filters }
 import ./testing/metering { new_meter, send }
 import ./testing/people { new_staff }
+import ./testing/topping_up { top_up, withdraw, withdrawal_routes }
 
 with scenarios
 
@@ -15,12 +14,12 @@ test "a refusal still shows what stopped it, after the tree has changed and the 
   with_family((family, meter) => {
     _ = send(meter, "a", family.tia, 35)
     _ = send(meter, "b", family.tam, 41)
-    account = family.account
-    expect account.change(family.teens, "limit_bytes", 99).status() == 204
-    expect account.holder.delete(account.path("/members/{family.tam}")).status() == 204
+    plan = family.plan
+    expect plan.change(family.teens, "limit_bytes", 99).status() == 204
+    expect plan.holder.delete(plan.path("/members/{family.tam}")).status() == 204
     restart_at("2027-03-16T00:00:00Z")
 
-    refused = new_staff("sam", :support).get(account.path("/events?outcome=refused"))
+    refused = new_staff("sam", :support).get(plan.path("/events?outcome=refused"))
     expect refused.int_at("items.size") == 1 and refused.text_at("items.0.id") == "b"
     expect refused.text_at("items.0.reason") == "no_headroom"
     expect refused.int_at("items.0.bytes") == 41 and refused.int_at("items.0.cycle") == 1
@@ -35,17 +34,17 @@ test "a refusal still shows what stopped it, after the tree has changed and the 
 
 test "a removed member's events are refused and kept, so that support can explain the cut-off" {
   with_family((family, meter) => {
-    (account, gus, support) = (family.account, family.gus, new_staff("sam", :support))
+    (plan, gus, support) = (family.plan, family.gus, new_staff("sam", :support))
     expect send(meter, "e1", gus, 20).text_at("outcome") == "charged"
     expect send(meter, "e2", gus, 10, Traits { roaming: true }).text_at("reason") == "no_cap"
     for member in [family.tam, family.tia, gus] {
-      expect account.holder.delete(account.path("/members/{member}")).status() == 204
+      expect plan.holder.delete(plan.path("/members/{member}")).status() == 204
     }
 
     cut_off = `{"outcome":"refused","reason":"member_removed","is_repeat":false}`
     expect send(meter, "e3", gus, 50).body == cut_off
     expect send(meter, "e4", gus, 5, Traits { roaming: false, category: "music" }).body == cut_off
-    refused = support.get(account.path("/events?outcome=refused"))
+    refused = support.get(plan.path("/events?outcome=refused"))
     items = json.decode<List<EventView>>(refused.json_at("items"))
     expect items.map(event => event.id) == ["e4", "e3", "e2"]
     for event in items[..2] {
@@ -61,15 +60,15 @@ test "a removed member's events are refused and kept, so that support can explai
     expect send(meter, "e1", gus, 20).body == `{"outcome":"charged","is_repeat":true}`
     expect send(meter, "e3", gus, 51).text_at("code") == "id_reused"
     expect send(meter, "e5", 999_999, 1).text_at("code") == "unknown_member"
-    expect support.get(account.path("/events")).int_at("items.size") == 4
+    expect support.get(plan.path("/events")).int_at("items.size") == 4
 
     // To the holder he's gone, and takes none of the plan's places.
-    expect account.holder.get(account.path()).int_at("members.size") == 0
-    expect account.holder.patch(account.path("/members/{gus}"), `{"name":"Gil"}`).status() == 404
-    expect account.holder.delete(account.path("/members/{gus}")).status() == 404
-    expect account.cap(family.household, gus, 1).status() == 404
+    expect plan.get().int_at("members.size") == 0
+    expect plan.holder.patch(plan.path("/members/{gus}"), `{"name":"Gil"}`).status() == 404
+    expect plan.holder.delete(plan.path("/members/{gus}")).status() == 404
+    expect plan.cap(family.household, gus, 1).status() == 404
     for _ in 0..50 {
-      expect account.holder.post(account.path("/members"), `{"name":"New"}`).status() == 201
+      expect plan.holder.post(plan.path("/members"), `{"name":"New"}`).status() == 201
     }
 
     expect send(meter, "e6", gus, 1).body == cut_off
@@ -83,7 +82,7 @@ test "staff page through one plan's events, newest first, and its holder can't" 
     }
 
     _ = send(meter, "d", new_family("bo").tam, 1)
-    (support, path) = (new_staff("sam", :support), family.account.path("/events"))
+    (support, path) = (new_staff("sam", :support), family.plan.path("/events"))
     first = support.get("{path}?limit=2")
     expect first.text_at("items.0.id") == "c" and first.text_at("items.1.id") == "b"
     expect support.get("{path}?after={first.text_at("next")}").text_at("items.0.id") == "a"
@@ -92,7 +91,7 @@ test "staff page through one plan's events, newest first, and its holder can't" 
     expect support.get("{path}?id=d").int_at("items.size") == 0
 
     expect support.get("/plans/99/events").status() == 404
-    expect family.account.holder.get(path).status() == 403
+    expect family.plan.holder.get(path).status() == 403
   })
 }
 
@@ -105,14 +104,14 @@ test "a holder can't tell which app a member used, or where" {
     homework = Traits { roaming: false, category: "school", app: "homework", country: "DE" }
     _ = worlds.secretly_either(
       owner: new_staff("sam", :support),
-      outsiders: [family.account.holder, anonymous()],
+      outsiders: [family.plan.holder, anonymous()],
       () => send(meter, "a", family.tam, 5, dating),
       () => send(meter, "a", family.tam, 5, homework),
     )
 
-    (account, cap) = (family.account, family.account.quota(family.tam_cap))
+    (plan, cap) = (family.plan, family.plan.quota(family.tam_cap))
     id = top_up(cap, "a", 5).int_at("id")
-    expect withdraw(account.allowance(account.holder, "domestic"), id).status() == 403
+    expect withdraw(plan.allowance(plan.holder, "domestic"), id).status() == 403
     expect withdraw(cap, id).status() == 204
   }, except: withdrawal_routes)
 }

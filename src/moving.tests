@@ -2,28 +2,28 @@
 import tasks
 import time
 import server/scenarios { TestClient, anonymous, move_clock, wait }
-import ./arranging { Account, new_account }
-import ./events { with_family }
 import ./main { with_server }
-import ./top_ups { top_up }
 import ./testing/clock { restart_at }
+import ./testing/families { with_family }
 import ./testing/filtering { save_filter }
 import ./testing/metering { new_meter, send }
 import ./testing/people { admin, log_in_as, new_staff }
 import ./testing/postgres { adds_up, held_up, lock_at, make_reset_due, stored }
+import ./testing/selling { TestPlan, new_plan }
+import ./testing/topping_up { top_up }
 
 with scenarios
 
 test "a move that adds more than 14 days to a cycle has to say so, each time" {
   with_server(() => {
-    ann = new_account("ann")
-    before = ann.holder.get(ann.path()).body
+    ann = new_plan("ann")
+    before = ann.get().body
     for refused in [ann.move_day(14), ann.move_day(14, allow_long_cycle: false)] {
       expect refused.status() == 409 and refused.text_at("code") == "long_cycle"
       expect refused.text_at("error").contains("2027-04-14")
     }
 
-    expect ann.holder.get(ann.path()).body == before
+    expect ann.get().body == before
 
     // The days are counted from the unmoved end, so small moves can't creep past the check.
     expect ann.move_day(29).status() == 204
@@ -33,13 +33,13 @@ test "a move that adds more than 14 days to a cycle has to say so, each time" {
     expect ann.move_day(14).status() == 204
     expect ann.move_day(13).text_at("code") == "long_cycle"
     expect ann.billing() == (14, 1, "2027-04-14")
-    expect not ann.holder.get(ann.path()).contains("long")
+    expect not ann.get().contains("long")
   })
 }
 
 test "a holder who moves the day before each reset can't outrun an operator's booking" {
   with_server(() => {
-    var ann = new_account("ann")
+    var ann = new_plan("ann")
     expect ann.allow(admin(), "domestic", 1000).status() == 200
     domestic = ann.allowance(admin(), "domestic")
     expect top_up(domestic, "t1", 100).status() == 201 and domestic.book(0).status() == 204
@@ -47,7 +47,7 @@ test "a holder who moves the day before each reset can't outrun an operator's bo
 
     // The cycle's unmoved end was 15 March, so 14 April is as late as it can be.
     restart_at("2027-04-09T12:00:00Z")
-    ann.holder = log_in_as("ann")
+    ann.log_in_again()
     for day in [8, 15] {
       for allow_long_cycle in [true, false] {
         refused = ann.move_day(day, allow_long_cycle)
@@ -59,7 +59,7 @@ test "a holder who moves the day before each reset can't outrun an operator's bo
     expect ann.move_day(14, allow_long_cycle: true).status() == 204
 
     restart_at("2027-04-14T00:00:00Z")
-    plan = ann.holder.get(ann.path())
+    plan = ann.get()
     expect plan.int_at("cycle") == 2 and plan.int_at("quotas.0.remaining_bytes") == 0
   })
 }
@@ -70,17 +70,17 @@ test "a holder who moves the day to tomorrow every day gets no more data for it"
     for today in 2..=14 {
       restart_at("2027-03-{today.zero_pad(2)}T12:00:00Z")
       expect send(meter, "e{today}", family.tam, 1).text_at("outcome") == "refused"
-      expect family.account.move_day(today + 1, allow_long_cycle: true).status() == 204
+      expect family.plan.move_day(today + 1, allow_long_cycle: true).status() == 204
     }
 
-    expect family.account.billing() == (15, 1, "2027-03-15")
+    expect family.plan.billing() == (15, 1, "2027-03-15")
   })
 }
 
 test "the job makes a moved reset on the new day, and none on the old one" {
   with_family((family, meter) => {
     _ = send(meter, "a", family.tam, 40)
-    expect family.account.move_day(10, allow_long_cycle: true).status() == 204
+    expect family.plan.move_day(10, allow_long_cycle: true).status() == 204
     for passed in ["2027-03-10", "2027-03-15"] {
       restart_at("{passed}T00:00:00Z")
       wait(5s)
@@ -100,7 +100,7 @@ test "a move can't put off a reset that's due, or cut short the cycle that it be
     _ = send(meter, "a", family.tam, 40)
     make_reset_due()
     expect stored() == ["1 2027-03-01 40"]  // so the job hasn't run yet
-    expect family.account.move_day(2, allow_long_cycle: true).status() == 204
+    expect family.plan.move_day(2, allow_long_cycle: true).status() == 204
     wait(10s)
     expect stored() == ["2 2027-04-02 0"] and adds_up()
   })
@@ -113,7 +113,7 @@ test "a move that's waiting at midnight belongs to the cycle in which it gets it
     _ = send(meter, "a", family.tam, 40)
     restart_at("2027-03-14T23:59:50Z")
     wait((time.parse("2027-03-14T23:59:59Z") else panic("not a time")) - Clock.now())
-    expect held_up(lock_at(step), () => family.account.move_day(20), () => wait(3s)).status() == 204
+    expect held_up(lock_at(step), () => family.plan.move_day(20), () => wait(3s)).status() == 204
     wait(10s)
     expect stored() == [expected] and adds_up()
   })
@@ -121,18 +121,18 @@ test "a move that's waiting at midnight belongs to the cycle in which it gets it
 
 test "when moves race each other and a charge, one day wins whole, and the charge stays" {
   with_family((family, meter) => {
-    account = family.account
+    plan = family.plan
     simulate(only: [], () => {
       statuses = tasks.map_index(3, i => match i {
-        0 => account.move_day(10, allow_long_cycle: true).status()
-        1 => account.move_day(20).status()
+        0 => plan.move_day(10, allow_long_cycle: true).status()
+        1 => plan.move_day(20).status()
         else => send(meter, "a", family.tam, 5).status()
       })
 
       expect statuses == [204, 204, 200]
     })
 
-    billing = account.billing()
+    billing = plan.billing()
     expect billing == (10, 1, "2027-04-10") or billing == (20, 1, "2027-03-20")
     expect family.used() == [5, 5, 5, 0, 0, 0, 0, 0]
   })
@@ -141,22 +141,22 @@ test "when moves race each other and a charge, one day wins whole, and the charg
 test "whatever fails, a move is saved whole or not at all" {
   set_time_limit(5m)
   with_family((family, _) => {
-    account = family.account
-    is_saved = simulate(() => account.move_day(10, allow_long_cycle: true)).end is :status(204)
-    billing = account.billing()
+    plan = family.plan
+    is_saved = simulate(() => plan.move_day(10, allow_long_cycle: true)).end is :status(204)
+    billing = plan.billing()
     expect billing == (10, 1, "2027-04-10") or (not is_saved and billing == (15, 1, "2027-03-15"))
-    expect account.move_day(15).status() == 204 and account.billing() == (15, 1, "2027-03-15")
+    expect plan.move_day(15).status() == 204 and plan.billing() == (15, 1, "2027-03-15")
   })
 }
 
 // ## Two families over five months. Each function goes on from the one before.
 
-data Story { ann: Account, bo: Account, meter: TestClient, tam: Int }
+data Story { ann: TestPlan, bo: TestPlan, meter: TestClient, tam: Int }
 
 // Ann's plan has 1,000 bytes, and Tam's cap, of 2,000, is under the root.
 fn new_story() -> Story {
   move_clock((time.parse("2026-12-15T12:00:00Z") else panic("not a time")) - Clock.now())
-  (ann, bo) = (new_account("ann"), new_account("bo"))
+  (ann, bo) = (new_plan("ann"), new_plan("bo"))
   expect save_filter(admin(), 1, "true", "domestic").status() == 201
   tam = ann.member("Tam")
   expect ann.cap(ann.allow(admin(), "domestic", 1000).int_at("id"), tam, 2000).status() == 201
@@ -169,15 +169,13 @@ fn Story.go_to(edit self, day: Str) {
   @bo.holder = log_in_as("bo")
 }
 
-fn Story.root(self, field: Str) -> Int { @ann.holder.get(@ann.path()).int_at("quotas.0.{field}") }
+fn Story.root(self, field: Str) -> Int { @ann.get().int_at("quotas.0.{field}") }
 
 fn Story.outcome(self, id: Str, bytes: Int) -> Text {
   send(@meter, id, @tam, bytes).text_at("outcome")
 }
 
-fn Story.top_up_status(self) -> Text {
-  @ann.holder.get(@ann.path("/top-ups")).text_at("items.0.status")
-}
+fn Story.top_up_status(self) -> Text { @ann.get("/top-ups").text_at("items.0.status") }
 
 fn Story.move_to_the_20th(edit self) {
   @go_to("01-07")
@@ -193,18 +191,18 @@ fn Story.move_to_the_20th(edit self) {
 }
 
 fn Story.repeat_and_be_refused(self) {
-  before = @ann.holder.get(@ann.path()).body
+  before = @ann.get().body
   expect @ann.move_day(20).status() == 204
   for body in [`{"billing_day":0}`, `{"billing_day":32}`, `{"billing_day":"21"}`, `{}`] {
     expect @ann.holder.patch(@ann.path(), body).status() == 400
   }
 
   for client in [@bo.holder, new_staff("sam", :support), log_in_as("olga")] {
-    expect Account { ..@ann, holder: client }.move_day(21).status() == 404
+    expect TestPlan { ..@ann, holder: client }.move_day(21).status() == 404
   }
 
-  expect Account { ..@ann, holder: anonymous() }.move_day(21).status() == 401
-  expect @ann.holder.get(@ann.path()).body == before
+  expect TestPlan { ..@ann, holder: anonymous() }.move_day(21).status() == 401
+  expect @ann.get().body == before
 }
 
 fn Story.pass_the_old_day(edit self) {

@@ -1,14 +1,9 @@
-import server/scenarios { Reply, TestClient }
-import ./arranging { new_account }
+import server/scenarios
 import ./main { with_server }
 import ./testing/people { admin, new_holder, new_staff }
+import ./testing/selling { new_plan, sell }
 
 with scenarios
-
-pub fn sell(seller: TestClient, holder_id: Str, billing_day: Int = 15) -> Reply {
-  body = json.object().put("holder_id", holder_id).put("billing_day", billing_day).finish()
-  seller.post("/plans", body)
-}
 
 test "only operator staff sell a plan, to a holder who exists" {
   with_server(() => {
@@ -34,7 +29,7 @@ test "staff list every plan, and a holder only their own" {
 
 test "only its holder moves a plan's billing day, to a whole number from 1 to 31" {
   with_server(() => {
-    ann = new_account("ann")
+    ann = new_plan("ann")
     for day in ["0", "32", "-1", "20.5", `"21"`, "null", "true", "[20]"] {
       expect ann.holder.patch(ann.path(), "\{\"billing_day\":{day}}").status() == 400
     }

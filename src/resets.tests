@@ -1,9 +1,8 @@
 import tasks
 import time
 import server/scenarios { becomes_true, wait }
-import ./balances { new_family }
-import ./events { with_family }
 import ./testing/clock { restart_at }
+import ./testing/families { new_family, with_family }
 import ./testing/metering { send }
 import ./testing/people { admin }
 import ./testing/postgres { adds_up, held_up, lock_at, make_reset_due, stored }
@@ -20,7 +19,7 @@ test "usage is cleared on a plan's own billing day, and not before" {
     expect stored() == ["1 2027-03-15 40", "1 2027-03-16 30"]
     wait(10s)
     expect stored() == ["2 2027-04-15 0", "1 2027-03-16 30"]
-    expect family.shown("remaining_bytes") == [100, 60, 40, 40, 70, 90, 30, 20]
+    expect family.plan.shown("remaining_bytes") == [100, 60, 40, 40, 70, 90, 30, 20]
 
     // An id from the last cycle still isn't charged again.
     expect send(meter, "a", family.tam, 40).text_at("outcome") == "charged"
@@ -51,32 +50,32 @@ test "a request that gets there before the job sees the new cycle, and the job d
 
 test "a limit that's booked once the reset is due waits for the cycle after" {
   with_family((family, meter) => {
-    cap = family.account.quota(family.tam_cap)
+    cap = family.plan.quota(family.tam_cap)
     _ = send(meter, "a", family.tam, 40)
     expect cap.book(10).status() == 204
     make_reset_due()
-    expect family.shown("limit_bytes")[2] == 10 and family.booked()[2] is none
+    expect family.plan.shown("limit_bytes")[2] == 10 and family.plan.booked()[2] is none
     expect stored() == ["1 2027-03-01 40"]  // so the job hasn't run yet
 
     expect cap.book(25).status() == 204
     wait(10s)
-    expect family.shown("limit_bytes")[2] == 10 and family.booked()[2] == 25
+    expect family.plan.shown("limit_bytes")[2] == 10 and family.plan.booked()[2] == 25
     restart_at("2027-03-15T00:00:00Z")
-    expect family.shown("limit_bytes")[2] == 25 and family.booked()[2] is none
+    expect family.plan.shown("limit_bytes")[2] == 25 and family.plan.booked()[2] is none
   })
 }
 
 test "a removed member's refusal is kept in their own plan, and in the cycle that it's dated in" {
   with_family((family, meter) => {
     other = new_family("bo")
-    expect other.account.holder.delete(other.account.path("/members/{other.tam}")).status() == 204
+    expect other.plan.holder.delete(other.plan.path("/members/{other.tam}")).status() == 204
     restart_at("2027-03-16T00:00:00Z")
     expect send(meter, "a", other.tam, 5).text_at("reason") == "member_removed"
 
-    kept = admin().get(other.account.path("/events"))
+    kept = admin().get(other.plan.path("/events"))
     expect kept.int_at("items.0.cycle") == 2
     expect kept.text_at("items.0.received_at").starts_with("2027-03-16")
-    expect admin().get(family.account.path("/events")).int_at("items.size") == 0
+    expect admin().get(family.plan.path("/events")).int_at("items.size") == 0
     expect send(meter, "a", family.tam, 5).text_at("code") == "id_reused"
   })
 }
@@ -109,7 +108,7 @@ test "wherever an event is waiting at midnight, it's charged to the cycle that i
     reply = held_up(lock_at(step), () => send(meter, "a", family.tam, 5), () => wait(3s))
     expect reply.text_at("outcome") == "charged"
 
-    kept = admin().get(family.account.path("/events"))
+    kept = admin().get(family.plan.path("/events"))
     received_at = time.parse(kept.text_at("items.0.received_at")) else panic("not a time")
     (cycle, used) = if received_at < midnight { (1, 0) } else { (2, 5) }
     expect kept.int_at("items.0.cycle") == cycle

@@ -6,14 +6,13 @@ import server/db
 import server/scenarios { Reply, TestClient, move_clock }
 import server/test_db
 import ./access { Role }
-import ./arranging { Account }
 import ./main { with_server }
-import ./plans
-import ./top_ups { top_up }
 import ./testing/clock { restart_at }
 import ./testing/filtering { filter_json }
 import ./testing/metering { new_meter, send }
 import ./testing/people { Person, admin, give_role, log_in_as, new_holder }
+import ./testing/selling { TestPlan, sell }
+import ./testing/topping_up { top_up }
 
 with scenarios
 
@@ -30,23 +29,23 @@ fn is_conflict(reply: Reply, code: Str) -> Bool {
   reply.status() == 409 and reply.text_at("code") == code
 }
 
-data Customer { name: Text, account: Account, meter: TestClient, tam: Int }
+data Customer { name: Text, plan: TestPlan, meter: TestClient, tam: Int }
 
 // The plan has 1,000 bytes, and Tam's cap, of 2,000, is under the root.
 fn sell_to(name: Str) -> Customer {
-  plan_id = plans.sell(admin(), id_of(name)).int_at("id")
-  account = Account { holder: log_in_as(name), plan_id }
-  (root, tam) = (account.allow(admin(), "domestic", 1000).int_at("id"), account.member("Tam"))
-  expect account.cap(root, tam, 2000).status() == 201
-  Customer { name, account, meter: new_meter("North").client, tam }
+  id = sell(admin(), id_of(name)).int_at("id")
+  plan = TestPlan { id, holder_name: name, holder: log_in_as(name) }
+  (root, tam) = (plan.allow(admin(), "domestic", 1000).int_at("id"), plan.member("Tam"))
+  expect plan.cap(root, tam, 2000).status() == 201
+  Customer { name, plan, meter: new_meter("North").client, tam }
 }
 
 fn Customer.go_to(edit self, day: Str) {
   restart_at("2027-{day}T12:00:00Z")
-  @account.holder = log_in_as(@name)  // A session lasts 30 days.
+  @plan.holder = log_in_as(@name)  // A session lasts 30 days.
 }
 
-fn Customer.shown(self, rest: Str = "") -> Reply { @account.holder.get(@account.path(rest)) }
+fn Customer.shown(self, rest: Str = "") -> Reply { @plan.holder.get(@plan.path(rest)) }
 
 fn Customer.outcome(self, id: Str, bytes: Int) -> Text {
   send(@meter, id, @tam, bytes).text_at("outcome")
@@ -113,43 +112,43 @@ fn Customer.lose_the_last_filter(self, rest: Str) {
 
 fn Customer.expect_warning(self, day: Int, date: Str) {
   before = @shown().body
-  reply = @account.move_day(day)
+  reply = @plan.move_day(day)
   expect is_conflict(reply, "long_cycle") and reply.text_at("error").contains(date)
   expect @shown().body == before
 }
 
 fn Customer.make_a_long_cycle(self) {
-  expect @account.billing() == (15, 1, "2027-02-15")
+  expect @plan.billing() == (15, 1, "2027-02-15")
   @expect_warning(14, "2027-03-14")
-  expect @account.move_day(1).status() == 204 and @account.billing() == (1, 1, "2027-03-01")
+  expect @plan.move_day(1).status() == 204 and @plan.billing() == (1, 1, "2027-03-01")
   @expect_warning(2, "2027-03-02")
-  expect @account.move_day(14, allow_long_cycle: true).status() == 204
-  expect @account.move_day(14).status() == 204 and @account.billing() == (14, 1, "2027-03-14")
+  expect @plan.move_day(14, allow_long_cycle: true).status() == 204
+  expect @plan.move_day(14).status() == 204 and @plan.billing() == (14, 1, "2027-03-14")
 }
 
 fn Customer.reach_the_limit(edit self) {
   @go_to("03-13")
   expect @shown().int_at("cycle") == 1 and @shown().int_at("quotas.0.used_bytes") == 200
-  domestic = @account.allowance(admin(), "domestic")
+  domestic = @plan.allowance(admin(), "domestic")
   expect top_up(domestic, "t1", 100).status() == 201 and domestic.book(0).status() == 204
   for day in [12, 18] {
-    expect is_conflict(@account.move_day(day), "too_late")
-    expect is_conflict(@account.move_day(day, allow_long_cycle: true), "too_late")
+    expect is_conflict(@plan.move_day(day), "too_late")
+    expect is_conflict(@plan.move_day(day, allow_long_cycle: true), "too_late")
   }
 
   @expect_warning(17, "2027-03-17")
-  expect @account.move_day(17, allow_long_cycle: true).status() == 204
-  expect @account.billing() == (17, 1, "2027-03-17")
+  expect @plan.move_day(17, allow_long_cycle: true).status() == 204
+  expect @plan.billing() == (17, 1, "2027-03-17")
 }
 
 fn Customer.begin_again(edit self) {
   @go_to("03-17")
-  expect @account.billing() == (17, 2, "2027-04-17")
+  expect @plan.billing() == (17, 2, "2027-04-17")
   expect @shown().int_at("quotas.0.limit_bytes") == 0
   expect @shown("/top-ups").text_at("items.0.status") == "ended"
-  expect @account.move_day(20).status() == 204 and @account.billing() == (20, 2, "2027-04-20")
-  expect @account.move_day(16, allow_long_cycle: true).status() == 204
-  expect @account.billing() == (16, 2, "2027-05-16")
+  expect @plan.move_day(20).status() == 204 and @plan.billing() == (20, 2, "2027-04-20")
+  expect @plan.move_day(16, allow_long_cycle: true).status() == 204
+  expect @plan.billing() == (16, 2, "2027-05-16")
 }
 
 test "staff and a family meet each safeguard in turn" {
@@ -179,13 +178,13 @@ test "a plan that an older build put off for months keeps its date, and resets t
 
     bo.go_to("06-01")
     expect id_of("bo@example.com") == id and bo.outcome("e1", 200) == "charged"
-    expect bo.account.move_day(10).status() == 204
+    expect bo.plan.move_day(10).status() == 204
     for day in [20, 5] {
-      expect is_conflict(bo.account.move_day(day, allow_long_cycle: true), "too_late")
+      expect is_conflict(bo.plan.move_day(day, allow_long_cycle: true), "too_late")
     }
 
-    expect bo.account.billing() == (10, 1, "2027-06-10")
+    expect bo.plan.billing() == (10, 1, "2027-06-10")
     bo.go_to("06-10")
-    expect bo.account.billing() == (10, 2, "2027-07-10")
+    expect bo.plan.billing() == (10, 2, "2027-07-10")
   })
 }

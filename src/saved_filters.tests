@@ -1,12 +1,12 @@
 import tasks
 import server/scenarios { Reply, TestClient }
-import ./arranging { new_account }
-import ./events { with_family }
 import ./main { with_server }
+import ./testing/families { with_family }
 import ./testing/filtering { filter_json, save_filter }
 import ./testing/metering { new_meter, send }
 import ./testing/people { admin, new_holder, new_staff }
 import ./testing/postgres { held_up }
+import ./testing/selling { new_plan }
 
 with scenarios
 
@@ -58,7 +58,7 @@ test "there's room for 100 filters, even if several are added at once" {
 
 test "a misspelt allowance is refused, and cuts nobody off" {
   with_server(() => {
-    (ann, operator, meter) = (new_account("ann"), admin(), new_meter("North").client)
+    (ann, operator, meter) = (new_plan("ann"), admin(), new_meter("North").client)
     (root, tam) = (ann.allow(operator, "domestic", 1000).int_at("id"), ann.member("Tam"))
     expect ann.cap(root, tam, 500).status() == 201
     id = operator.post("/filters", filter_json(3, "true", "domestic")).int_at("id")
@@ -82,7 +82,7 @@ test "a misspelt allowance is refused, and cuts nobody off" {
 
 test "an allowance is known while any plan has it, and a filter outlasts it" {
   with_server(() => {
-    (ann, bo, operator) = (new_account("ann"), new_account("bo"), admin())
+    (ann, bo, operator) = (new_plan("ann"), new_plan("bo"), admin())
     root = ann.allow(operator, "domestic", 9).int_at("id")
     expect ann.pool(root, "extra", 1).status() == 201  // A pool's name isn't an allowance.
     extra = filter_json(1, "true", "extra")
@@ -121,7 +121,7 @@ test "a 400 or a 404 comes before an unknown allowance" {
 
 test "a filter isn't saved if its allowance's last plan loses it meanwhile" {
   with_server(() => {
-    (ann, operator) = (new_account("ann"), admin())
+    (ann, operator) = (new_plan("ann"), admin())
     expect ann.allow(operator, "extra", 9).status() == 200
     reply = held_up(
       "delete from quota",

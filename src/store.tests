@@ -4,16 +4,16 @@ import json { Json }
 import random
 import time { Date }
 import server/scenarios { Reply, TestClient }
-import ./arranging { Account, Handle }
-import ./balances { Family, bookings, new_family }
 import ./counting { Traits }
 import ./main { with_server }
-import ./top_ups { listed, top_up, withdraw }
 import ./tree { Allowance, ByteCount }
 import ./testing/clock { restart_at }
+import ./testing/families { Family, new_family }
 import ./testing/filtering { filter_json }
 import ./testing/metering { new_meter, send }
-import ./testing/people { admin, log_in_as }
+import ./testing/people { admin }
+import ./testing/selling { Handle, TestPlan, bookings }
+import ./testing/topping_up { listed, top_up, withdraw }
 
 with scenarios
 
@@ -72,7 +72,7 @@ data Model {
 }
 
 fn model_of(family: Family) -> Model {
-  ids = family.shown("id")
+  ids = family.plan.shown("id")
   levels = [
     Level { allowance: "domestic", parent: none, limit: 100 },
     Level { allowance: "domestic", parent: family.household, limit: 60 },
@@ -215,7 +215,7 @@ data Run {
   model: Model,
   rng: random.Rng,
   billing_rng: random.Rng,
-  account: Account,
+  plan: TestPlan,
   operator: TestClient,
   meter: TestClient,
 }
@@ -281,9 +281,7 @@ fn Run.change_limit(edit self) {
   id = @pick_level()
   limit = @pick_limit(@model.least_limit(id))
   is_allowed = @model.is_below_root(id) and limit >= @model.least_limit(id)
-  if agrees(@account.change(id, "limit_bytes", limit), is_allowed) {
-    @model.levels[id].limit = limit
-  }
+  if agrees(@plan.change(id, "limit_bytes", limit), is_allowed) { @model.levels[id].limit = limit }
 }
 
 fn Run.move(edit self) {
@@ -293,11 +291,11 @@ fn Run.move(edit self) {
     and @model.is_pool(to)
     and @model.levels[to].allowance == @model.levels[id].allowance
     and not @model.and_above(to).has(id)
-  if agrees(@account.change(id, "parent_id", to), is_allowed) { @model.levels[id].parent = to }
+  if agrees(@plan.change(id, "parent_id", to), is_allowed) { @model.levels[id].parent = to }
 }
 
 fn Run.add_member(edit self) {
-  member = @account.member("Another")
+  member = @plan.member("Another")
   @model.members.push(member)
   @add_caps(member)
 }
@@ -312,7 +310,7 @@ fn Run.add_caps(edit self, member: Int) {
 
 fn Run.remove_member(edit self) {
   id = @pick_member()
-  reply = @account.holder.delete(@account.path("/members/{id}"))
+  reply = @plan.holder.delete(@plan.path("/members/{id}"))
   if not agrees(reply, @model.members.has(id)) { return }
   @model.members.retain(member => member != id)
   @model.removed.push(id)
@@ -322,7 +320,7 @@ fn Run.remove_member(edit self) {
 fn Run.add_pool(edit self) {
   parent = @pick_pool()
   limit = @pick_limit(20)
-  reply = @account.pool(parent, "Another", limit)
+  reply = @plan.pool(parent, "Another", limit)
   if not agrees(reply, @model.is_pool(parent)) { return }
   allowance = @model.levels[parent].allowance
   @model.levels[reply.int_at("id")] = Level { allowance, parent, limit }
@@ -333,7 +331,7 @@ fn Run.add_cap(edit self, parent: Int, member: Int) {
   is_allowed = @model.is_pool(parent)
     and @model.members.has(member)
     and @model.cap(member, @model.levels[parent].allowance) is none
-  reply = @account.cap(parent, member, limit)
+  reply = @plan.cap(parent, member, limit)
   if not agrees(reply, is_allowed) { return }
   allowance = @model.levels[parent].allowance
   @model.levels[reply.int_at("id")] = Level { allowance, parent, member, limit }
@@ -341,7 +339,7 @@ fn Run.add_cap(edit self, parent: Int, member: Int) {
 
 fn Run.remove_quota(edit self) {
   id = @pick_level()
-  reply = @account.holder.delete(@account.path("/quotas/{id}"))
+  reply = @plan.holder.delete(@plan.path("/quotas/{id}"))
   if agrees(reply, @model.is_below_root(id) and @model.is_empty(id)) {
     @model.remove_levels((other, _) => other == id)
   }
@@ -352,7 +350,7 @@ fn Run.set_allowance(edit self) {
   root = @model.root(allowance)
   least = root.map(id => @model.least_limit(id)) else 0
   limit = @pick_limit(least)
-  reply = @account.allow(@operator, allowance, limit)
+  reply = @plan.allow(@operator, allowance, limit)
   if not agrees(reply, limit >= least) { return }
   new = Level { allowance, parent: none, limit }
   @model.levels.get_or_insert(root else reply.int_at("id"), new).limit = limit
@@ -362,11 +360,11 @@ fn Run.set_allowance(edit self) {
 fn Run.pick_handle(edit self) -> (Handle, Int?) {
   if @rng.below(3) == 0 {
     allowance = @pick_allowance()
-    return (@account.allowance(@operator, allowance), @model.root(allowance))
+    return (@plan.allowance(@operator, allowance), @model.root(allowance))
   }
 
   id = @pick_level()
-  (@account.quota(id), if @model.is_below_root(id) { id } else { none })
+  (@plan.quota(id), if @model.is_below_root(id) { id } else { none })
 }
 
 fn Run.book_or_cancel(edit self) {
@@ -379,7 +377,7 @@ fn Run.book_or_cancel(edit self) {
 
 fn Run.remove_allowance(edit self) {
   allowance = @pick_allowance()
-  reply = @operator.delete(@account.path("/allowances/{allowance}"))
+  reply = @operator.delete(@plan.path("/allowances/{allowance}"))
   if agrees(reply, @model.root(allowance) is some(id) and @model.is_empty(id)) {
     @model.remove_levels((_, level) => level.allowance == allowance)
   }
@@ -420,9 +418,9 @@ fn Run.repeat_and_withdraw(edit self) {
   extra = @model.top_ups.get(at) else return
   level = @model.levels.get(extra.level) else return
   handle = if extra.is_operators {
-    @account.allowance(@operator, level.allowance)
+    @plan.allowance(@operator, level.allowance)
   } else {
-    @account.quota(extra.level)
+    @plan.quota(extra.level)
   }
 
   expect_repeat(top_up(handle, extra.reference, extra.bytes), extra)
@@ -440,7 +438,7 @@ fn Run.repeat_and_withdraw(edit self) {
 
 fn Run.move_day(edit self) {
   (day, allow_long_cycle) = (@rng.below(33), @rng.below(2) == 0)
-  reply = @account.move_day(day, allow_long_cycle)
+  reply = @plan.move_day(day, allow_long_cycle)
   if not 1 <= day <= 31 {
     expect reply.status() == 400
   } else if @model.refusal_of_move(day, allow_long_cycle) is some(code) {
@@ -453,7 +451,7 @@ fn Run.move_day(edit self) {
 
 fn Run.catch_up_with_model(edit self) {
   restart_at("{@model.today}T00:00:00Z")
-  @account.holder = log_in_as("ann")  // A session lasts 30 days.
+  @plan.log_in_again()
   @operator = admin()
 }
 
@@ -565,8 +563,8 @@ fn Run.billing_step(edit self) {
 }
 
 fn Run.compare_balances(self) {
-  expect @account.billing() == (@model.billing_day, @model.cycle, "{@model.next_reset()}")
-  shown = @account.holder.get(@account.path())
+  expect @plan.billing() == (@model.billing_day, @model.cycle, "{@model.next_reset()}")
+  shown = @plan.get()
   expect shown.int_at("members.size") == @model.members.size
   expect shown.int_at("quotas.size") == @model.levels.size
   expect bookings(shown) == @model.levels.map((_, level) => level.booked)
@@ -580,7 +578,7 @@ fn Run.compare_balances(self) {
 }
 
 fn Run.compare_top_ups(self) {
-  shown = listed(@account.holder.get(@account.path("/top-ups")))
+  shown = listed(@plan.get("/top-ups"))
   expect shown.reversed().map(item => (item.id, item.quota_id, item.bytes, copy item.status))
     == @model.top_ups.map(extra => (extra.id, extra.level, extra.bytes, copy extra.status))
 }
@@ -596,7 +594,7 @@ fn Run.compare_filters(self) {
 // Every event is still kept as it was decided, whatever has been changed or removed since.
 fn Run.compare_history(self) {
   for id, (_, answer) in @model.answers {
-    kept = @operator.get(@account.path("/events?id={id}"))
+    kept = @operator.get(@plan.path("/events?id={id}"))
     expect json.decode<Answer>(kept.json_at("items.0")) == answer
   }
 }
@@ -610,7 +608,7 @@ test "the server agrees with a plain model, over three cycles of random use" {
       model: model_of(family),
       rng: random.new(seed),
       billing_rng: random.new(100 + seed),
-      account: family.account,
+      plan: family.plan,
       operator: admin(),
       meter: new_meter("North").client,
     }

@@ -1,48 +1,19 @@
 import tasks
-import server/scenarios { Reply }
+import server/scenarios
 import server/test_db
-import ./arranging { Handle, new_account, wrong_handles }
-import ./balances { new_family }
-import ./events { with_family }
 import ./main { with_server }
+import ./testing/families { new_family, with_family }
 import ./testing/metering { send }
 import ./testing/people { admin, new_staff }
 import ./testing/postgres { adds_up, make_reset_due }
+import ./testing/selling { Handle, new_plan, wrong_handles }
+import ./testing/topping_up { listed, top_up, withdraw }
 
 with scenarios
 
-pub fn top_up(handle: Handle, reference: Str, bytes: Int) -> Reply {
-  body = json.object().put("reference", reference).put("bytes", bytes).finish()
-  handle.client.post("{handle.path}/top-ups", body)
-}
-
-pub fn withdraw(handle: Handle, id: Int) -> Reply {
-  handle.client.delete("{handle.path}/top-ups/{id}")
-}
-
-// `two_worlds` takes many minutes to guess ids that agree for these, so its scenes send them
-// instead.
-pub const withdrawal_routes: [Str] = [
-  "DELETE /plans/:plan/allowances/:allowance/top-ups/:top_up",
-  "DELETE /plans/:plan/quotas/:id/top-ups/:top_up",
-]
-
-pub data Listed is Json {
-  id: Int,
-  reference: Text,
-  quota_id: Int,
-  allowance: Text,
-  name: Text,
-  bytes: Int,
-  cycle: Int,
-  status: Text,
-}
-
-pub fn listed(page: Reply) -> List<Listed> { json.decode<List<Listed>>(page.json_at("items")) }
-
 test "only whoever sets a limit tops it up, and a refusal doesn't use up the reference" {
   with_server(() => {
-    ann = new_account("ann")
+    ann = new_plan("ann")
     root = ann.allow(admin(), "domestic", 100).int_at("id")
     pool = ann.pool(root, "Teens", 50).int_at("id")
     for (handle, status) in wrong_handles(ann, root, pool) {
@@ -67,20 +38,20 @@ test "only whoever sets a limit tops it up, and a refusal doesn't use up the ref
 
 test "operators share a plan's references, and its holder and other plans have their own" {
   with_family((family, _) => {
-    (account, olga) = (family.account, new_staff("olga", :operator))
-    first = top_up(account.allowance(admin(), "domestic"), "a", 5)
-    again = top_up(account.allowance(olga, "domestic"), "a", 5)
+    (plan, olga) = (family.plan, new_staff("olga", :operator))
+    first = top_up(plan.allowance(admin(), "domestic"), "a", 5)
+    again = top_up(plan.allowance(olga, "domestic"), "a", 5)
     expect first.status() == 201 and again.status() == 200 and again.body == first.body
-    expect top_up(account.allowance(olga, "roaming"), "a", 5).text_at("code") == "reference_reused"
-    expect top_up(account.quota(family.teens), "a", 7).status() == 201
-    expect top_up(new_family("bo").account.allowance(olga, "domestic"), "a", 9).status() == 201
-    expect family.shown("top_up_bytes") == [5, 7, 0, 0, 0, 0, 0, 0]
+    expect top_up(plan.allowance(olga, "roaming"), "a", 5).text_at("code") == "reference_reused"
+    expect top_up(plan.quota(family.teens), "a", 7).status() == 201
+    expect top_up(new_family("bo").plan.allowance(olga, "domestic"), "a", 9).status() == 201
+    expect family.plan.shown("top_up_bytes") == [5, 7, 0, 0, 0, 0, 0, 0]
   })
 }
 
 test "an allowance that's sold again has none of its old top-ups, nor their references" {
   with_server(() => {
-    (ann, operator) = (new_account("ann"), admin())
+    (ann, operator) = (new_plan("ann"), admin())
     spare = ann.allowance(operator, "spare")
     expect ann.allow(operator, "spare", 10).status() == 200
     id = top_up(spare, "a", 5).int_at("id")
@@ -90,13 +61,13 @@ test "an allowance that's sold again has none of its old top-ups, nor their refe
     expect ann.allow(operator, "spare", 10).status() == 200
     expect top_up(spare, "a", 5).text_at("code") == "reference_reused"
     expect withdraw(spare, id).status() == 404
-    expect ann.holder.get(ann.path()).int_at("quotas.0.top_up_bytes") == 0
+    expect ann.get().int_at("quotas.0.top_up_bytes") == 0
   })
 }
 
 test "a repeat shows the top-up as it now stands, even under an idempotency key" {
   with_family((family, _) => {
-    plain = family.account.quota(family.teens)
+    plain = family.plan.quota(family.teens)
     keyed = Handle { ..plain, client: plain.client.with_header("idempotency-key", "k") }
     expect top_up(keyed, "a", 5).text_at("status") == "live"
     make_reset_due()
@@ -107,7 +78,7 @@ test "a repeat shows the top-up as it now stands, even under an idempotency key"
 
 test "a top-up that's made once the reset is due belongs to the new cycle" {
   with_family((family, meter) => {
-    cap = family.account.quota(family.tam_cap)
+    cap = family.plan.quota(family.tam_cap)
     earlier = top_up(cap, "a", 15)
     expect earlier.int_at("cycle") == 1
     expect send(meter, "e", family.tam, 55).text_at("outcome") == "charged"
@@ -115,7 +86,8 @@ test "a top-up that's made once the reset is due belongs to the new cycle" {
     expect withdraw(cap, earlier.int_at("id")).text_at("code") == "not_live"
     expect top_up(cap, "b", 3).int_at("cycle") == 2
     scenarios.wait(10s)
-    expect family.shown("top_up_bytes")[2] == 3 and family.shown("remaining_bytes")[2] == 43
+    expect family.plan.shown("top_up_bytes")[2] == 3
+      and family.plan.shown("remaining_bytes")[2] == 43
   })
 }
 
@@ -123,28 +95,28 @@ test "a reference that's sent several times at once tops up one quota, once" {
   with_family((family, _) => {
     ids = [family.teens, family.elders, family.teens, family.elders]
     simulate(only: [], () => {
-      statuses = tasks.map_index(4, i => top_up(family.account.quota(ids[i]), "a", 5).status())
+      statuses = tasks.map_index(4, i => top_up(family.plan.quota(ids[i]), "a", 5).status())
       expect statuses.sorted() == [200, 201, 409, 409]
     })
 
-    expect family.shown("top_up_bytes").sum() == 5
+    expect family.plan.shown("top_up_bytes").sum() == 5
   })
 }
 
 test "whatever fails, a top-up that's sent again is added once" {
   set_time_limit(5m)
   with_family((family, _) => {
-    teens = family.account.quota(family.teens)
+    teens = family.plan.quota(family.teens)
     _ = simulate(() => top_up(teens, "a", 5))
     expect top_up(teens, "a", 5).text_at("status") == "live"
-    expect family.shown("top_up_bytes") == [0, 5, 0, 0, 0, 0, 0, 0]
+    expect family.plan.shown("top_up_bytes") == [0, 5, 0, 0, 0, 0, 0, 0]
     expect test_db.rows("select bytes from top_up") == [[some("5")]]
   })
 }
 
 test "a top-up is withdrawn only through its own quota, by whoever sets that limit" {
   with_server(() => {
-    (ann, cy) = (new_account("ann"), new_account("cy"))
+    (ann, cy) = (new_plan("ann"), new_plan("cy"))
     root = ann.allow(admin(), "domestic", 100).int_at("id")
     pool = ann.pool(root, "Teens", 50).int_at("id")
     (domestic, teens) = (ann.allowance(admin(), "domestic"), ann.quota(pool))
@@ -164,28 +136,30 @@ test "a top-up is withdrawn only through its own quota, by whoever sets that lim
 
 test "a top-up can be withdrawn just when the rest cover what's been used" {
   with_family((family, meter) => {
-    cap = family.account.quota(family.tam_cap)
+    cap = family.plan.quota(family.tam_cap)
     (small, large) = (top_up(cap, "a", 5).int_at("id"), top_up(cap, "b", 6).int_at("id"))
     expect send(meter, "e", family.tam, 46).text_at("outcome") == "charged"
     expect withdraw(cap, large).text_at("code") == "below_usage"
     expect withdraw(cap, small).status() == 204
     expect withdraw(cap, small).text_at("code") == "not_live"
-    expect family.shown("top_up_bytes")[2] == 6 and family.shown("remaining_bytes")[2] == 0
+    expect family.plan.shown("top_up_bytes")[2] == 6
+      and family.plan.shown("remaining_bytes")[2] == 0
   })
 }
 
 test "of a charge, two withdrawals and a lower limit that race, only those that fit are made" {
   with_family((family, meter) => {
-    cap = family.account.quota(family.tam_cap)
+    cap = family.plan.quota(family.tam_cap)
     id = top_up(cap, "a", 10).int_at("id")
     simulate(only: [], () => {
       is_done = tasks.map_index(4, i => match i {
         0 => send(meter, "e", family.tam, 45).text_at("outcome") == "charged"
-        1 => family.account.change(family.tam_cap, "limit_bytes", 34).status() == 204
+        1 => family.plan.change(family.tam_cap, "limit_bytes", 34).status() == 204
         else => withdraw(cap, id).status() == 204
       })
 
-      shown = ["limit_bytes", "top_up_bytes", "used_bytes"].map(field => family.shown(field)[2])
+      shown =
+        ["limit_bytes", "top_up_bytes", "used_bytes"].map(field => family.plan.shown(field)[2])
       if is_done[0] {
         expect is_done == [true, false, false, false] and shown == [40, 10, 45]
       } else {
@@ -199,16 +173,15 @@ test "of a charge, two withdrawals and a lower limit that race, only those that 
 
 test "the holder and support page through one plan's top-ups, newest first, under their old names" {
   with_family((family, _) => {
-    (account, other) = (family.account, new_family("bo"))
-    first = top_up(account.quota(family.tam_cap), "a", 5)
-    expect top_up(account.quota(family.teens), "b", 6).status() == 201
-    expect top_up(account.allowance(admin(), "roaming"), "c", 7).status() == 201
-    expect top_up(other.account.quota(other.teens), "d", 8).status() == 201
-    expect account.holder.patch(account.path("/members/{family.tam}"), `{"name":"Tom"}`).status()
-      == 204
+    (plan, other) = (family.plan, new_family("bo"))
+    first = top_up(plan.quota(family.tam_cap), "a", 5)
+    expect top_up(plan.quota(family.teens), "b", 6).status() == 201
+    expect top_up(plan.allowance(admin(), "roaming"), "c", 7).status() == 201
+    expect top_up(other.plan.quota(other.teens), "d", 8).status() == 201
+    expect plan.holder.patch(plan.path("/members/{family.tam}"), `{"name":"Tom"}`).status() == 204
 
-    path = account.path("/top-ups")
-    for client in [account.holder, new_staff("sam", :support)] {
+    path = plan.path("/top-ups")
+    for client in [plan.holder, new_staff("sam", :support)] {
       page = client.get("{path}?limit=2")
       expect listed(page).map(item => "{item.reference} {item.name} {item.allowance} {item.bytes}")
         == ["c roaming roaming 7", "b teens domestic 6"]
@@ -219,10 +192,10 @@ test "the holder and support page through one plan's top-ups, newest first, unde
 
     expect first.text_at("name") == "Tam"
       and first.text_at("created_at").starts_with("2027-03-01T09")
-    expect other.account.holder.get(path).status() == 404
+    expect other.plan.holder.get(path).status() == 404
 
     // Removing a member removes their cap.
-    expect account.holder.delete(account.path("/members/{family.tam}")).status() == 204
-    expect listed(account.holder.get(path)).map(item => item.status) == ["live", "live", "ended"]
+    expect plan.holder.delete(plan.path("/members/{family.tam}")).status() == 204
+    expect listed(plan.holder.get(path)).map(item => item.status) == ["live", "live", "ended"]
   })
 }

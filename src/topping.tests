@@ -2,20 +2,19 @@
 import tasks
 import server/scenarios { TestClient, becomes_true, kill, start }
 import server/test_db
-import ./arranging { Account, Handle, new_account }
-import ./balances { bookings }
 import ./charging { Shortfalls }
 import ./main { with_server }
-import ./top_ups { listed, top_up, withdraw }
 import ./testing/filtering { save_filter }
 import ./testing/metering { new_meter, send }
 import ./testing/people { admin, new_holder, new_staff }
 import ./testing/postgres { make_reset_due }
+import ./testing/selling { Handle, TestPlan, bookings, new_plan }
+import ./testing/topping_up { listed, top_up, withdraw }
 
 with scenarios
 
 data Story {
-  ann: Account,
+  ann: TestPlan,
   operator: TestClient,
   support: TestClient,
   bo: TestClient,
@@ -31,7 +30,7 @@ data Story {
 // The plan has 1,000 bytes. Under the root are Teens, of 300, and Gran's cap, of 900. Tam's cap, of
 // 200, is in Teens.
 fn new_story() -> Story {
-  (ann, operator) = (new_account("ann"), new_staff("olga", :operator))
+  (ann, operator) = (new_plan("ann"), new_staff("olga", :operator))
   expect save_filter(admin(), 1, "true", "domestic").status() == 201
   (tam, gran) = (ann.member("Tam"), ann.member("Gran"))
   root = ann.allow(operator, "domestic", 1000).int_at("id")
@@ -52,11 +51,11 @@ fn new_story() -> Story {
 }
 
 fn Story.domestic(self) -> Handle { @ann.allowance(@operator, "domestic") }
-fn Story.bookings(self) -> List<Int?> { bookings(@ann.holder.get(@ann.path())) }
+fn Story.bookings(self) -> List<Int?> { bookings(@ann.get()) }
 
 // One field of each quota, in the order root, Teens, Tam, Gran.
 fn Story.shown(self, field: Str) -> List<Int> {
-  plan = @ann.holder.get(@ann.path())
+  plan = @ann.get()
   List.filled_by(plan.int_at("quotas.size"), at => plan.int_at("quotas.{at}.{field}"))
 }
 
@@ -170,7 +169,7 @@ fn Story.book_limits(self) {
 }
 
 fn Story.expect_new_cycle(self) {
-  expect @ann.holder.get(@ann.path()).int_at("cycle") == 2
+  expect @ann.get().int_at("cycle") == 2
   expect @shown("used_bytes") == [0, 0, 0, 0] and @shown("top_up_bytes") == [0, 0, 0, 0]
   expect @shown("limit_bytes") == [400, 300, 80, 900] and @bookings().all(booked => booked is none)
   expect @top_ups(@ann.holder) == ["t2 Teens withdrawn", "t1 domestic ended", "t1 Tam ended"]
