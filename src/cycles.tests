@@ -1,5 +1,7 @@
+import ./testing/clock { moment }
+
 fn reset_after(billing_day: BillingDay, now: Str) -> Text {
-  time.format(first(billing_day, time.parse(now) else panic("not a time")).resets_at)
+  time.format(first(billing_day, moment(now)).resets_at)
 }
 
 expect reset_after(15, "2027-03-14T23:59:59Z") == "2027-03-15T00:00:00.000Z"
@@ -20,7 +22,7 @@ fn reset_after_moves(billing_day: BillingDay, sold_on: Str, moves: [(Str, Billin
   time.format(cycle.resets_at).trim_suffix("T00:00:00.000Z")
 }
 
-fn noon(date: Str) -> Moment { time.parse("{date}T12:00:00Z") else panic("not a date") }
+fn noon(date: Str) -> Moment { moment("{date}T12:00:00Z") }
 
 test "a move puts a reset off, and never brings it forward" {
   expect reset_after_moves(15, "2026-12-15", [("2027-01-07", 16)]) == "2027-01-16"

@@ -8,6 +8,7 @@ import ./main { with_upgraded_server }
 import ./testing/families { with_family }
 import ./testing/metering { new_meter, send }
 import ./testing/people { admin }
+import ./testing/postgres { commit_sql }
 import ./testing/selling { TestPlan }
 import ./testing/topping_up { top_up, withdraw }
 
@@ -15,13 +16,11 @@ with scenarios
 
 // Returns the name of the rule or constraint that stopped the transaction, if one did.
 fn stopped_by(statement: sql.Statement) -> Text? {
-  with db.Pool = db.new_pool(), db.Db = test_db.of_scene() {
-    db.transaction(tx => tx.execute(statement)) catch error.Error(e) {
-      return if e.cause is :constraint(name) | :duplicate(name) {
-        name
-      } else {
-        e.reason.trim_prefix("it broke the rule ")
-      }
+  commit_sql(statement) catch error.Error(e) {
+    return if e.cause is :constraint(name) | :duplicate(name) {
+      name
+    } else {
+      e.reason.trim_prefix("it broke the rule ")
     }
   }
 
@@ -172,7 +171,7 @@ const old_rows: Sql = """
   """
 
 test "a database that's already in use gets the totals of its events" {
-  with_upgraded_server(15, [old_rows], () => {
+  with_upgraded_server([old_rows], () => {
     totals =
       test_db.rows("select concat_ws(' ', quota_id, cycle, bytes) from charged_total order by 1")
     expect totals.map(row => row[0] else "") == ["1 1 1800", "1 2 1800", "2 1 1800", "2 2 1800"]
@@ -182,7 +181,7 @@ test "a database that's already in use gets the totals of its events" {
 
 test "the server won't start on an older database whose usage doesn't add up" {
   rows: List<Sql> = [old_rows, "update quota set used_bytes = 1799 where id = 2"]
-  with_upgraded_server(15, rows, autostart: false, () => {
+  with_upgraded_server(rows, autostart: false, () => {
     result = run_command("")
     expect result.exit_code == 2 and result.stderr.contains("step create_usage_check was rejected")
   })
@@ -191,7 +190,7 @@ test "the server won't start on an older database whose usage doesn't add up" {
 test "after an upgrade, a removal is noted whichever build makes it, but an earlier one isn't" {
   // The old events are member 1's, who has already been removed.
   rows: List<Sql> = [old_rows, "insert into member values (2, 1, 'Tia')"]
-  with_upgraded_server(15, rows, () => {
+  with_upgraded_server(rows, () => {
     meter = new_meter("North").client
     expect stopped_by("delete from member") is none
     expect send(meter, "a", 1, 5).text_at("code") == "unknown_member"
@@ -206,7 +205,7 @@ test "a refusal from before top-ups shows none, and can still be repeated" {
     values ('a', 1, 1, 8000, false, 1, now(), 2, 'refused', 'no_headroom', '[1]',
       '[\{"quota_id":1,"name":"home","limit_bytes":9000,"used_bytes":1800}]')
     """
-  with_upgraded_server(15, [old_rows, refusal], () => {
+  with_upgraded_server([old_rows, refusal], () => {
     expect admin().get("/plans/1/events?id=a").json_at("items.0.shortfalls.0")
       == `{"quota_id":1,"name":"home","limit_bytes":9000,"top_up_bytes":0,"used_bytes":1800}`
     expect send(new_meter("North").client, "a", 1, 8000).body
@@ -219,7 +218,7 @@ test "a refusal from before top-ups shows none, and can still be repeated" {
 }
 
 test "a plan from before moves can be moved, but not to before the end that it had" {
-  with_upgraded_server(15, [old_rows], () => {
+  with_upgraded_server([old_rows], () => {
     expect stopped_by("update plan set holder_id = (select id from st_member where name = 'admin')")
       is none
     plan = TestPlan { id: 1, holder_name: "admin", holder: admin() }

@@ -11,9 +11,13 @@ pub fn with_server(scene: fn()) {
   test_db.run(main, database.Migrations.steps, settings: first_admin, scene)
 }
 
-// The server finds these rows in a database that has had only the first few migrations.
-pub fn with_upgraded_server(steps_done: Int, rows: [Sql], autostart: Bool = true, scene: fn()) {
-  steps = database.Migrations.steps[..steps_done]
+// The first build had this many migrations, and the last was "index_usage_event_by_outcome".
+const steps_of_first_build = 15
+
+// The server finds these rows in the first build's database, which has no check on usage, and
+// knows nothing of removed members, top-ups or moves.
+pub fn with_upgraded_server(rows: [Sql], autostart: Bool = true, scene: fn()) {
+  steps = database.Migrations.steps[..steps_of_first_build]
   test_db.run(main, steps, autostart, settings: first_admin, inserts: rows, scene)
 }
 

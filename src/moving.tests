@@ -1,14 +1,14 @@
 // Moving a plan's billing day, through the server.
 import tasks
-import time
-import server/scenarios { TestClient, anonymous, move_clock, wait }
+import server/scenarios { TestClient, anonymous, wait }
 import ./main { with_server }
-import ./testing/clock { restart_at }
+import ./testing/clock { restart_at, set_clock, wait_until }
 import ./testing/families { with_family }
 import ./testing/filtering { save_filter }
 import ./testing/metering { new_meter, send }
 import ./testing/people { admin, log_in_as, new_staff }
 import ./testing/postgres { adds_up, held_up, lock_at, make_reset_due, stored }
+import ./testing/replies { is_conflict }
 import ./testing/selling { TestPlan, new_plan }
 import ./testing/topping_up { top_up }
 
@@ -19,7 +19,7 @@ test "a move that adds more than 14 days to a cycle has to say so, each time" {
     ann = new_plan("ann")
     before = ann.get().body
     for refused in [ann.move_day(14), ann.move_day(14, allow_long_cycle: false)] {
-      expect refused.status() == 409 and refused.text_at("code") == "long_cycle"
+      expect is_conflict(refused, "long_cycle")
       expect refused.text_at("error").contains("2027-04-14")
     }
 
@@ -51,7 +51,7 @@ test "a holder who moves the day before each reset can't outrun an operator's bo
     for day in [8, 15] {
       for allow_long_cycle in [true, false] {
         refused = ann.move_day(day, allow_long_cycle)
-        expect refused.status() == 409 and refused.text_at("code") == "too_late"
+        expect is_conflict(refused, "too_late")
       }
     }
 
@@ -112,7 +112,7 @@ test "a move that's waiting at midnight belongs to the cycle in which it gets it
   with_family((family, meter) => {
     _ = send(meter, "a", family.tam, 40)
     restart_at("2027-03-14T23:59:50Z")
-    wait((time.parse("2027-03-14T23:59:59Z") else panic("not a time")) - Clock.now())
+    wait_until("2027-03-14T23:59:59Z")
     expect held_up(lock_at(step), () => family.plan.move_day(20), () => wait(3s)).status() == 204
     wait(10s)
     expect stored() == [expected] and adds_up()
@@ -155,7 +155,7 @@ data Story { ann: TestPlan, bo: TestPlan, meter: TestClient, tam: Int }
 
 // Ann's plan has 1,000 bytes, and Tam's cap, of 2,000, is under the root.
 fn new_story() -> Story {
-  move_clock((time.parse("2026-12-15T12:00:00Z") else panic("not a time")) - Clock.now())
+  set_clock("2026-12-15T12:00:00Z")
   (ann, bo) = (new_plan("ann"), new_plan("bo"))
   expect save_filter(admin(), 1, "true", "domestic").status() == 201
   tam = ann.member("Tam")

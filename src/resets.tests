@@ -1,7 +1,6 @@
 import tasks
-import time
 import server/scenarios { becomes_true, wait }
-import ./testing/clock { restart_at }
+import ./testing/clock { moment, restart_at, wait_until }
 import ./testing/families { new_family, with_family }
 import ./testing/metering { send }
 import ./testing/people { admin }
@@ -84,7 +83,7 @@ test "charges that race with the reset all count in the new cycle" {
   with_family((family, meter) => {
     _ = send(meter, "a", family.tam, 40)
     restart_at("2027-03-14T23:59:50Z")
-    wait((time.parse("2027-03-15T00:00:00Z") else panic("not a time")) - Clock.now())
+    wait_until("2027-03-15T00:00:00Z")
     simulate(only: [], () => {
       outcomes = tasks.map_index(4, i => {
         wait(250ms * i)
@@ -102,14 +101,14 @@ test "charges that race with the reset all count in the new cycle" {
 test "wherever an event is waiting at midnight, it's charged to the cycle that it's dated in" {
   step = each(0..6)
   with_family((family, meter) => {
-    midnight = time.parse("2027-03-15T00:00:00Z") else panic("not a time")
+    midnight = moment("2027-03-15T00:00:00Z")
     restart_at("2027-03-14T23:59:50Z")
-    wait(midnight - 1s - Clock.now())
+    wait_until("2027-03-14T23:59:59Z")
     reply = held_up(lock_at(step), () => send(meter, "a", family.tam, 5), () => wait(3s))
     expect reply.text_at("outcome") == "charged"
 
     kept = admin().get(family.plan.path("/events"))
-    received_at = time.parse(kept.text_at("items.0.received_at")) else panic("not a time")
+    received_at = moment(kept.text_at("items.0.received_at"))
     (cycle, used) = if received_at < midnight { (1, 0) } else { (2, 5) }
     expect kept.int_at("items.0.cycle") == cycle
     expect (cycle == 1) == (step > 2)  // An event that has its plan's lock keeps the reset waiting.

@@ -1,16 +1,15 @@
 // Staff and a family meet each safeguard in turn, on one server: on roles, on the last counting
 // filter and on long cycles. Each step goes on from the one before, at noon on its date in 2027.
 import tasks
-import time
-import server/db
-import server/scenarios { Reply, TestClient, move_clock }
-import server/test_db
+import server/scenarios { Reply, TestClient }
 import ./access { Role }
 import ./main { with_server }
-import ./testing/clock { restart_at }
+import ./testing/clock { restart_at, set_clock }
 import ./testing/filtering { filter_json }
 import ./testing/metering { new_meter, send }
 import ./testing/people { Person, admin, give_role, log_in_as, new_holder }
+import ./testing/postgres { commit_sql }
+import ./testing/replies { is_conflict }
 import ./testing/selling { TestPlan, sell }
 import ./testing/topping_up { top_up }
 
@@ -18,16 +17,12 @@ with scenarios
 
 fn from_15_january(scene: fn()) {
   with_server(() => {
-    move_clock((time.parse("2027-01-15T12:00:00Z") else panic("not a time")) - Clock.now())
+    set_clock("2027-01-15T12:00:00Z")
     scene()
   })
 }
 
 fn id_of(name: Str) -> Text { admin().get("/accounts?name={name}").text_at("id") }
-
-fn is_conflict(reply: Reply, code: Str) -> Bool {
-  reply.status() == 409 and reply.text_at("code") == code
-}
 
 data Customer { name: Text, plan: TestPlan, meter: TestClient, tam: Int }
 
@@ -52,8 +47,7 @@ fn Customer.outcome(self, id: Str, bytes: Int) -> Text {
 }
 
 fn add_counting_filter(name: Str) -> Text {
-  body = filter_json(3, "true", "domestic").replace(`"name":"true"`, "\"name\":\"{name}\"")
-  reply = admin().post("/filters", body)
+  reply = admin().post("/filters", filter_json(3, "true", "domestic", name: name))
   expect reply.status() == 201
   "/filters/{reply.int_at("id")}"
 }
@@ -168,13 +162,9 @@ test "a plan that an older build put off for months keeps its date, and resets t
     id = new_holder("bo@example.com").id
     var bo = sell_to("bo@example.com")
     _ = add_counting_filter("The rest")
-    with db.Pool = db.new_pool(), db.Db = test_db.of_scene() {
-      db.transaction(
-        tx => tx.execute(
-          "update plan set billing_day = 10, moved_from = resets_at, resets_at = '2027-06-10T00:00:00Z'"
-        )
-      )
-    }
+    commit_sql(
+      "update plan set billing_day = 10, moved_from = resets_at, resets_at = '2027-06-10T00:00:00Z'"
+    )
 
     bo.go_to("06-01")
     expect id_of("bo@example.com") == id and bo.outcome("e1", 200) == "charged"

@@ -6,6 +6,7 @@ import ./testing/filtering { filter_json, save_filter }
 import ./testing/metering { new_meter, send }
 import ./testing/people { admin, new_holder, new_staff }
 import ./testing/postgres { held_up }
+import ./testing/replies { is_conflict }
 import ./testing/selling { new_plan }
 
 with scenarios
@@ -65,7 +66,7 @@ test "a misspelt allowance is refused, and cuts nobody off" {
 
     misspelt = operator.put("/filters/{id}", filter_json(3, "true", "domestc"))
     expect send(meter, "e1", tam, 200).text_at("outcome") == "charged"
-    expect misspelt.status() == 409 and misspelt.text_at("code") == "unknown_allowance"
+    expect is_conflict(misspelt, "unknown_allowance")
     expect operator.get("/filters").text_at("items.0.allowance") == "domestic"
 
     roaming = filter_json(1, "roaming", "roaming")
@@ -145,9 +146,7 @@ test "a sold allowance's last counting filter stays, unless the request says oth
         operator.put("{path}{query}", filter_json(3, "true", none)),
         operator.put("{path}{query}", filter_json(3, "true", "roaming")),
       ]
-      for reply in refusals {
-        expect reply.status() == 409 and reply.text_at("code") == "last_filter"
-      }
+      for reply in refusals { expect is_conflict(reply, "last_filter") }
     }
 
     expect operator.put(path, filter_json(3, "ture", none)).status() == 400

@@ -12,6 +12,7 @@ import ./testing/families { Family, new_family }
 import ./testing/filtering { filter_json }
 import ./testing/metering { new_meter, send }
 import ./testing/people { admin }
+import ./testing/replies { is_conflict }
 import ./testing/selling { Handle, TestPlan, bookings }
 import ./testing/topping_up { listed, top_up, withdraw }
 
@@ -442,7 +443,7 @@ fn Run.move_day(edit self) {
   if not 1 <= day <= 31 {
     expect reply.status() == 400
   } else if @model.refusal_of_move(day, allow_long_cycle) is some(code) {
-    expect reply.status() == 409 and reply.text_at("code") == code
+    expect is_conflict(reply, code)
   } else {
     expect reply.status() == 204
     @model.billing_day = day
@@ -502,9 +503,9 @@ fn Run.replace_or_remove_filter(edit self) {
   if not @model.filters.any(filter => filter.id == id) {
     expect reply.status() == 404
   } else if new is some(filter) and not @model.may_save(filter, allow_unsold) {
-    expect reply.status() == 409 and reply.text_at("code") == "unknown_allowance"
+    expect is_conflict(reply, "unknown_allowance")
   } else if @model.would_go_uncounted(after) and not allow_uncounted {
-    expect reply.status() == 409 and reply.text_at("code") == "last_filter"
+    expect is_conflict(reply, "last_filter")
   } else {
     expect reply.status() == 204
     @model.filters = after

@@ -8,6 +8,7 @@ import ./testing/filtering { save_filter }
 import ./testing/metering { new_meter, send }
 import ./testing/people { admin, new_holder, new_staff }
 import ./testing/postgres { make_reset_due }
+import ./testing/replies { is_conflict }
 import ./testing/selling { Handle, TestPlan, bookings, new_plan }
 import ./testing/topping_up { listed, top_up, withdraw }
 
@@ -97,7 +98,7 @@ fn Story.repeat_and_be_refused(self, first_id: Int) {
   expect again.status() == 200 and again.int_at("id") == first_id
   expect @shown("top_up_bytes") == [0, 0, 150, 0]
   for reply in [top_up(cap, "t1", 151), top_up(@ann.quota(@teens), "t1", 150)] {
-    expect reply.status() == 409 and reply.text_at("code") == "reference_reused"
+    expect is_conflict(reply, "reference_reused")
   }
 
   expect top_up(cap, "t2", 0).status() == 400
@@ -122,12 +123,12 @@ fn Story.top_up_the_allowance(self) -> Int {
   expect fields.map(field => @shown(field)[0]) == [1000, 500, 1200, 300]
 
   for reply in [withdraw(@domestic(), made.int_at("id")), @ann.allow(@operator, "domestic", 699)] {
-    expect reply.status() == 409 and reply.text_at("code") == "below_usage"
+    expect is_conflict(reply, "below_usage")
   }
 
   expect @ann.allow(@operator, "domestic", 700).status() == 200
   too_large = @ann.allow(@operator, "domestic", 1_000_000_000_000_000)
-  expect too_large.status() == 409 and too_large.text_at("code") == "too_large"
+  expect is_conflict(too_large, "too_large")
   expect @ann.allow(@operator, "domestic", 1000).status() == 200
   made.int_at("id")
 }
@@ -140,7 +141,7 @@ fn Story.withdraw_from_a_pool(self) {
   expect made.status() == 201 and withdraw(@ann.quota(@tam_cap), id).status() == 404
   expect withdraw(teens, id).status() == 204
   twice = withdraw(teens, id)
-  expect twice.status() == 409 and twice.text_at("code") == "not_live"
+  expect is_conflict(twice, "not_live")
 
   again = top_up(teens, "t2", 40)
   expect again.status() == 200 and again.text_at("status") == "withdrawn"

@@ -4,17 +4,18 @@ import server/scenarios { Reply, TestClient }
 import /src/tree { Allowance, Name }
 import ./people { admin }
 
-// The filter is named after its condition. With no allowance, it excludes.
+// With no allowance, the filter excludes. With no name, it's named after its condition.
 pub fn filter_json(
   priority: i32,
   condition: Name,
   allowance: Allowance?,
   allow_unsold: Bool? = none,
+  name: Str? = none,
 ) -> Text {
   effect = if allowance is none { "exclude" } else { "count" }
-  var body = json.object().put("name", condition).put("priority", priority)
+  var body = json.object().put("name", name else condition).put("priority", priority)
   body = body.put("condition", condition).put("effect", effect)
-  if allowance is some(name) { body = body.put("allowance", name) }
+  if allowance is some(counted) { body = body.put("allowance", counted) }
   if allow_unsold is some(flag) { body = body.put("allow_unsold", flag) }
   body.finish()
 }

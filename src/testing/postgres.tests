@@ -26,12 +26,16 @@ pub fn stored() -> List<Text> {
     .map(row => row[0] else panic("concat_ws is never null"))
 }
 
+pub fn commit_sql(statement: sql.Statement) {
+  with db.Pool = db.new_pool(), db.Db = test_db.of_scene() {
+    db.transaction(tx => tx.execute(statement))
+  }
+}
+
 // Ends each plan's cycle now, before the job next looks.
 pub fn make_reset_due() {
   wait(100ms)
-  with db.Pool = db.new_pool(), db.Db = test_db.of_scene() {
-    db.transaction(tx => tx.execute("update plan set resets_at = now()"))
-  }
+  commit_sql("update plan set resets_at = now()")
 }
 
 // Returns the reply to `request`, which `lock` keeps waiting until `meanwhile` is done, as a busy
