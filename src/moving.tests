@@ -1,15 +1,15 @@
 // Moving a plan's billing day, through the server.
 import tasks
-import server/scenarios { TestClient, anonymous, wait }
+import server/scenarios { anonymous, wait }
 import ./main { with_server }
 import ./testing/clock { restart_at, set_clock, wait_until }
 import ./testing/families { with_family }
-import ./testing/filtering { save_filter }
-import ./testing/metering { new_meter, send }
-import ./testing/people { admin, log_in_as, new_staff }
+import ./testing/metering { send }
+import ./testing/people { admin }
 import ./testing/postgres { adds_up, held_up, lock_at, make_reset_due, stored }
 import ./testing/replies { is_conflict }
 import ./testing/selling { TestPlan, new_plan }
+import ./testing/stories { Story, new_story }
 import ./testing/topping_up { top_up }
 
 with scenarios
@@ -151,102 +151,77 @@ test "whatever fails, a move is saved whole or not at all" {
 
 // ## Two families over five months. Each function goes on from the one before.
 
-data Story { ann: TestPlan, bo: TestPlan, meter: TestClient, tam: Int }
-
-// Ann's plan has 1,000 bytes, and Tam's cap, of 2,000, is under the root.
-fn new_story() -> Story {
-  set_clock("2026-12-15T12:00:00Z")
-  (ann, bo) = (new_plan("ann"), new_plan("bo"))
-  expect save_filter(admin(), 1, "true", "domestic").status() == 201
-  tam = ann.member("Tam")
-  expect ann.cap(ann.allow(admin(), "domestic", 1000).int_at("id"), tam, 2000).status() == 201
-  Story { ann, bo, meter: new_meter("North").client, tam }
-}
-
-fn Story.go_to(edit self, day: Str) {
-  restart_at("2027-{day}T12:00:00Z")
-  @ann.holder = log_in_as("ann")  // A session lasts 30 days.
-  @bo.holder = log_in_as("bo")
-}
-
-fn Story.root(self, field: Str) -> Int { @ann.get().int_at("quotas.0.{field}") }
-
-fn Story.outcome(self, id: Str, bytes: Int) -> Text {
-  send(@meter, id, @tam, bytes).text_at("outcome")
-}
-
-fn Story.top_up_status(self) -> Text { @ann.get("/top-ups").text_at("items.0.status") }
-
-fn Story.move_to_the_20th(edit self) {
+fn Story.move_to_the_20th(edit self, bo: TestPlan) {
   @go_to("01-07")
-  domestic = @ann.allowance(new_staff("olga", :operator), "domestic")
-  expect top_up(domestic, "t1", 100).status() == 201 and domestic.book(500).status() == 204
+  expect top_up(@domestic(), "t1", 100).status() == 201 and @domestic().book(500).status() == 204
   expect @outcome("e1", 1050) == "charged"
 
-  expect @ann.move_day(20).status() == 204 and @ann.billing() == (20, 1, "2027-01-20")
-  fields = ["used_bytes", "top_up_bytes", "next_limit_bytes"]
-  expect fields.map(field => @root(field)) == [1050, 100, 500]
-  expect @ann.holder.get("/plans").int_at("items.0.billing_day") == 20
-  expect @bo.billing() == (15, 1, "2027-01-15")
+  expect @plan.move_day(20).status() == 204 and @plan.billing() == (20, 1, "2027-01-20")
+  expect @plan.shown("used_bytes")[0] == 1050 and @plan.shown("top_up_bytes")[0] == 100
+  expect @plan.booked()[0] == 500
+  expect @plan.holder.get("/plans").int_at("items.0.billing_day") == 20
+  expect bo.billing() == (15, 1, "2027-01-15")
 }
 
-fn Story.repeat_and_be_refused(self) {
-  before = @ann.get().body
-  expect @ann.move_day(20).status() == 204
+fn Story.repeat_and_be_refused(self, bo: TestPlan) {
+  before = @plan.get().body
+  expect @plan.move_day(20).status() == 204
   for body in [`{"billing_day":0}`, `{"billing_day":32}`, `{"billing_day":"21"}`, `{}`] {
-    expect @ann.holder.patch(@ann.path(), body).status() == 400
+    expect @plan.holder.patch(@plan.path(), body).status() == 400
   }
 
-  for client in [@bo.holder, new_staff("sam", :support), log_in_as("olga")] {
-    expect TestPlan { ..@ann, holder: client }.move_day(21).status() == 404
+  for client in [bo.holder, @support, @operator] {
+    expect TestPlan { ..@plan, holder: client }.move_day(21).status() == 404
   }
 
-  expect TestPlan { ..@ann, holder: anonymous() }.move_day(21).status() == 401
-  expect @ann.get().body == before
+  expect TestPlan { ..@plan, holder: anonymous() }.move_day(21).status() == 401
+  expect @plan.get().body == before
 }
 
-fn Story.pass_the_old_day(edit self) {
+fn Story.pass_the_old_day(edit self, edit bo: TestPlan) {
   @go_to("01-16")
-  expect @bo.billing() == (15, 2, "2027-02-15") and @ann.billing() == (20, 1, "2027-01-20")
-  expect @top_up_status() == "live"
+  bo.log_in_again()
+  expect bo.billing() == (15, 2, "2027-02-15") and @plan.billing() == (20, 1, "2027-01-20")
+  expect @top_ups(@plan.holder) == ["t1 domestic live"]
   expect @outcome("e2", 51) == "refused" and @outcome("e3", 50) == "charged"
-  expect admin().get(@ann.path("/events?id=e3")).int_at("items.0.cycle") == 1
+  expect admin().get(@plan.path("/events?id=e3")).int_at("items.0.cycle") == 1
 }
 
 fn Story.reach_the_new_day(edit self) {
   @go_to("01-20")
-  expect @ann.billing() == (20, 2, "2027-02-20") and @root("used_bytes") == 0
-  expect @root("limit_bytes") == 500 and @top_up_status() == "ended"
+  expect @plan.billing() == (20, 2, "2027-02-20") and @plan.shown("used_bytes")[0] == 0
+  expect @plan.shown("limit_bytes")[0] == 500 and @top_ups(@plan.holder) == ["t1 domestic ended"]
 }
 
 fn Story.move_twice_in_february(edit self) {
   @go_to("02-03")
   expect @outcome("e4", 400) == "charged"
-  expect @ann.move_day(25).status() == 204 and @ann.billing() == (25, 2, "2027-02-25")
-  expect @ann.move_day(31).status() == 204 and @ann.billing() == (31, 2, "2027-02-28")
+  expect @plan.move_day(25).status() == 204 and @plan.billing() == (25, 2, "2027-02-25")
+  expect @plan.move_day(31).status() == 204 and @plan.billing() == (31, 2, "2027-02-28")
   @go_to("02-27")
-  expect @ann.billing() == (31, 2, "2027-02-28") and @root("used_bytes") == 400
+  expect @plan.billing() == (31, 2, "2027-02-28") and @plan.shown("used_bytes")[0] == 400
   @go_to("02-28")
-  expect @ann.billing() == (31, 3, "2027-03-31")
+  expect @plan.billing() == (31, 3, "2027-03-31")
 }
 
 fn Story.move_into_the_next_month(edit self) {
   @go_to("03-10")
   expect @outcome("e5", 300) == "charged"
-  expect @ann.move_day(5).status() == 204 and @ann.billing() == (5, 3, "2027-04-05")
+  expect @plan.move_day(5).status() == 204 and @plan.billing() == (5, 3, "2027-04-05")
   @go_to("04-01")
-  expect @ann.billing() == (5, 3, "2027-04-05") and @root("used_bytes") == 300
+  expect @plan.billing() == (5, 3, "2027-04-05") and @plan.shown("used_bytes")[0] == 300
   @go_to("04-05")
-  expect @ann.billing() == (5, 4, "2027-05-05") and @root("used_bytes") == 0
+  expect @plan.billing() == (5, 4, "2027-05-05") and @plan.shown("used_bytes")[0] == 0
 }
 
 test "a family moves its billing day, again and again, and another's stays" {
   set_time_limit(2m)
   with_server(() => {
-    var story = new_story()
-    story.move_to_the_20th()
-    story.repeat_and_be_refused()
-    story.pass_the_old_day()
+    set_clock("2026-12-15T12:00:00Z")
+    var story = new_story(), bo = new_plan("bo")
+    story.move_to_the_20th(bo)
+    story.repeat_and_be_refused(bo)
+    story.pass_the_old_day(edit bo)
     story.reach_the_new_day()
     story.move_twice_in_february()
     story.move_into_the_next_month()

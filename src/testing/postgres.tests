@@ -32,9 +32,10 @@ pub fn commit_sql(statement: sql.Statement) {
   }
 }
 
-// Ends each plan's cycle now, before the job next looks.
+// Ends each plan's cycle. The job looks at each half second on the clock, so this waits until it
+// just has, which leaves time for a few requests to get there first.
 pub fn make_reset_due() {
-  wait(100ms)
+  wait(Duration.from_ms(600 - Clock.now().ms() % 500))
   commit_sql("update plan set resets_at = now()")
 }
 

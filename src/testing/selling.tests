@@ -64,6 +64,18 @@ pub fn TestPlan.shown(self, field: Str) -> List<Int> {
   List.filled_by(reply.int_at("quotas.size"), at => reply.int_at("quotas.{at}.{field}"))
 }
 
+data Named is Json { id: Int, name: Text }
+
+fn TestPlan.id_in(self, list: Str, name: Str) -> Int {
+  items = json.decode<List<Named>>(@get().json_at(list))
+  (items.first_where(item => item.name == name) else panic("nothing has that name")).id
+}
+
+pub fn TestPlan.member_id(self, name: Str) -> Int { @id_in("members", name) }
+
+// A cap goes by its member's name, and a root by its allowance's.
+pub fn TestPlan.quota_id(self, name: Str) -> Int { @id_in("quotas", name) }
+
 data Booking is Json { next_limit_bytes: Int? }
 
 pub fn bookings(plan: Reply) -> List<Int?> {
