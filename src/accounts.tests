@@ -1,8 +1,10 @@
 import tasks
 import server/scenarios { Reply, TestClient, anonymous, kill, start }
 import ./main { with_server }
-import ./testing/people { Person, admin, enter, give_role, new_holder, new_staff }
+import ./testing/clock { restart_at }
+import ./testing/people { Person, admin, enter, give_role, log_in_as, new_holder, new_staff }
 import ./testing/postgres { held_up }
+import ./testing/selling { sell }
 
 with scenarios
 
@@ -248,5 +250,48 @@ test "logging out or changing the password ends a session" {
     expect third.get("/accounts?name=admin").status() == 401
     login = `{"name":"admin","password":"something longer"}`
     expect anonymous().post("/login", login).status() == 200
+  })
+}
+
+// ## Names that are email addresses
+
+fn id_of(name: Str) -> Text { admin().get("/accounts?name={name}").text_at("id") }
+
+// Returns Sam.
+fn sign_up_with_addresses() -> Person {
+  names = ["ann@example.com", "tam@", "Sam@Example.com"]
+  people = names.map(name => new_holder(name))
+  expect names.map(name => id_of(name)) == people.map(person => person.id)
+  for name in ["ANN@EXAMPLE.COM", "ann%40example.com"] { expect id_of(name) == people[0].id }
+  expect admin().get("/accounts?name=nobody@example.com").status() == 404
+  expect people[0].client.get("/accounts?name=ann@example.com").status() == 403
+  people[2]
+}
+
+fn hire_and_dismiss(sam: Person) {
+  for role in [Role.support, Role.operator] {
+    reply = give_role(admin(), sam.id, role)
+    expect reply.status() == 400 and reply.text_at("field") == "password"
+  }
+
+  guessed = give_role(admin(), sam.id, :operator, "a wrong guess")
+  expect guessed.status() == 403 and guessed.text_at("code") == "bad_password"
+  expect sam.client.get("/filters").status() == 403
+  expect give_role(admin(), sam.id, :operator, "password of admin").status() == 204
+  expect sam.client.get("/filters").status() == 200
+  expect give_role(admin(), id_of("Sam@Example.com"), :holder).status() == 204
+  expect sam.client.get("/filters").status() == 403
+}
+
+test "people who are named by an address are found, hired, dismissed and sold a plan" {
+  with_server(() => {
+    sam = sign_up_with_addresses()
+    hire_and_dismiss(sam)
+
+    ann = id_of("ann@example.com")
+    plan = sell(admin(), ann).int_at("id")
+    restart_at("2027-06-01T12:00:00Z")
+    expect id_of("ann@example.com") == ann
+    expect log_in_as("ann@example.com").get("/plans/{plan}").text_at("holder_id") == ann
   })
 }

@@ -6,7 +6,7 @@ import ./testing/clock { restart_at, set_clock, wait_until }
 import ./testing/families { with_family }
 import ./testing/metering { send }
 import ./testing/people { admin }
-import ./testing/postgres { adds_up, held_up, lock_at, make_reset_due, stored }
+import ./testing/postgres { adds_up, commit_sql, held_up, lock_at, make_reset_due, stored }
 import ./testing/replies { is_conflict }
 import ./testing/selling { TestPlan, new_plan }
 import ./testing/stories { Story, new_story }
@@ -225,5 +225,78 @@ test "a family moves its billing day, again and again, and another's stays" {
     story.reach_the_new_day()
     story.move_twice_in_february()
     story.move_into_the_next_month()
+  })
+}
+
+// ## A cycle that's made as long as it can be. Each function goes on from the one before.
+
+fn Story.expect_warning(self, day: Int, date: Str) {
+  before = @plan.get().body
+  reply = @plan.move_day(day)
+  expect is_conflict(reply, "long_cycle") and reply.text_at("error").contains(date)
+  expect @plan.get().body == before
+}
+
+fn Story.make_a_long_cycle(self) {
+  expect @outcome("e1", 200) == "charged" and @plan.billing() == (15, 1, "2027-02-15")
+  @expect_warning(14, "2027-03-14")
+  expect @plan.move_day(1).status() == 204 and @plan.billing() == (1, 1, "2027-03-01")
+  @expect_warning(2, "2027-03-02")
+  expect @plan.move_day(14, allow_long_cycle: true).status() == 204
+  expect @plan.move_day(14).status() == 204 and @plan.billing() == (14, 1, "2027-03-14")
+}
+
+fn Story.reach_the_limit(edit self) {
+  @go_to("03-13")
+  expect @plan.get().int_at("cycle") == 1 and @plan.shown("used_bytes")[0] == 200
+  expect top_up(@domestic(), "t1", 100).status() == 201 and @domestic().book(0).status() == 204
+  for day in [12, 18] {
+    expect is_conflict(@plan.move_day(day), "too_late")
+    expect is_conflict(@plan.move_day(day, allow_long_cycle: true), "too_late")
+  }
+
+  @expect_warning(17, "2027-03-17")
+  expect @plan.move_day(17, allow_long_cycle: true).status() == 204
+  expect @plan.billing() == (17, 1, "2027-03-17")
+}
+
+fn Story.begin_again(edit self) {
+  @go_to("03-17")
+  expect @plan.billing() == (17, 2, "2027-04-17")
+  expect @plan.shown("limit_bytes")[0] == 0
+  expect @top_ups(@plan.holder) == ["t1 domestic ended"]
+  expect @plan.move_day(20).status() == 204 and @plan.billing() == (20, 2, "2027-04-20")
+  expect @plan.move_day(16, allow_long_cycle: true).status() == 204
+  expect @plan.billing() == (16, 2, "2027-05-16")
+}
+
+test "a family is warned of a long cycle, is stopped at 30 days, and begins again in the next" {
+  set_time_limit(2m)
+  with_server(() => {
+    set_clock("2027-01-15T12:00:00Z")
+    var story = new_story()
+    story.make_a_long_cycle()
+    story.reach_the_limit()
+    story.begin_again()
+  })
+}
+
+test "a plan that an older build put off for months keeps its date, and resets then" {
+  with_server(() => {
+    set_clock("2027-01-15T12:00:00Z")
+    var story = new_story()
+    commit_sql(
+      "update plan set billing_day = 10, moved_from = resets_at, resets_at = '2027-06-10T00:00:00Z'"
+    )
+
+    story.go_to("06-01")
+    expect story.outcome("e1", 200) == "charged" and story.plan.move_day(10).status() == 204
+    for day in [20, 5] {
+      expect is_conflict(story.plan.move_day(day, allow_long_cycle: true), "too_late")
+    }
+
+    expect story.plan.billing() == (10, 1, "2027-06-10")
+    story.go_to("06-10")
+    expect story.plan.billing() == (10, 2, "2027-07-10")
   })
 }

@@ -8,6 +8,7 @@ import ./testing/people { admin, new_holder, new_staff }
 import ./testing/postgres { held_up }
 import ./testing/replies { is_conflict }
 import ./testing/selling { new_plan }
+import ./testing/stories { Story, new_story }
 
 with scenarios
 
@@ -181,5 +182,45 @@ test "however the last two counting filters are taken away at once, data is stil
     })
 
     expect send(meter, "a", family.tam, 5).text_at("outcome") == "charged"
+  })
+}
+
+fn add_counting_filter(name: Str) -> Text {
+  reply = admin().post("/filters", filter_json(3, "true", "domestic", name: name))
+  expect reply.status() == 201
+  "/filters/{reply.int_at("id")}"
+}
+
+fn Story.keep_the_last_filter(self, rest: Str) {
+  staff = admin()
+  roaming = staff.post("/filters", filter_json(1, "roaming", "roaming", allow_unsold: true))
+  expect is_conflict(staff.delete(rest), "last_filter")
+  expect is_conflict(staff.put(rest, filter_json(3, "true", none)), "last_filter")
+  expect is_conflict(staff.put(rest, filter_json(3, "true", "domestc")), "unknown_allowance")
+  unsold = filter_json(3, "true", "domestc", allow_unsold: true)
+  expect is_conflict(staff.put(rest, unsold), "last_filter")
+  expect staff.put(rest, filter_json(4, "true", "domestic")).status() == 204
+  expect staff.delete("/filters/{roaming.int_at("id")}").status() == 204
+  expect @outcome("e1", 200) == "charged"
+}
+
+fn Story.lose_the_last_filter(self, rest: Str) {
+  staff = admin()
+  paths: List<Text> = [rest, add_counting_filter("Spare")]
+  replies = tasks.map_index(2, i => staff.delete(paths[i]))
+  left = if replies[0].status() == 204 { 1 } else { 0 }
+  expect replies[1 - left].status() == 204 and is_conflict(replies[left], "last_filter")
+  expect staff.delete("{paths[left]}?allow_uncounted=true").status() == 204
+  expect @outcome("e2", 50) == "not_counted"
+  _ = add_counting_filter("The rest")
+  expect @outcome("e3", 50) == "charged" and @plan.shown("used_bytes")[0] == 250
+}
+
+test "staff are kept from losing the last counting filter, until they say that they mean to" {
+  with_server(() => {
+    story = new_story()
+    rest = "/filters/{listed_ids(admin())[0]}"
+    story.keep_the_last_filter(rest)
+    story.lose_the_last_filter(rest)
   })
 }
