@@ -3,7 +3,9 @@ import server/scenarios
 import server/test_db
 import ./main { with_server }
 import ./testing/people { admin, new_staff }
+import ./testing/replies { is_conflict }
 import ./testing/selling { new_plan, wrong_handles }
+import ./testing/stories { new_story_with_teens }
 
 with scenarios
 
@@ -71,5 +73,38 @@ test "only whoever sets a limit books it or cancels that" {
     for limit in [-1, 1_000_000_000_000_001] { expect ann.quota(pool).book(limit).status() == 400 }
     expect test_db.rows("select next_limit_bytes from quota order by id")
       == [[some("0")], [some("1000000000000000")]]
+  })
+}
+
+test "a PATCH makes all of its changes or none, and an empty one changes nothing" {
+  with_server(() => {
+    story = new_story_with_teens()
+    expect story.outcome("e1", 200) == "charged"
+    (ann, before) = (story.plan.holder, story.plan.get().body)
+    (root, teens, cap) = (story.quota("domestic"), story.quota("Teens"), story.quota("Tam"))
+
+    expect is_conflict(ann.patch(teens.path, `{"name":"Kids","limit_bytes":199}`), "below_usage")
+    moved_and_named = json.object().put("parent_id", story.root).put("name", "Tom").finish()
+    expect ann.patch(cap.path, moved_and_named).status() == 400
+    expect ann.patch(teens.path, `{}`).status() == 204
+    refused = ann.patch(root.path, `{}`)
+    expect refused.status() == 403 and refused.text_at("code") == "is_allowance"
+    expect story.plan.get().body == before
+  })
+}
+
+test "a change that would break a tree says how, and changes nothing" {
+  with_server(() => {
+    story = new_story_with_teens()
+    (plan, teens) = (story.plan, story.plan.quota_id("Teens"))
+    roaming = plan.allow(admin(), "roaming", 0).int_at("id")
+    before = plan.get().body
+
+    expect is_conflict(plan.change(teens, "parent_id", roaming), "other_allowance")
+    expect is_conflict(plan.change(teens, "parent_id", teens), "inside_itself")
+    expect is_conflict(plan.cap(story.root, story.tam, 1), "has_cap")
+    expect is_conflict(plan.holder.delete(plan.quota(teens).path), "not_empty")
+    expect is_conflict(admin().delete(story.domestic().path), "not_empty")
+    expect plan.get().body == before
   })
 }

@@ -1,12 +1,15 @@
 import sql
 import tasks
-import server/scenarios { anonymous }
+import server/scenarios { Reply, anonymous }
 import server/test_db
+import ./main { with_server }
 import ./testing/families { new_family, with_family }
 import ./testing/filtering { filter_json, save_filter }
 import ./testing/metering { new_meter, send }
 import ./testing/people { admin }
 import ./testing/postgres { adds_up, held_up }
+import ./testing/replies { is_conflict }
+import ./testing/stories { Story, new_story_with_teens }
 
 with scenarios
 
@@ -197,5 +200,38 @@ test "an event that has found its member is kept, if they're removed before it g
     reply = held_up(removal, () => send(meter, "a", family.tam, 5), () => {})
     expect reply.body == `{"outcome":"refused","reason":"member_removed","is_repeat":false}`
     expect family.used() == [0, 0, 0, 0, 0, 0]
+  })
+}
+
+// Sends an event of Tam's, with its traits written out as they're sent.
+fn Story.post(self, id: Str, bytes: Int, traits: Str) -> Reply {
+  body = json.object().put("id", id).put("member_id", @tam).put("bytes", bytes)
+  @meter.post("/events", body.put("traits", json.decode<json.RawJson>(traits)).finish())
+}
+
+test "a repeat has the same traits, and one that's null is the same as one that's left out" {
+  with_server(() => {
+    story = new_story_with_teens()
+    expect story.post("e1", 200, `{"roaming":false,"app":"clips"}`).body
+      == `{"outcome":"charged","is_repeat":false}`
+    expect story.post("e1", 200, `{"roaming":false,"app":"clips","country":null}`).body
+      == `{"outcome":"charged","is_repeat":true}`
+    for traits in [`{"roaming":false,"app":"maps"}`, `{"roaming":false}`] {
+      expect is_conflict(story.post("e1", 200, traits), "id_reused")
+    }
+  })
+}
+
+test "an event of no bytes fits a full cap, and an empty or unknown trait doesn't use up its id" {
+  with_server(() => {
+    story = new_story_with_teens()
+    expect story.outcome("e1", 200) == "charged"
+    for traits in [`{"roaming":false,"country":""}`, `{"roaming":false,"network":"5g"}`] {
+      expect story.post("e2", 0, traits).status() == 400
+    }
+
+    expect story.post("e2", 0, `{"roaming":false}`).body
+      == `{"outcome":"charged","is_repeat":false}`
+    expect story.post("e3", 1, `{"roaming":false}`).text_at("reason") == "no_headroom"
   })
 }

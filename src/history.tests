@@ -3,9 +3,10 @@ import server/two_worlds
 import ./main { with_server }
 import ./testing/clock { restart_at }
 import ./testing/families { new_family, with_family }
-import ./testing/filtering { save_usual_filters }
+import ./testing/filtering { filter_json, save_usual_filters }
 import ./testing/metering { new_meter, send }
-import ./testing/people { new_staff }
+import ./testing/people { admin, new_staff }
+import ./testing/stories { new_story_with_teens }
 import ./testing/topping_up { top_up, withdraw, withdrawal_routes }
 
 with scenarios
@@ -92,6 +93,26 @@ test "staff page through one plan's events, newest first, and its holder can't" 
 
     expect support.get("/plans/99/events").status() == 404
     expect family.plan.holder.get(path).status() == 403
+  })
+}
+
+test "staff find an event by several fields at once, and see it as it was judged" {
+  with_server(() => {
+    story = new_story_with_teens()
+    (plan, staff) = (story.plan, admin())
+    expect send(story.meter, "e1", story.tam, 200, Traits { roaming: false, app: "clips" }).status()
+      == 200
+    expect story.outcome("e2", 0) == "charged" and story.outcome("e3", 1) == "refused"
+    filter = "/filters/{staff.get("/filters").int_at("items.0.id")}"
+    expect staff.put(filter, filter_json(3, "true", "domestic", name: "Home")).status() == 204
+
+    found = staff.get(plan.path("/events?outcome=charged&member_id={story.tam}&id=e1"))
+    expect found.int_at("items.size") == 1 and found.text_at("items.0.filter_name") == "The rest"
+    expect found.int_at("items.0.meter_id") == staff.get("/meters").int_at("items.0.id")
+    expect found.json_at("items.0.traits") == `{"roaming":false,"app":"clips"}`
+    expect json.decode<List<Int>>(found.json_at("items.0.path"))
+      == [plan.quota_id("Tam"), plan.quota_id("Teens"), story.root]
+    expect staff.get(plan.path("/events?outcome=refused&id=e1")).int_at("items.size") == 0
   })
 }
 

@@ -160,6 +160,22 @@ test "a sold allowance's last counting filter stays, unless the request says oth
   })
 }
 
+test "an allowance with a limit of 0 is still sold, and keeps its last filter until it's removed" {
+  with_server(() => {
+    (ann, operator) = (new_plan("ann"), admin())
+    expect ann.allow(operator, "roaming", 0).status() == 200
+    added = operator.post("/filters", filter_json(1, "roaming", "roaming", name: "Roaming"))
+    expect added.status() == 201
+    path = "/filters/{added.int_at("id")}"
+    slip = operator.put(path, filter_json(1, `roaming = "yes"`, "roaming", name: "Roaming"))
+    expect slip.status() == 400 and slip.text_at("code") == "bad_condition"
+
+    expect is_conflict(operator.delete(path), "last_filter")
+    expect operator.delete(ann.path("/allowances/roaming")).status() == 204
+    expect operator.delete(path).status() == 204
+  })
+}
+
 type Way = delete | exclude | count_elsewhere
 
 fn take_away(operator: TestClient, id: Int, way: Way) -> Reply {

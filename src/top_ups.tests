@@ -4,7 +4,7 @@ import server/test_db
 import ./main { with_server }
 import ./testing/families { new_family, with_family }
 import ./testing/metering { send }
-import ./testing/people { admin, new_staff }
+import ./testing/people { admin, give_role, new_staff }
 import ./testing/postgres { adds_up, make_reset_due }
 import ./testing/selling { Handle, new_plan, wrong_handles }
 import ./testing/topping_up { listed, top_up, withdraw }
@@ -46,6 +46,34 @@ test "operators share a plan's references, and its holder and other plans have t
     expect top_up(plan.quota(family.teens), "a", 7).status() == 201
     expect top_up(new_family("bo").plan.allowance(olga, "domestic"), "a", 9).status() == 201
     expect family.plan.shown("top_up_bytes") == [5, 7, 0, 0, 0, 0, 0, 0]
+  })
+}
+
+test "an operator with a plan is its operator by one path, and its holder by the other" {
+  with_server(() => {
+    (ann, olga) = (new_plan("ann"), new_plan("olga"))
+    olgas_id = olga.get().text_at("holder_id")
+    expect give_role(admin(), olgas_id, :operator, "password of admin").status() == 204
+    root = olga.allow(admin(), "domestic", 1000).int_at("id")
+    pool = olga.quota(olga.pool(root, "Mine", 10).int_at("id"))
+    domestic = olga.allowance(olga.holder, "domestic")
+    expect top_up(domestic, "t1", 50).status() == 201 and top_up(pool, "t1", 20).status() == 201
+    for reply in [top_up(olga.quota(root), "t2", 1), olga.quota(root).book(1)] {
+      expect reply.status() == 403 and reply.text_at("code") == "is_allowance"
+    }
+
+    // The top-up will have ended by then, so they don't add up to too much.
+    expect domestic.book(tree.max_bytes).status() == 204
+    expect olga.shown("top_up_bytes") == [50, 20] and olga.booked() == [some(tree.max_bytes), none]
+
+    // Once she's dismissed she's only its holder, and what she did as an operator stands.
+    expect give_role(admin(), olgas_id, :holder).status() == 204
+    expect domestic.cancel().status() == 403 and pool.book(5).status() == 204
+    expect olga.shown("top_up_bytes") == [50, 20]
+      and olga.booked() == [some(tree.max_bytes), some(5)]
+    expect olga.holder.get(ann.path()).status() == 404
+    hers = olga.holder.get("/plans")
+    expect hers.int_at("items.size") == 1 and hers.int_at("items.0.id") == olga.id
   })
 }
 

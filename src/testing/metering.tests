@@ -9,10 +9,15 @@ pub data TestMeter { client: TestClient, key_path: Text }
 pub fn new_meter(name: Str) -> TestMeter {
   operator = admin()
   id = operator.post("/meters", json.object().put("name", name).finish()).int_at("id")
-  key = operator.post("/meters/{id}/keys", `{"password":"password of admin"}`)
+  new_key(operator, "password of admin", id)
+}
+
+pub fn new_key(operator: TestClient, password: Str, meter_id: Int) -> TestMeter {
+  keys = "/meters/{meter_id}/keys"
+  key = operator.post(keys, json.object().put("password", password).finish())
   TestMeter {
-    client: as_user(name).with_header("authorization", "Bearer {key.text_at("key")}"),
-    key_path: "/meters/{id}/keys/{key.text_at("id")}",
+    client: as_user("meter {meter_id}").with_header("authorization", "Bearer {key.text_at("key")}"),
+    key_path: "{keys}/{key.text_at("id")}",
   }
 }
 
