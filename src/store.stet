@@ -20,7 +20,7 @@ pub fn edit_as_holder(
   holder: Holder,
   change: pure fn(edit Plan) fails error.Error,
 ) -> Plan {
-  update(edit tx, holder.plan_id, plan => keep_roots(edit plan, change))
+  lock_and_rearrange(edit tx, holder.plan_id, plan => keep_roots(edit plan, change))
 }
 
 pub fn edit_as_operator(
@@ -29,7 +29,7 @@ pub fn edit_as_operator(
   plan_id: Int,
   change: pure fn(edit Plan) fails error.Error,
 ) -> Plan {
-  update(edit tx, plan_id, change)
+  lock_and_rearrange(edit tx, plan_id, change)
 }
 
 pub fn move_billing_day(
@@ -38,9 +38,8 @@ pub fn move_billing_day(
   billing_day: BillingDay,
   allow_long_cycle: Bool,
 ) {
-  now = begin(edit tx, holder.plan_id)
-  key = db_group.key(["{holder.plan_id}"])
-  _ = db_group.update(edit tx, key, unloaded(), plan_tables, is_valid, plan => {
+  now = lock_and_get_time(edit tx, holder.plan_id)
+  _ = update_plan(edit tx, holder.plan_id, plan => {
     reset_and_move_day(edit plan, billing_day, allow_long_cycle, now)
   })
 }
@@ -52,7 +51,7 @@ pub fn add_top_up(
   reference: Str,
   bytes: TopUpBytes,
 ) -> (Int, Ledger, Bool) {
-  now = begin(edit tx, target.plan_id)
+  now = lock_and_get_time(edit tx, target.plan_id)
   first = access.top_up_with(edit tx, target, reference)
   id = first else db_group.next_id(edit tx, "top_up (id)")
   saved = update_ledger(edit tx, target.plan_id, id, now, ledger => {
@@ -63,7 +62,7 @@ pub fn add_top_up(
 }
 
 pub fn withdraw_top_up(edit tx: Tx, target: Target, id: Int) {
-  now = begin(edit tx, target.plan_id)
+  now = lock_and_get_time(edit tx, target.plan_id)
   _ = update_ledger(edit tx, target.plan_id, id, now, ledger => ledger.withdraw(target.place))
 }
 
@@ -71,7 +70,7 @@ pub fn withdraw_top_up(edit tx: Tx, target: Target, id: Int) {
 pub fn record_event(edit tx: Tx, meter: Meter, event_id: Str, usage: Usage) -> (Verdict, Bool) {
   plan_id = access.plan_for_event(edit tx, meter, event_id, usage.member_id)
     else fail error.new(404, "there's no such member", code: "unknown_member")
-  now = begin(edit tx, plan_id)
+  now = lock_and_get_time(edit tx, plan_id)
   arrival = Arrival { plan_id, meter_id: meter.id, received_at: now }
   rules = saved_filters.rules(edit tx)
 
@@ -80,7 +79,7 @@ pub fn record_event(edit tx: Tx, meter: Meter, event_id: Str, usage: Usage) -> (
     edit tx,
     Books { plan: unloaded() },
     (books, groups) => {
-      groups.add(db_group.key(["{plan_id}"]), edit books.plan, plan_tables, is_valid)
+      add_plan(edit groups, plan_id, edit books.plan)
       groups.add(db_group.key([event_id]), edit books.event, event_tables, _ => true)
     },
     books => reset_and_record(edit books, usage, rules, arrival),
@@ -90,7 +89,7 @@ pub fn record_event(edit tx: Tx, meter: Meter, event_id: Str, usage: Usage) -> (
 }
 
 pub fn reset_if_due(edit tx: Tx, plan_id: Int) {
-  _ = update(edit tx, plan_id, _ => {})
+  _ = lock_and_rearrange(edit tx, plan_id, _ => {})
 }
 
 // ## The rules of each change
@@ -312,17 +311,36 @@ spec fn is_root(plan: Plan, id: Int) -> Bool {
 
 // ## Locking, loading and saving
 
-fn update(edit tx: Tx, plan_id: Int, change: pure fn(edit Plan) fails error.Error) -> Plan {
-  now = begin(edit tx, plan_id)
-  key = db_group.key(["{plan_id}"])
-  (_, saved) = db_group.update(edit tx, key, unloaded(), plan_tables, is_valid, plan => {
-    reset_and_rearrange(edit plan, now, change)
-  })
+fn lock_and_rearrange(
+  edit tx: Tx,
+  plan_id: Int,
+  change: pure fn(edit Plan) fails error.Error,
+) -> Plan {
+  now = lock_and_get_time(edit tx, plan_id)
+  update_plan(edit tx, plan_id, plan => reset_and_rearrange(edit plan, now, change))
+}
+
+// The reset job has locked the plan's row before it asks for the group's lock, so every other
+// change takes them in that order too, or the two could deadlock.
+fn lock_and_get_time(edit tx: Tx, plan_id: Int) -> Moment {
+  access.lock_plan(edit tx, plan_id)
+  database.now(edit tx)
+}
+
+// The plan is locked already. `change` has to begin with any reset that's due.
+fn update_plan(edit tx: Tx, plan_id: Int, change: pure fn(edit Plan) fails error.Error) -> Plan {
+  (_, saved) = db_group.update_several(
+    edit tx,
+    unloaded(),
+    (plan, groups) => add_plan(edit groups, plan_id, edit plan),
+    change,
+  )
 
   saved
 }
 
-// `now` is what `begin` returned. A plan may have any number of top-ups, so this loads just one.
+// `now` is what `lock_and_get_time` returned. A plan may have any number of top-ups, so this loads
+// just one.
 fn update_ledger(
   edit tx: Tx,
   plan_id: Int,
@@ -334,7 +352,7 @@ fn update_ledger(
     edit tx,
     Ledger { plan: unloaded() },
     (ledger, groups) => {
-      groups.add(db_group.key(["{plan_id}"]), edit ledger.plan, plan_tables, is_valid)
+      add_plan(edit groups, plan_id, edit ledger.plan)
       key = db_group.key(["{plan_id}", "{top_up_id}"])
       groups.add(key, edit ledger.top_up, top_up_tables, _ => true)
     },
@@ -344,15 +362,12 @@ fn update_ledger(
   saved
 }
 
-// Returns the time. The reset job has locked the plan's row before it asks for the group's lock, so
-// every other change takes them in that order too, or the two could deadlock.
-fn begin(edit tx: Tx, plan_id: Int) -> Moment {
-  access.lock_plan(edit tx, plan_id)
-  database.now(edit tx)
-}
-
 // The plan's own row is required, so loading always replaces this cycle.
 fn unloaded() -> Plan { Plan { cycle: cycles.first(1, Moment.epoch()) } }
+
+fn add_plan(edit groups: db_group.Groups, plan_id: Int, edit plan: Plan) {
+  groups.add(db_group.key(["{plan_id}"]), edit plan, plan_tables, is_valid)
+}
 
 fn plan_tables(edit plan: Plan, edit tables: db_group.Tables) {
   tables.required_row("plan (id)", edit plan.cycle)
