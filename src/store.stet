@@ -93,24 +93,30 @@ pub fn reset_if_due(edit tx: Tx, plan_id: Int) {
 }
 
 // ## The rules of each change
+//
+// The four `reset_and_` functions are all that happens to a plan between loading and saving it.
+// Each first makes a reset that's due, so it doesn't matter if the job is late. Each claims the
+// same four things, in this order: that it keeps the plan's rules, its cycle, its usage and its
+// top-ups. Where a change is there to alter one of them, its own claims come last instead.
 
-// Every change first makes a reset that's due, so it doesn't matter if the job is late. These four
-// functions are all that happens to a plan between loading and saving it.
+// The trees are sound, no quota is overdrawn, the reset is on a billing day, and it isn't due.
+spec fn keeps_rules(was: Plan, plan: Plan, now: Moment) -> Bool {
+  (if shape.is_sound(was) { shape.is_sound(plan) })
+    and (if was.is_within_limits() { plan.is_within_limits() })
+    and (if cycles.is_on_schedule(was.cycle) { cycles.is_on_schedule(plan.cycle) })
+    and now < plan.cycle.resets_at
+}
+
+// The cycle is the same until its reset is due, and a new one isn't put off.
+spec fn keeps_cycle(was: Plan, plan: Plan, now: Moment) -> Bool {
+  plan.cycle == was.cycle
+    or (now >= was.cycle.resets_at and cycles.is_late_by_at_most(plan.cycle, days: 0))
+}
+
 fn reset_and_record(edit books: Books, usage: Usage, rules: [Rule], arrival: Arrival) -> Bool {
-  claim if shape.is_sound((old books).plan) { shape.is_sound(books.plan) }
-  claim if (old books).plan.is_within_limits() { books.plan.is_within_limits() }
-  claim if cycles.is_on_schedule((old books).plan.cycle) { cycles.is_on_schedule(books.plan.cycle) }
-  claim if succeeds { arrival.received_at < books.plan.cycle.resets_at }
-  claim if arrival.received_at < (old books).plan.cycle.resets_at {
-    books.plan.cycle == (old books).plan.cycle
-  }
-
-  claim is_not_put_off((old books).plan, books.plan)
-
-  // The reset comes first, or it would wipe the charge, and old usage could refuse the event.
-  claim if (old books).event is none and books.event is some(event) {
-    event.arrival == arrival and event.cycle == books.plan.cycle.number
-  }
+  claim keeps_rules((old books).plan, books.plan, arrival.received_at)
+  claim keeps_cycle((old books).plan, books.plan, arrival.received_at)
+  claim totals.keeps_top_ups((old books).plan, books.plan)
 
   // Usage still adds up, once the event is among those kept. A repeat is there already.
   claim every kept: List<Event> {
@@ -123,8 +129,9 @@ fn reset_and_record(edit books: Books, usage: Usage, rules: [Rule], arrival: Arr
     }
   }
 
-  claim every made: List<TopUp> {
-    if totals.top_ups_add_up((old books).plan, made) { totals.top_ups_add_up(books.plan, made) }
+  // The reset comes first, or it would wipe the charge, and old usage could refuse the event.
+  claim if (old books).event is none and books.event is some(event) {
+    event.arrival == arrival and event.cycle == books.plan.cycle.number
   }
 
   books.plan.reset_if_due(arrival.received_at)
@@ -146,36 +153,27 @@ fn reset_and_top_up(
   now: Moment,
   change: pure fn(edit Ledger) fails error.Error,
 ) {
-  claim if succeeds and shape.is_sound((old ledger).plan) { shape.is_sound(ledger.plan) }
-  claim if succeeds and (old ledger).plan.is_within_limits() { ledger.plan.is_within_limits() }
-  claim if succeeds and cycles.is_on_schedule((old ledger).plan.cycle) {
-    cycles.is_on_schedule(ledger.plan.cycle)
-  }
+  claim if succeeds { keeps_rules((old ledger).plan, ledger.plan, now) }
+  claim if succeeds { keeps_cycle((old ledger).plan, ledger.plan, now) }
+  claim if succeeds { totals.keeps_usage((old ledger).plan, ledger.plan) }
 
-  claim if succeeds { now < ledger.plan.cycle.resets_at }
-  claim if succeeds and now < (old ledger).plan.cycle.resets_at {
-    ledger.plan.cycle == (old ledger).plan.cycle
-  }
-
-  claim if succeeds { is_not_put_off((old ledger).plan, ledger.plan) }
-
-  // The reset comes first, or it would end a top-up that has just been made.
-  claim if succeeds and (old ledger).top_up is none and ledger.top_up is some(top_up) {
-    top_up.cycle == ledger.plan.cycle.number
-  }
-
-  claim every kept: List<Event> {
-    if succeeds and totals.adds_up((old ledger).plan, kept) { totals.adds_up(ledger.plan, kept) }
-  }
-
+  // The top-ups still add up, with this one as it now stands.
   claim every others: List<TopUp> {
     if succeeds and totals.ledger_adds_up(old ledger, others) {
       totals.ledger_adds_up(ledger, others)
     }
   }
 
+  // The reset comes first, or it would end a top-up that has just been made.
+  claim if succeeds and (old ledger).top_up is none and ledger.top_up is some(top_up) {
+    top_up.cycle == ledger.plan.cycle.number
+  }
+
   ledger.plan.reset_if_due(now)
+  spec reset = ledger.plan
   change(edit ledger)
+  proof shape.bytes_are_ignored(reset, ledger.plan)
+  prove if reset.is_within_limits() { ledger.plan.is_within_limits() }
 }
 
 fn reset_and_move_day(
@@ -184,10 +182,11 @@ fn reset_and_move_day(
   allow_long_cycle: Bool,
   now: Moment,
 ) {
-  claim if shape.is_sound(old plan) { shape.is_sound(plan) }
-  claim if (old plan).is_within_limits() { plan.is_within_limits() }
-  claim if cycles.is_on_schedule((old plan).cycle) { cycles.is_on_schedule(plan.cycle) }
-  claim now < plan.cycle.resets_at
+  claim keeps_rules(old plan, plan, now)
+  claim totals.keeps_usage(old plan, plan)
+  claim totals.keeps_top_ups(old plan, plan)
+
+  // The cycle ends on the new day, as soon as it may. A move that's refused changes nothing.
   claim if succeeds { plan.cycle.billing_day == billing_day }
   claim if succeeds and billing_day != (old plan).cycle.billing_day {
     cycles.ends_when_it_may(plan.cycle, now)
@@ -218,29 +217,15 @@ fn reset_and_move_day(
     plan.cycle.number == next.number and cycles.unmoved_end(plan.cycle) == next.resets_at
   }
 
-  claim every kept: List<Event> {
-    if totals.adds_up(old plan, kept) { totals.adds_up(plan, kept) }
-  }
-
-  claim every made: List<TopUp> {
-    if totals.top_ups_add_up(old plan, made) { totals.top_ups_add_up(plan, made) }
-  }
-
   plan.reset_if_due(now)
   plan.cycle.move_day(billing_day, allow_long_cycle, now)
 }
 
 fn reset_and_rearrange(edit plan: Plan, now: Moment, change: pure fn(edit Plan) fails error.Error) {
-  claim if succeeds and shape.is_sound(old plan) { shape.is_sound(plan) }
-  claim if succeeds and (old plan).is_within_limits() { plan.is_within_limits() }
-  claim if succeeds and cycles.is_on_schedule((old plan).cycle) {
-    cycles.is_on_schedule(plan.cycle)
-  }
+  claim if succeeds { keeps_rules(old plan, plan, now) }
+  claim if succeeds { keeps_cycle(old plan, plan, now) }
 
-  claim if succeeds { now < plan.cycle.resets_at }
-  claim if succeeds and now < (old plan).cycle.resets_at { plan.cycle == (old plan).cycle }
-  claim if succeeds { is_not_put_off(old plan, plan) }
-
+  // Only this adds quotas. Usage and top-ups still add up, so long as a new one's id is fresh.
   claim every kept: List<Event> {
     if succeeds and totals.adds_up(old plan, kept) and totals.has_fresh_ids(old plan, plan, kept) {
       totals.adds_up(plan, kept)
@@ -298,11 +283,6 @@ fn keep_roots(edit plan: Plan, change: pure fn(edit Plan) fails error.Error) {
   }
 
   change(edit plan)
-}
-
-// Only a move puts a reset off. Any other change keeps the cycle, or begins one that ends on time.
-spec fn is_not_put_off(was: Plan, plan: Plan) -> Bool {
-  plan.cycle == was.cycle or cycles.is_late_by_at_most(plan.cycle, days: 0)
 }
 
 spec fn is_root(plan: Plan, id: Int) -> Bool {

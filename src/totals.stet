@@ -13,6 +13,13 @@ pub spec fn adds_up(plan: Plan, kept: [Event]) -> Bool {
   }
 }
 
+// If usage added up before a change, it still does, with the same events.
+pub spec fn keeps_usage(before: Plan, after: Plan) -> Bool {
+  every kept: List<Event> {
+    if adds_up(before, kept) { adds_up(after, kept) }
+  }
+}
+
 spec fn charged_to(event: Event, id: Int, cycle: Int) -> Int {
   is_charged = event.verdict.outcome is :charged and event.verdict.path.value.has(id)
   if is_charged and event.cycle == cycle { event.usage.bytes } else { 0 }
@@ -38,6 +45,13 @@ pub proof fn one_more(before: Plan, after: Plan, kept: [Event], event: Event) {
 pub spec fn top_ups_add_up(plan: Plan, made: [TopUp]) -> Bool {
   (every top_up in made { top_up.cycle <= plan.cycle.number }) and every id, quota in plan.quotas {
     quota.top_up_bytes == made.sum(top_up => given_to(top_up, id, plan.cycle.number))
+  }
+}
+
+// If the top-ups added up before a change, the same ones still do.
+pub spec fn keeps_top_ups(before: Plan, after: Plan) -> Bool {
+  every made: List<TopUp> {
+    if top_ups_add_up(before, made) { top_ups_add_up(after, made) }
   }
 }
 

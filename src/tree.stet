@@ -3,10 +3,8 @@
 import error
 import maps
 import sql { Row }
-import ./charging { Event }
 import ./cycles { Cycle }
 import ./shape
-import ./topping { TopUp }
 import ./totals
 
 // A petabyte at most, so that any JSON reader keeps it exact.
@@ -200,13 +198,8 @@ pub fn Plan.reset_if_due(edit self, now: Moment) {
   claim now < @cycle.resets_at
 
   claim if shape.is_sound(old self) { shape.is_sound(self) }
-  claim every kept: List<Event> {
-    if totals.adds_up(old self, kept) { totals.adds_up(self, kept) }
-  }
-
-  claim every made: List<TopUp> {
-    if totals.top_ups_add_up(old self, made) { totals.top_ups_add_up(self, made) }
-  }
+  claim totals.keeps_usage(old self, self)
+  claim totals.keeps_top_ups(old self, self)
 
   if now < @cycle.resets_at { return }
   @cycle = @cycle.next(now)
