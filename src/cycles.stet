@@ -10,14 +10,17 @@ pub data Cycle {
   billing_day: BillingDay,
   number: Int,
   resets_at: Moment,
-  // What `resets_at` was when the cycle began. It's none until the billing day is moved.
-  moved_from: Moment? = none,
+  // What `resets_at` was when the cycle began. It's stored only once the billing day is moved.
+  unmoved_end: Moment? = none,
 }
 
-pub Cycle is Row { number as "cycle" }
+pub Cycle is Row {
+  number as "cycle"
+  unmoved_end as "moved_from"
+}
 
 // When the cycle would end if its billing day had never been moved.
-pub spec fn unmoved_end(cycle: Cycle) -> Moment { cycle.moved_from else cycle.resets_at }
+pub spec fn unmoved_end(cycle: Cycle) -> Moment { cycle.unmoved_end else cycle.resets_at }
 
 pub spec fn is_late_by_at_most(cycle: Cycle, days: Int) -> Bool {
   cycle.resets_at <= unmoved_end(cycle) + days * 24h
@@ -58,29 +61,48 @@ pub fn Cycle.next(self, now: Moment) -> Cycle {
   Cycle { billing_day: @billing_day, number: @number + 1, resets_at: next_reset(@billing_day, now) }
 }
 
-// Fails with 409 if the cycle would end too long after its unmoved end. A longer cycle has no more
-// data, and it keeps top-ups live and bookings waiting.
+// How many days after its unmoved end a move may make a cycle end. A longer cycle has no more data,
+// and it keeps top-ups live and bookings waiting.
+const most_days_late = 30
+const most_days_late_without_consent = 14
+
+// The cycle never ends before it would have unmoved, or a holder could get a fresh allowance every
+// day. That doesn't go by the latest `resets_at`, or each move back would add a month. Fails with
+// 409 if the cycle would end too late.
 pub fn Cycle.move_day(edit self, billing_day: BillingDay, allow_long_cycle: Bool, now: Moment) {
-  claim if (old self).moved(billing_day, now) returns moved {
-    most_days = if allow_long_cycle { 30 } else { 14 }
-    if billing_day == old @billing_day or is_late_by_at_most(moved, most_days) {
-      succeeds and self == moved
-    } else {
-      fails and self == old self
+  spec is_new_day = billing_day != old @billing_day
+  spec days_allowed = if allow_long_cycle { 30 } else { 14 }
+  claim if fails or not is_new_day { self == old self }
+  claim if succeeds and is_new_day {
+    is_move(old self, self, billing_day, now) and is_late_by_at_most(self, days_allowed)
+  }
+
+  // It's refused only if it would end too late.
+  claim if fails {
+    is_new_day and any moved: Cycle {
+      is_move(old self, moved, billing_day, now) and not is_late_by_at_most(moved, days_allowed)
     }
   }
 
   if billing_day == @billing_day { return }
 
-  moved = @moved(billing_day, now)
-  delay = moved.resets_at - (@moved_from else @resets_at)
-  if delay > 30 * 24h {
-    fail error.conflict("a reset can't be put off by more than 30 days in all", code: "too_late")
+  // `next_reset` looks strictly after a moment, and the cycle may end right at its unmoved end. So
+  // the search begins an instant before that.
+  unmoved_end = @unmoved_end else @resets_at
+  resets_at = next_reset(billing_day, max(now, unmoved_end - 1us))
+  moved = Cycle { billing_day, number: @number, resets_at, unmoved_end }
+
+  delay = resets_at - unmoved_end
+  if delay > most_days_late * 24h {
+    fail error.conflict(
+      "a reset can't be put off by more than {most_days_late} days in all",
+      code: "too_late",
+    )
   }
 
-  if delay > 14 * 24h and not allow_long_cycle {
+  if delay > most_days_late_without_consent * 24h and not allow_long_cycle {
     fail error.conflict(
-      "this cycle's data would have to last until {date_for_message(moved.resets_at)}, so send allow_long_cycle if that's meant",
+      "this cycle's data would have to last until {date_for_message(resets_at)}, so send allow_long_cycle if that's meant",
       code: "long_cycle",
     )
   }
@@ -94,29 +116,17 @@ fn date_for_message(at: Moment) -> error.Sentence {
   "{year}-{month / 10}{month % 10}-{day / 10}{day % 10}"
 }
 
-// The cycle never ends before it would have unmoved, or a holder could get a fresh allowance every
-// day. That doesn't go by the latest `resets_at`, or each move back would add a month.
-fn Cycle.moved(self, billing_day: BillingDay, now: Moment) -> Cycle {
-  claim result.billing_day == billing_day and result.number == @number
-  claim unmoved_end(result) == unmoved_end(self)
-  claim if is_on_schedule(self) { is_on_schedule(result) }
-  claim if billing_day == @billing_day { result == self } else { ends_when_it_may(result, now) }
-
-  // Nor can moves pile up, and leave a family waiting for months.
-  claim if billing_day != @billing_day and now.ms() >= time.min_millis {
-    result.resets_at <= max(now, unmoved_end(self)) + 31 * 24h
-  }
-
-  if billing_day == @billing_day { return self }
-
-  moved_from = @moved_from else @resets_at
-  resets_at = next_reset(billing_day, max(now, moved_from - 1us))
-  Cycle { billing_day, number: @number, resets_at, moved_from }
-}
-
 // Whether the cycle ends at the first midnight after `now` that begins one of its billing dates.
 pub spec fn ends_next(cycle: Cycle, now: Moment) -> Bool {
   is_next_reset(cycle.billing_day, now, cycle.resets_at)
+}
+
+// Whether `moved` is still the same cycle as `was`, but ends on this billing day.
+spec fn is_move(was: Cycle, moved: Cycle, billing_day: Int, now: Moment) -> Bool {
+  moved.billing_day == billing_day
+    and moved.number == was.number
+    and unmoved_end(moved) == unmoved_end(was)
+    and ends_when_it_may(moved, now)
 }
 
 // Whether it ends on the first billing date that's still to come and isn't before its unmoved end.

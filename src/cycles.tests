@@ -18,7 +18,7 @@ test "a short month is billed on its last day, and the next on the usual one" {
 // Sells a plan, makes each move at noon on its date, and returns the date of the next reset.
 fn reset_after_moves(billing_day: BillingDay, sold_on: Str, moves: [(Str, BillingDay)]) -> Text {
   var cycle = first(billing_day, noon(sold_on))
-  for (date, day) in moves { cycle = cycle.moved(day, noon(date)) }
+  for (date, day) in moves { cycle.move_day(day, allow_long_cycle: true, now: noon(date)) }
   time.format(cycle.resets_at).trim_suffix("T00:00:00.000Z")
 }
 
@@ -36,8 +36,16 @@ test "moves don't add up, and can be undone until the cycle's first end has come
   away = ("2027-01-07", BillingDay(25))
   expect reset_after_moves(15, "2026-12-15", [away, ("2027-01-07", 20)]) == "2027-01-20"
   expect reset_after_moves(15, "2026-12-15", [away, ("2027-01-14", 15)]) == "2027-01-15"
-  expect reset_after_moves(15, "2026-12-15", [away, ("2027-01-15", 15)]) == "2027-02-15"
   expect reset_after_moves(15, "2026-12-15", [away, ("2027-01-18", 19)]) == "2027-01-19"
+}
+
+test "once its first end has come, moving back adds a month, which is too late if that's 31 days" {
+  expect reset_after_moves(15, "2027-01-15", [("2027-02-07", 25), ("2027-02-15", 15)])
+    == "2027-03-15"
+  expect reset_after_moves(15, "2026-12-15", [
+    ("2027-01-07", 25),
+    ("2027-01-15", 15),
+  ]) fails error.Error { code: "too_late", .. }
 }
 
 test "days that share a short month's last date keep the reset there" {
