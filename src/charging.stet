@@ -64,69 +64,23 @@ pub fn Books.record(edit self, usage: Usage, rules: [Rule], arrival: Arrival) ->
   claim if fails or (old self).event is not none { identical(self, old self) }
   claim if succeeds { result == ((old self).event is not none) }
 
-  // A member who's no longer on the plan is refused, and no balance changes for it.
-  spec is_member = (old self).plan.members.has(usage.member_id)
-  claim if not is_member { identical(@plan, (old self).plan) }
-  claim if (old self).event is none and not is_member {
-    @event is some(kept)
-      and kept.verdict == Verdict { outcome: :refused, reason: :member_removed }
-      and names_no_filter(kept)
-  }
-
-  // An event that fails every counting filter changes no balance.
-  spec fields = counting.fields_of(usage.bytes, usage.traits)
-  spec fails_all = every rule in rules {
-    rule.allowance is none or rule.condition.matches(fields) == false
-  }
-
-  claim if fails_all { identical(@plan, (old self).plan) }
-
-  // A current member's event names the first filter that it passes, and that filter's allowance.
-  claim every at, rule in rules {
-    decides = is_member and is_first_passed(rules, at, fields)
-    if (old self).event is none and @event is some(kept) and decides {
-      kept.filter_id == rule.id
-        and kept.filter_name == rule.name
-        and kept.allowance == rule.allowance
-    }
-  }
-
-  spec passes_none = every rule in rules { rule.condition.matches(fields) == false }
-  claim if (old self).event is none and @event is some(kept) and passes_none {
-    names_no_filter(kept)
-  }
-
-  // It also says what was done to the plan, and why.
+  // A new one says how it was judged, and what that did to the plan.
+  spec was = (old self).plan
   claim if (old self).event is none and @event is some(kept) {
     kept.arrival == arrival
       and kept.cycle == @plan.cycle.number
-      and is_applied(kept.verdict, usage.bytes, (old self).plan, @plan)
-      and match kept.allowance {
-        some(allowance) => is_fair(kept.verdict, (old self).plan, usage, allowance)
-        none => not is_member or kept.verdict == Verdict { outcome: :not_counted }
-      }
+      and is_judged_rightly(kept, was, rules)
+      and is_applied(kept.verdict, usage.bytes, was, @plan)
+      and is_paid_by_its_allowance(kept, was)
+      and explains_any_refusal(kept, was)
   }
 
-  // However the holder has arranged things, a charge comes out of the allowance that they bought
-  // for it, and leaves the others alone.
-  claim if (old self).event is none and @event is some(kept) and shape.is_sound((old self).plan) {
-    kept.verdict.outcome is not :charged
-      or kept.allowance is some(allowance)
-        and shape.is_in_tree_of((old self).plan, kept.verdict.path.value, allowance)
-  }
+  // No balance changes for a removed member, or for an event that fails every counting filter.
+  claim if not was.members.has(usage.member_id) { identical(@plan, was) }
+  claim if fails_every_counting_filter(usage, rules) { identical(@plan, was) }
 
-  // Support staff never find a cut-off that they can't explain.
-  claim if (old self).event is none and @event is some(kept) and kept.verdict.outcome is :refused {
-    if kept.verdict.reason is some(:member_removed) {
-      not is_member
-    } else {
-      kept.filter_name is not none
-        and (kept.verdict.reason is some(:no_cap) or kept.verdict.shortfalls.value.value.size > 0)
-    }
-  }
-
-  claim if (old self).plan.is_within_limits() { @plan.is_within_limits() }
-  claim if shape.is_sound((old self).plan) { shape.is_sound(@plan) }
+  claim if was.is_within_limits() { @plan.is_within_limits() }
+  claim if shape.is_sound(was) { shape.is_sound(@plan) }
 
   if @event is some(first) {
     if first.usage != usage {
@@ -136,21 +90,8 @@ pub fn Books.record(edit self, usage: Usage, rules: [Rule], arrival: Arrival) ->
     return true
   }
 
-  is_removed = not @plan.members.has(usage.member_id)
-  passed = if is_removed {
-    none
-  } else {
-    counting.first_passed(rules, counting.fields_of(usage.bytes, usage.traits))
-  }
-
-  rule = passed.map(at => rules[at])
-  verdict = match rule?.allowance {
-    some(allowance) => charge(edit @plan, usage, allowance)
-    none if is_removed => Verdict { outcome: :refused, reason: :member_removed }
-    none => Verdict { outcome: :not_counted }
-  }
-
-  proof shape.bytes_are_ignored((old self).plan, @plan)
+  (rule, verdict) = judge(edit @plan, usage, rules)
+  proof shape.bytes_are_ignored(was, @plan)
 
   @event = Event {
     usage,
@@ -163,6 +104,22 @@ pub fn Books.record(edit self, usage: Usage, rules: [Rule], arrival: Arrival) ->
   }
 
   false
+}
+
+// Makes the charge, if there is one. Returns the filter that decided, if any did, and the verdict.
+fn judge(edit plan: Plan, usage: Usage, rules: [Rule]) -> (Rule?, Verdict) {
+  if not plan.members.has(usage.member_id) {
+    return (none, Verdict { outcome: :refused, reason: :member_removed })
+  }
+
+  passed = counting.first_passed(rules, counting.fields_of(usage.bytes, usage.traits))
+  rule = passed.map(at => rules[at])
+  verdict = match rule?.allowance {
+    some(allowance) => charge(edit plan, usage, allowance)
+    none => Verdict { outcome: :not_counted }
+  }
+
+  (rule, verdict)
 }
 
 fn charge(edit plan: Plan, usage: Usage, allowance: Allowance) -> Verdict {
@@ -206,6 +163,36 @@ fn shortfall(plan: Plan, id: Int) -> Shortfall {
 
 // ## The rules, for the claims
 
+// A member who's no longer on the plan is refused, whatever the filters say. A current member's
+// event is judged by the allowance of its filter, and isn't counted if there's none.
+spec fn is_judged_rightly(event: Event, plan: Plan, rules: [Rule]) -> Bool {
+  if not plan.members.has(event.usage.member_id) {
+    return names_no_filter(event)
+      and event.verdict == Verdict { outcome: :refused, reason: :member_removed }
+  }
+
+  names_deciding_filter(event, rules) and match event.allowance {
+    some(allowance) => is_fair(event.verdict, plan, event.usage, allowance)
+    none => event.verdict == Verdict { outcome: :not_counted }
+  }
+}
+
+// It names the first filter that it passes and that filter's allowance, or none if it passes none.
+spec fn names_deciding_filter(event: Event, rules: [Rule]) -> Bool {
+  fields = counting.fields_of(event.usage.bytes, event.usage.traits)
+  if every rule in rules { rule.condition.matches(fields) == false } {
+    return names_no_filter(event)
+  }
+
+  every at, rule in rules {
+    if is_first_passed(rules, at, fields) {
+      event.filter_id == rule.id
+        and event.filter_name == rule.name
+        and event.allowance == rule.allowance
+    }
+  }
+}
+
 spec fn is_first_passed(rules: [Rule], at: Int, fields: filters.Record) -> Bool {
   rules.get(at) is some(rule)
     and rule.condition.matches(fields) == true
@@ -214,6 +201,31 @@ spec fn is_first_passed(rules: [Rule], at: Int, fields: filters.Record) -> Bool 
 
 spec fn names_no_filter(event: Event) -> Bool {
   event.filter_id is none and event.filter_name is none and event.allowance is none
+}
+
+// It may still pass a filter that excludes.
+spec fn fails_every_counting_filter(usage: Usage, rules: [Rule]) -> Bool {
+  fields = counting.fields_of(usage.bytes, usage.traits)
+  every rule in rules {
+    rule.allowance is none or rule.condition.matches(fields) == false
+  }
+}
+
+// However the holder has arranged things, a charge comes out of the allowance that they bought for
+// it, and leaves the others alone.
+spec fn is_paid_by_its_allowance(event: Event, plan: Plan) -> Bool {
+  if not shape.is_sound(plan) or event.verdict.outcome is not :charged { return true }
+  event.allowance is some(allowance)
+    and shape.is_in_tree_of(plan, event.verdict.path.value, allowance)
+}
+
+// Support staff never find a cut-off that they can't explain.
+spec fn explains_any_refusal(event: Event, plan: Plan) -> Bool {
+  verdict = event.verdict
+  if verdict.outcome is not :refused { return true }
+  if verdict.reason is some(:member_removed) { return not plan.members.has(event.usage.member_id) }
+  event.filter_name is not none
+    and (verdict.reason is some(:no_cap) or verdict.shortfalls.value.value.size > 0)
 }
 
 // The path goes from the member's cap to the root, and the charge is accepted just when every level
