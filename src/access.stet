@@ -45,7 +45,8 @@ pub Operator is verbs.Caller<Text> {
   }
 }
 
-// A quota, as named by someone who may set its limit. It may not exist.
+// A quota, as named by someone who may set its limit. It may not exist. Only the two methods below
+// make one, so a holder's is never a root.
 pub type Target { pub readonly plan_id: Int, pub readonly place: Place }
 
 pub fn Holder.quota(self, id: Int) -> Target {

@@ -106,25 +106,17 @@ fn book_for_allowance(
   allowance: Allowance,
   new: NewLimit,
 ) {
-  _ = store.edit_as_operator(edit tx, operator, plan, loaded => {
-    loaded.book_limit(:allowance(allowance), new.limit_bytes)
-  })
+  store.book_limit(edit tx, operator.allowance(plan, allowance), new.limit_bytes)
 }
 
 fn cancel_for_allowance(operator: Operator, edit tx: Tx, plan: Int, allowance: Allowance) {
-  _ = store.edit_as_operator(edit tx, operator, plan, loaded => {
-    loaded.book_limit(:allowance(allowance), none)
-  })
+  store.book_limit(edit tx, operator.allowance(plan, allowance), none)
 }
 
 fn book_for_quota(holder: Holder, edit tx: Tx, id: Int, new: NewLimit) {
-  _ = store.edit_as_holder(
-    edit tx,
-    holder,
-    plan => plan.book_limit(:below_root(id), new.limit_bytes),
-  )
+  store.book_limit(edit tx, holder.quota(id), new.limit_bytes)
 }
 
 fn cancel_for_quota(holder: Holder, edit tx: Tx, id: Int) {
-  _ = store.edit_as_holder(edit tx, holder, plan => plan.book_limit(:below_root(id), none))
+  store.book_limit(edit tx, holder.quota(id), none)
 }

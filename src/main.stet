@@ -32,6 +32,7 @@ claim never uses Db.write except [
   store.edit_as_holder,
   store.edit_as_operator,
   store.move_billing_day,
+  store.book_limit,
   store.add_top_up,
   store.withdraw_top_up,
   store.record_event,

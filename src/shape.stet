@@ -52,6 +52,18 @@ pub spec fn has_no_circle(quotas: Map<Int, Quota>) -> Bool {
   every ids: List<Int> { not is_circle(quotas, ids) }
 }
 
+// No allowance is added, changed or removed, and no quota is taken out from under one. This is
+// claimed of each change that a holder can make to a plan's quotas.
+pub spec fn keeps_roots(before: Plan, after: Plan) -> Bool {
+  every id: Int {
+    if is_root(before, id) or is_root(after, id) { after.quotas.get(id) == before.quotas.get(id) }
+  }
+}
+
+spec fn is_root(plan: Plan, id: Int) -> Bool {
+  plan.quotas.get(id) is some(quota) and quota.parent_id is none
+}
+
 // The path has the allowance's root, and no quota of another allowance.
 pub spec fn is_in_tree_of(plan: Plan, path: [Int], allowance: Allowance) -> Bool {
   every id, quota in plan.quotas {

@@ -12,7 +12,7 @@ import ./saved_filters
 import ./shape
 import ./topping { Ledger, TopUp, TopUpBytes }
 import ./totals
-import ./tree { Plan }
+import ./tree { ByteCount, Plan }
 
 // Returns the plan as it's now stored.
 pub fn edit_as_holder(
@@ -41,6 +41,16 @@ pub fn move_billing_day(
   now = lock_and_get_time(edit tx, holder.plan_id)
   _ = update_plan(edit tx, holder.plan_id, plan => {
     reset_and_move_day(edit plan, billing_day, allow_long_cycle, now)
+  })
+}
+
+// None cancels the booking, if there is one.
+pub fn book_limit(edit tx: Tx, target: Target, limit_bytes: ByteCount?) {
+  // A holder's target is below the root, and a booking there is proved to leave the roots alone.
+  claim before Plan.book_limit(_, place, _) { place == target.place }
+
+  _ = lock_and_rearrange(edit tx, target.plan_id, plan => {
+    plan.book_limit(target.place, limit_bytes)
   })
 }
 
@@ -275,18 +285,9 @@ fn rearrange(edit plan: Plan, change: pure fn(edit Plan) fails error.Error) {
 }
 
 fn keep_roots(edit plan: Plan, change: pure fn(edit Plan) fails error.Error) {
-  // A holder doesn't add, change or remove an allowance, or take a quota out from under one.
-  claim every id: Int {
-    if succeeds and (is_root(old plan, id) or is_root(plan, id)) {
-      plan.quotas.get(id) == (old plan).quotas.get(id)
-    }
-  }
+  claim if succeeds { shape.keeps_roots(old plan, plan) }
 
   change(edit plan)
-}
-
-spec fn is_root(plan: Plan, id: Int) -> Bool {
-  plan.quotas.get(id) is some(quota) and quota.parent_id is none
 }
 
 // ## Locking, loading and saving

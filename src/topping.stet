@@ -2,6 +2,7 @@
 import error
 import json { Json }
 import sql { Row }
+import ./shape
 import ./totals
 import ./tree { Allowance, Place, Plan, Quota, max_bytes }
 
@@ -62,7 +63,7 @@ pub fn Ledger.add(edit self, place: Place, reference: Str, bytes: TopUpBytes, no
       and is_moved_by(bytes, kept.quota_id, (old self).plan, @plan)
   }
 
-  claim if place is :below_root(_) { keeps_allowances((old self).plan, @plan) }
+  claim if place is :below_root(_) { shape.keeps_roots((old self).plan, @plan) }
 
   id = @plan.id_at(place)
   if @top_up is some(first) {
@@ -103,7 +104,7 @@ pub fn Ledger.withdraw(edit self, place: Place) {
       and is_moved_by(-was.bytes, was.quota_id, (old self).plan, @plan)
   }
 
-  claim if place is :below_root(_) { keeps_allowances((old self).plan, @plan) }
+  claim if place is :below_root(_) { shape.keeps_roots((old self).plan, @plan) }
 
   id = @plan.id_at(place)
   edit top_up = @top_up else fail error.not_found()
@@ -131,8 +132,4 @@ spec fn is_moved_by(bytes: Int, quota_id: Int, before: Plan, after: Plan) -> Boo
         and quota.top_up_bytes == was.top_up_bytes + (if id == quota_id { bytes } else { 0 })
         and Quota { ..quota, top_up_bytes: was.top_up_bytes } == was
     }
-}
-
-spec fn keeps_allowances(before: Plan, after: Plan) -> Bool {
-  every id, was in before.quotas { was.parent_id is not none or after.quotas.get(id) == was }
 }

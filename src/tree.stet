@@ -218,9 +218,12 @@ spec fn renewed(quota: Quota) -> Quota {
   Quota { ..quota, limit_bytes, top_up_bytes: 0, used_bytes: 0, next_limit_bytes: none }
 }
 
+// ## Booking a limit for the next cycle
+
 // None cancels the booking, if there is one.
 pub fn Plan.book_limit(edit self, place: Place, limit_bytes: ByteCount?) {
   claim if shape.is_sound(old self) { shape.is_sound(self) }
+  claim if place is :below_root(_) { shape.keeps_roots(old self, self) }
 
   // It sets that quota's booking, and changes nothing in this cycle.
   claim @cycle == (old self).cycle
