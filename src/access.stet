@@ -12,7 +12,7 @@ import server/row
 import server/tables
 import server/verbs
 import ./database
-import ./topping
+import ./top_up_rules
 import ./tree { Allowance, Place }
 
 // ## Callers
@@ -214,7 +214,7 @@ pub fn plan_for_event(edit tx: Tx, _: Meter, event_id: Str, member_id: Int) -> I
 
 // Returns the id of the plan's top-up that has this reference, among those of the target's maker.
 pub fn top_up_with(edit tx: Tx, target: Target, reference: Str) -> Int? {
-  maker = topping.maker_at(target.place)
+  maker = top_up_rules.maker_at(target.place)
   found: sql.Rows<RowId> = TopUps.whole(Plans.whole()).any_owner_read<RowId>(
     "plan_id = {target.plan_id} and maker = {maker} and reference = {reference}"
   )

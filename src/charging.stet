@@ -52,10 +52,10 @@ pub data Event is Row {
 }
 
 // A plan, and what's stored under one event id. They're saved together or not at all.
-pub data Books { plan: Plan, event: Event? = none }
+pub data PlanWithEvent { plan: Plan, event: Event? = none }
 
 // Returns whether the event is a repeat. A new one's member has to be, or have been, on this plan.
-pub fn Books.record(edit self, usage: Usage, rules: [Rule], arrival: Arrival) -> Bool {
+pub fn PlanWithEvent.record(edit self, usage: Usage, rules: [Rule], arrival: Arrival) -> Bool {
   // It fails only if the id was used for something else, so no cut-off goes unrecorded.
   claim fails == ((old self).event is some(first) and first.usage != usage)
 
@@ -304,7 +304,7 @@ pub fn hides_traits(
 ) -> ProofOnly<Bool> fails nothing {
   claim result
 
-  var first = Books { plan }, second = Books { plan }
+  var first = PlanWithEvent { plan }, second = PlanWithEvent { plan }
   _ = first.record(usage, rules, arrival) catch _ { false }
   _ = second.record(Usage { ..usage, traits: other }, rules, arrival) catch _ { false }
   if first.event is some(a) and second.event is some(b) and a.allowance is some(allowance) {
@@ -347,7 +347,7 @@ proof fn fair_verdicts_agree(
   }
 }
 
-// What a holder is shown of a cap is the largest charge that `Books.record` would accept.
+// What a holder is shown of a cap is the largest charge that `PlanWithEvent.record` would accept.
 pub proof fn available_is_largest_charge(
   plan: Plan,
   cap: Int,

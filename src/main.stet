@@ -25,7 +25,7 @@ import ./plans
 import ./resets
 import ./saved_filters
 import ./store
-import ./top_ups
+import ./top_up_routes
 
 // Only these functions write to the app's tables. Keep the last three away from plans that exist.
 claim never uses Db.write except [
@@ -54,7 +54,7 @@ fn add_routes(edit router: http.Router<Text>) {
   accounts.add_routes(edit router)
   plans.add_routes(edit router)
   arranging.add_routes(edit router)
-  top_ups.add_routes(edit router)
+  top_up_routes.add_routes(edit router)
   balances.add_routes(edit router)
   saved_filters.add_routes(edit router)
   meters.add_routes(edit router)

@@ -4,13 +4,13 @@ import error
 import server/db { Tx }
 import server/db_group
 import ./access { Holder, Meter, Operator, Target }
-import ./charging { Arrival, Books, Event, Usage, Verdict }
+import ./charging { Arrival, PlanWithEvent, Event, Usage, Verdict }
 import ./counting { Rule }
 import ./cycles { BillingDay }
 import ./database
 import ./saved_filters
 import ./shape
-import ./topping { Ledger, TopUp, TopUpBytes }
+import ./top_up_rules { PlanWithTopUp, TopUp, TopUpBytes }
 import ./totals
 import ./tree { ByteCount, Plan }
 
@@ -60,12 +60,12 @@ pub fn add_top_up(
   target: Target,
   reference: Str,
   bytes: TopUpBytes,
-) -> (Int, Ledger, Bool) {
+) -> (Int, PlanWithTopUp, Bool) {
   now = lock_and_get_time(edit tx, target.plan_id)
   first = access.top_up_with(edit tx, target, reference)
   id = first else db_group.next_id(edit tx, "top_up (id)")
-  saved = update_ledger(edit tx, target.plan_id, id, now, ledger => {
-    ledger.add(target.place, reference, bytes, now)
+  saved = update_with_top_up(edit tx, target.plan_id, id, now, loaded => {
+    loaded.add(target.place, reference, bytes, now)
   })
 
   (id, saved, first is not none)
@@ -73,7 +73,7 @@ pub fn add_top_up(
 
 pub fn withdraw_top_up(edit tx: Tx, target: Target, id: Int) {
   now = lock_and_get_time(edit tx, target.plan_id)
-  _ = update_ledger(edit tx, target.plan_id, id, now, ledger => ledger.withdraw(target.place))
+  _ = update_with_top_up(edit tx, target.plan_id, id, now, loaded => loaded.withdraw(target.place))
 }
 
 // Returns the event's verdict, and whether it's a repeat.
@@ -87,12 +87,12 @@ pub fn record_event(edit tx: Tx, meter: Meter, event_id: Str, usage: Usage) -> (
   // The id has a lock of its own, so two plans can't both take it for a new one.
   (is_repeat, saved) = db_group.update_several(
     edit tx,
-    Books { plan: unloaded() },
-    (books, groups) => {
-      add_plan(edit groups, plan_id, edit books.plan)
-      groups.add(db_group.key([event_id]), edit books.event, event_tables, _ => true)
+    PlanWithEvent { plan: unloaded() },
+    (loaded, groups) => {
+      add_plan(edit groups, plan_id, edit loaded.plan)
+      groups.add(db_group.key([event_id]), edit loaded.event, event_tables, _ => true)
     },
-    books => reset_and_record(edit books, usage, rules, arrival),
+    loaded => reset_and_record(edit loaded, usage, rules, arrival),
   )
 
   ((saved.event else panic("the event was just kept")).verdict, is_repeat)
@@ -123,67 +123,72 @@ spec fn keeps_cycle(was: Plan, plan: Plan, now: Moment) -> Bool {
     or (now >= was.cycle.resets_at and cycles.is_late_by_at_most(plan.cycle, days: 0))
 }
 
-fn reset_and_record(edit books: Books, usage: Usage, rules: [Rule], arrival: Arrival) -> Bool {
-  claim keeps_rules((old books).plan, books.plan, arrival.received_at)
-  claim keeps_cycle((old books).plan, books.plan, arrival.received_at)
-  claim totals.keeps_top_ups((old books).plan, books.plan)
+fn reset_and_record(
+  edit loaded: PlanWithEvent,
+  usage: Usage,
+  rules: [Rule],
+  arrival: Arrival,
+) -> Bool {
+  claim keeps_rules((old loaded).plan, loaded.plan, arrival.received_at)
+  claim keeps_cycle((old loaded).plan, loaded.plan, arrival.received_at)
+  claim totals.keeps_top_ups((old loaded).plan, loaded.plan)
 
   // Usage still adds up, once the event is among those kept. A repeat is there already.
   claim every kept: List<Event> {
-    if succeeds and totals.adds_up((old books).plan, kept) {
-      books.event is some(event)
+    if succeeds and totals.adds_up((old loaded).plan, kept) {
+      loaded.event is some(event)
         and totals.adds_up(
-          books.plan,
-          if (old books).event is none { kept + [event] } else { kept },
+          loaded.plan,
+          if (old loaded).event is none { kept + [event] } else { kept },
         )
     }
   }
 
   // The reset comes first, or it would wipe the charge, and old usage could refuse the event.
-  claim if (old books).event is none and books.event is some(event) {
-    event.arrival == arrival and event.cycle == books.plan.cycle.number
+  claim if (old loaded).event is none and loaded.event is some(event) {
+    event.arrival == arrival and event.cycle == loaded.plan.cycle.number
   }
 
-  books.plan.reset_if_due(arrival.received_at)
-  spec reset = books.plan
-  is_repeat = books.record(usage, rules, arrival)
+  loaded.plan.reset_if_due(arrival.received_at)
+  spec reset = loaded.plan
+  is_repeat = loaded.record(usage, rules, arrival)
   prove every kept: List<Event> {
-    if not is_repeat and totals.adds_up(reset, kept) and books.event is some(event) {
-      totals.adds_up(books.plan, kept + [event])
+    if not is_repeat and totals.adds_up(reset, kept) and loaded.event is some(event) {
+      totals.adds_up(loaded.plan, kept + [event])
     }
   } by {
-    if books.event is some(event) { totals.one_more(reset, books.plan, kept, event) }
+    if loaded.event is some(event) { totals.one_more(reset, loaded.plan, kept, event) }
   }
 
   is_repeat
 }
 
 fn reset_and_top_up(
-  edit ledger: Ledger,
+  edit loaded: PlanWithTopUp,
   now: Moment,
-  change: pure fn(edit Ledger) fails error.Error,
+  change: pure fn(edit PlanWithTopUp) fails error.Error,
 ) {
-  claim if succeeds { keeps_rules((old ledger).plan, ledger.plan, now) }
-  claim if succeeds { keeps_cycle((old ledger).plan, ledger.plan, now) }
-  claim if succeeds { totals.keeps_usage((old ledger).plan, ledger.plan) }
+  claim if succeeds { keeps_rules((old loaded).plan, loaded.plan, now) }
+  claim if succeeds { keeps_cycle((old loaded).plan, loaded.plan, now) }
+  claim if succeeds { totals.keeps_usage((old loaded).plan, loaded.plan) }
 
   // The top-ups still add up, with this one as it now stands.
   claim every others: List<TopUp> {
-    if succeeds and totals.ledger_adds_up(old ledger, others) {
-      totals.ledger_adds_up(ledger, others)
+    if succeeds and totals.top_ups_add_up_with(old loaded, others) {
+      totals.top_ups_add_up_with(loaded, others)
     }
   }
 
   // The reset comes first, or it would end a top-up that has just been made.
-  claim if succeeds and (old ledger).top_up is none and ledger.top_up is some(top_up) {
-    top_up.cycle == ledger.plan.cycle.number
+  claim if succeeds and (old loaded).top_up is none and loaded.top_up is some(top_up) {
+    top_up.cycle == loaded.plan.cycle.number
   }
 
-  ledger.plan.reset_if_due(now)
-  spec reset = ledger.plan
-  change(edit ledger)
-  proof shape.bytes_are_ignored(reset, ledger.plan)
-  prove if reset.is_within_limits() { ledger.plan.is_within_limits() }
+  loaded.plan.reset_if_due(now)
+  spec reset = loaded.plan
+  change(edit loaded)
+  proof shape.bytes_are_ignored(reset, loaded.plan)
+  prove if reset.is_within_limits() { loaded.plan.is_within_limits() }
 }
 
 fn reset_and_move_day(
@@ -322,22 +327,22 @@ fn update_plan(edit tx: Tx, plan_id: Int, change: pure fn(edit Plan) fails error
 
 // `now` is what `lock_and_get_time` returned. A plan may have any number of top-ups, so this loads
 // just one.
-fn update_ledger(
+fn update_with_top_up(
   edit tx: Tx,
   plan_id: Int,
   top_up_id: Int,
   now: Moment,
-  change: pure fn(edit Ledger) fails error.Error,
-) -> Ledger {
+  change: pure fn(edit PlanWithTopUp) fails error.Error,
+) -> PlanWithTopUp {
   (_, saved) = db_group.update_several(
     edit tx,
-    Ledger { plan: unloaded() },
-    (ledger, groups) => {
-      add_plan(edit groups, plan_id, edit ledger.plan)
+    PlanWithTopUp { plan: unloaded() },
+    (loaded, groups) => {
+      add_plan(edit groups, plan_id, edit loaded.plan)
       key = db_group.key(["{plan_id}", "{top_up_id}"])
-      groups.add(key, edit ledger.top_up, top_up_tables, _ => true)
+      groups.add(key, edit loaded.top_up, top_up_tables, _ => true)
     },
-    ledger => reset_and_top_up(edit ledger, now, change),
+    loaded => reset_and_top_up(edit loaded, now, change),
   )
 
   saved

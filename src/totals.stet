@@ -2,7 +2,7 @@
 // `made` can be all the events and top-ups that the plan has ever had, although the server never
 // loads them.
 import ./charging { Event }
-import ./topping { Ledger, TopUp }
+import ./top_up_rules { PlanWithTopUp, TopUp }
 import ./tree { Plan }
 
 // Each quota's usage is the sum of this cycle's accepted charges against it. No event is from a
@@ -63,11 +63,11 @@ pub spec fn given_to(top_up: TopUp, id: Int, cycle: Int) -> Int {
   }
 }
 
-// The same, where `others` are all the top-ups but the ledger's.
-pub spec fn ledger_adds_up(ledger: Ledger, others: [TopUp]) -> Bool {
-  match ledger.top_up {
-    some(top_up) => top_ups_add_up(ledger.plan, others + [top_up])
-    none => top_ups_add_up(ledger.plan, others)
+// The same, where `others` are all the top-ups but the one that's loaded.
+pub spec fn top_ups_add_up_with(loaded: PlanWithTopUp, others: [TopUp]) -> Bool {
+  match loaded.top_up {
+    some(top_up) => top_ups_add_up(loaded.plan, others + [top_up])
+    none => top_ups_add_up(loaded.plan, others)
   }
 }
 

@@ -45,10 +45,10 @@ pub fn TopUp.status(self, plan: Plan) -> Status {
 
 // A plan, and the one top-up that a request names, if it exists. They're saved together or not at
 // all.
-pub data Ledger { plan: Plan, top_up: TopUp? = none }
+pub data PlanWithTopUp { plan: Plan, top_up: TopUp? = none }
 
-// If the ledger has a top-up already, it's the one that has this reference.
-pub fn Ledger.add(edit self, place: Place, reference: Str, bytes: TopUpBytes, now: Moment) {
+// If a top-up is loaded already, it's the one that has this reference.
+pub fn PlanWithTopUp.add(edit self, place: Place, reference: Str, bytes: TopUpBytes, now: Moment) {
   // A repeat or a refusal adds nothing, and only the same quota and bytes are a repeat.
   claim if fails or (old self).top_up is not none { identical(self, old self) }
   claim if succeeds {
@@ -91,7 +91,7 @@ pub fn Ledger.add(edit self, place: Place, reference: Str, bytes: TopUpBytes, no
   }
 }
 
-pub fn Ledger.withdraw(edit self, place: Place) {
+pub fn PlanWithTopUp.withdraw(edit self, place: Place) {
   claim if fails { identical(self, old self) }
 
   // Only a live one is withdrawn, and it takes all its bytes from its own quota alone.

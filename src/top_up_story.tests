@@ -1,4 +1,5 @@
 // One family's top-ups and bookings over two cycles. Each function goes on from the one before.
+import json
 import tasks
 import server/scenarios { becomes_true, kill, start }
 import server/test_db

@@ -9,7 +9,7 @@ import ./access { Holder, Operator, Target }
 import ./balances
 import ./events { EventId }
 import ./store
-import ./topping { Status, TopUp, TopUpBytes }
+import ./top_up_rules { Status, TopUp, TopUpBytes }
 import ./tree { Allowance, Plan }
 
 pub fn add_routes(edit router: http.Router<Text>) {
