@@ -5,7 +5,7 @@ import server/db { Tx }
 import server/http { Created }
 import server/verbs { Verbs }
 import ./access { Holder, Operator }
-import ./plans { Added }
+import ./added { Added }
 import ./store
 import ./tree { Allowance, ByteCount, Name }
 

@@ -16,7 +16,7 @@ pub fn add_routes(edit router: http.Router<Text>) {
   })
 }
 
-pub type EventId = Text
+type EventId = Text
   where 1 <= it.size <= 128 and it.bytes.all(b => b is '!'..='~'),
     "must be 1 to 128 visible ASCII characters"
 

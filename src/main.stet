@@ -27,7 +27,8 @@ import ./saved_filters
 import ./store
 import ./top_up_routes
 
-// Only these functions write to the app's tables. Keep the last three away from plans that exist.
+// Only these functions write to the app's tables. Those that aren't in `store` lock no plan, so
+// keep them away from plans that exist.
 claim never uses Db.write except [
   store.edit_as_holder,
   store.edit_as_operator,

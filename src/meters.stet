@@ -13,8 +13,8 @@ import server/owned
 import server/row
 import server/verbs { Verbs }
 import ./access { Operator }
+import ./added { Added }
 import ./database { accounts }
-import ./plans { Added }
 import ./tree { Name }
 
 pub fn add_routes(edit router: http.Router<Text>) {

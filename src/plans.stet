@@ -8,6 +8,7 @@ import server/owned
 import server/row
 import server/verbs { Verbs }
 import ./access { Holder, Operator }
+import ./added { Added }
 import ./cycles { BillingDay }
 import ./database
 import ./store
@@ -17,8 +18,6 @@ pub fn add_routes(edit router: http.Router<Text>) {
   router.read("GET /plans", list_plans)
   router.change("PATCH /plans/:plan", move_billing_day)
 }
-
-pub data Added is Json, Row { id: Int }
 
 data NewPlan is Json { holder_id: Text, billing_day: BillingDay }
 

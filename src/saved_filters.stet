@@ -8,8 +8,8 @@ import server/http { Created, Staff }
 import server/row
 import server/verbs { Verbs }
 import ./access { Operator }
+import ./added { Added }
 import ./counting { Rule }
-import ./plans { Added }
 import ./tree { Allowance, Name }
 
 pub fn add_routes(edit router: http.Router<Text>) {
@@ -103,19 +103,19 @@ fn replace_filter(operator: Operator, edit tx: Tx, id: Int, consent: Consent, ne
   claim if succeeds { may_be_saved(new) }
 
   new.check()
-  keep_counted(edit tx, operator, id, consent, same => {
-    same.must_change("""
+  keep_counted(edit tx, operator, id, consent, locked_tx => {
+    locked_tx.must_change("""
       update {access.filters_for(operator)} set name = {new.name}, priority = {new.priority},
         condition = {new.condition}, effect = {new.effect}, allowance = {new.allowance}
       where id = {id}
       """)
-    new.check_sold(edit same, operator)
+    new.check_sold(edit locked_tx, operator)
   })
 }
 
 fn remove_filter(operator: Operator, edit tx: Tx, id: Int, consent: Consent) {
-  keep_counted(edit tx, operator, id, consent, same => {
-    same.must_change("delete from {access.filters_for(operator)} where id = {id}")
+  keep_counted(edit tx, operator, id, consent, locked_tx => {
+    locked_tx.must_change("delete from {access.filters_for(operator)} where id = {id}")
   })
 }
 

@@ -105,9 +105,9 @@ pub fn reset_if_due(edit tx: Tx, plan_id: Int) {
 // ## The rules of each change
 //
 // The four `reset_and_` functions are all that happens to a plan between loading and saving it.
-// Each first makes a reset that's due, so it doesn't matter if the job is late. Each claims the
-// same four things, in this order: that it keeps the plan's rules, its cycle, its usage and its
-// top-ups. Where a change is there to alter one of them, its own claims come last instead.
+// Each first makes a reset that's due, so it doesn't matter if the job is late. Each claims that
+// it keeps four things: the plan's rules, its cycle, its usage and its top-ups. If its job is to
+// alter one of those, it claims the others first, and then says just what it does to that one.
 
 // The trees are sound, no quota is overdrawn, the reset is on a billing day, and it isn't due.
 spec fn keeps_rules(was: Plan, plan: Plan, now: Moment) -> Bool {

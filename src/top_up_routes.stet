@@ -7,7 +7,6 @@ import server/owned
 import server/verbs { Verbs }
 import ./access { Holder, Operator, Target }
 import ./balances
-import ./events { EventId }
 import ./store
 import ./top_up_rules { Status, TopUp, TopUpBytes }
 import ./tree { Allowance, Plan }
@@ -51,7 +50,11 @@ fn view(id: Int, top_up: TopUp, plan: Plan) -> TopUpView {
   }
 }
 
-data NewTopUp is Json { reference: EventId, bytes: TopUpBytes }
+type Reference = Text
+  where 1 <= it.size <= 128 and it.bytes.all(b => b is '!'..='~'),
+    "must be 1 to 128 visible ASCII characters"
+
+data NewTopUp is Json { reference: Reference, bytes: TopUpBytes }
 
 fn top_up_allowance(
   operator: Operator,

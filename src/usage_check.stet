@@ -54,8 +54,7 @@ pub const end_fill: db.Step = db.step("drop_fill_progress", "drop table fill_pro
 
 // This step fails if stored usage is already wrong. The lock keeps a charge from overlapping a
 // reset, even if another program makes it. The error has the code of a broken db_rules rule, which
-// gives a
-// 500. A check_violation would give a 400, and a meter wouldn't send its event again.
+// gives a 500. A check_violation would give a 400, and a meter wouldn't send its event again.
 pub const create_check: db.Step = db.step(
   "create_usage_check",
   """
