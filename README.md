@@ -1,65 +1,78 @@
 # Family Plan Quota Trees
 
-An HTTP service on Postgres that charges data usage through a family plan's nested pools. Network
-meters post events, staff's filters decide which of them count, and each charge goes to the member's
-cap and every pool above it, or is refused whole. Meters ask before data flows, so a refused event's
-data isn't delivered. Usage is cleared on each plan's billing day, which its holder can move.
+This is an HTTP service that charges a mobile operator's family plans for the data that they use. It
+keeps everything in Postgres.
 
-A plan has one tree for each *allowance* that it was sold, such as `domestic` or `roaming`. Operator
-staff set the root's limit, and the holder arranges the pools and caps below it. Pools and caps are
-both called *quotas*. Whoever sets a quota's limit can also top it up for one cycle, or book another
-limit for the next. NOTES.md has the finer rules.
+A family shares its data in layers. Its plan has one tree for each *allowance* that it was sold, such
+as `domestic` or `roaming`. The operator's staff set the limit at the tree's root. Below that, the
+plan's *holder* arranges *pools*, and gives each member a *cap*. Pools and caps are both called
+*quotas*.
+
+A network *meter* posts an event before a member's data flows, and staff's *filters* decide which
+allowance pays for it, if any. The charge goes to the member's cap and to every pool above it. If any
+of those lacks headroom, the whole charge is refused, and the data isn't delivered. Usage is cleared
+on each plan's billing day.
+
+NOTES.md has the rules that must always hold, and the finer ones that aren't given here.
 
 ## Running it
-Build it with `stet build`, and give it a database on Postgres 14 or later. It makes its own tables,
-and any number of copies can share them. It listens on 127.0.0.1:8080, unless you set HOST or PORT.
+Build it, and start it on a development database:
 
-    DATABASE_URL=postgres://… ADMIN_NAME=admin ADMIN_PASSWORD='choose a password' tmp/main
+    stet build
+    ADMIN_NAME=admin ADMIN_PASSWORD='choose a password' kit/bin/with-database tmp/main
 
-The first start on a database from a build with no `charged_total` adds up its stored events, which
-takes about 25 s for each million. The earlier build can go on serving meanwhile. If stored usage
-doesn't match those events, it stops with "Migration step create_usage_check was rejected".
+To use a database of your own, on Postgres 14 or later, set DATABASE_URL and run `tmp/main` by itself.
+The server makes its own tables, and any number of copies can share them. It listens on
+127.0.0.1:8080, unless you set HOST or PORT. If an older build has used the database, read
+[Upgrading](#upgrading) first.
 
-**Stop any build without top-ups before anyone tops up or books a limit.** It would refuse events that
-a top-up covers, answer 500 for a plan that has used one or is due to end one, and make a reset without
-its bookings. Once this build has migrated the database, an older one won't start on it.
-
-A build that has top-ups but can't move a billing day may go on serving. Postgres refuses its reset
-of a moved plan, so its changes to that plan get 500 until this build has made the reset.
-
-An older build that's still serving doesn't make the checks that it lacks. Stop it before you rely on
-`long_cycle`, `too_late`, `last_filter` or the password for a staff role.
-
-With no database at hand, leave out DATABASE_URL and run `kit/bin/with-database tmp/main`. Then, on
-an empty database:
+### An example
+Run this in another shell, while the database is still empty. It needs curl and Python. The comments
+that begin with `>` show the answers that matter.
 
 ```sh
 api() { curl -s -X "$2" "127.0.0.1:8080$3" -H "Authorization: Bearer $1" ${4:+--json} ${4:+"$4"}; echo; }
 field() { python3 -c "import json, sys; print(json.load(sys.stdin)['$1'])"; }
+rows() { python3 -c "import json, sys; [print(*map(row.get, sys.argv[2:])) for row in json.load(sys.stdin)['$1']]" "$@"; }
 
 admin=$(curl -s 127.0.0.1:8080/login --json '{"name":"admin","password":"choose a password"}' | field token)
 signup=$(curl -s 127.0.0.1:8080/signup --json '{"name":"ann","password":"a password for ann"}')
 ann=$(echo "$signup" | field token)
 
-# Staff sell a plan, say what counts, and give a meter its key. With no filters, nothing counts.
+# Staff sell Ann a plan of 1,000 bytes, say what counts, and give a meter its key.
 api $admin POST /plans '{"holder_id":"'$(echo "$signup" | field id)'","billing_day":15}'
 api $admin PUT /plans/1/allowances/domestic '{"limit_bytes":1000}'
-api $admin POST /filters '{"name":"Roaming","priority":1,"condition":"roaming","effect":"count","allowance":"roaming","allow_unsold":true}'
-api $admin POST /filters '{"name":"Free music","priority":2,"condition":"category = \"music\"","effect":"exclude"}'
-api $admin POST /filters '{"name":"The rest","priority":3,"condition":"true","effect":"count","allowance":"domestic"}'
+api $admin POST /filters '{"name":"Free music","priority":1,"condition":"category = \"music\"","effect":"exclude"}'
+api $admin POST /filters '{"name":"The rest","priority":2,"condition":"true","effect":"count","allowance":"domestic"}'
 api $admin POST /meters '{"name":"North"}'
 meter=$(api $admin POST /meters/1/keys '{"password":"choose a password"}' | field key)
 
-# The holder puts a teen's cap in a pool of its own.
+# Ann adds Tam, and puts his cap of 500 in a pool of 300. The root is quota 1, and the pool is 2.
 api $ann POST /plans/1/members '{"name":"Tam"}'
 api $ann POST /plans/1/pools '{"parent_id":1,"name":"Teens","limit_bytes":300}'
 api $ann POST /plans/1/caps '{"parent_id":2,"member_id":1,"limit_bytes":500}'
 
-# The first event is charged. The second fits the cap but not the pool, so it's refused.
-api $meter POST /events '{"id":"e1","member_id":1,"bytes":200,"traits":{"roaming":false,"category":"video"}}'
+# Tam's first event is charged, and sending it again charges nothing more.
+api $meter POST /events '{"id":"e1","member_id":1,"bytes":200,"traits":{"roaming":false}}'
+# > {"outcome":"charged","is_repeat":false}
+api $meter POST /events '{"id":"e1","member_id":1,"bytes":200,"traits":{"roaming":false}}'
+# > {"outcome":"charged","is_repeat":true}
+
+# The next fits his cap but not the pool, so it's refused. Music is still free.
 api $meter POST /events '{"id":"e2","member_id":1,"bytes":200,"traits":{"roaming":false}}'
-api $ann GET /plans/1
-api $admin GET '/plans/1/events?outcome=refused'
+# > {"outcome":"refused","reason":"no_headroom","is_repeat":false}
+api $meter POST /events '{"id":"e3","member_id":1,"bytes":200,"traits":{"roaming":false,"category":"music"}}'
+# > {"outcome":"not_counted","is_repeat":false}
+
+# Ann sees that Tam's cap has 300 left, but that the pool lets him use only 100.
+api $ann GET /plans/1 | rows quotas name used_bytes remaining_bytes available_bytes
+# > domestic 200 800 800
+# > Teens 200 100 100
+# > Tam 200 300 100
+
+# Staff see what stopped the refused event.
+api $admin GET '/plans/1/events?outcome=refused' | rows items id shortfalls
+# > e2 [{'quota_id': 2, 'name': 'Teens', 'limit_bytes': 300, 'top_up_bytes': 0, 'used_bytes': 200}]
 ```
 
 ## Routes
@@ -98,51 +111,96 @@ Q is `/plans/:plan/allowances/:name` for an operator, or `/plans/:plan/quotas/:i
 | `POST /events` | a meter | `id`, `member_id`, `bytes`, `traits` |
 | `GET /healthz` | anyone | |
 
-- **Staff find any account** by its name, ignoring case. A name may be an email address, but **nobody
-  checks who owns that address.** Anyone could have signed up with it, so make sure that it's the right
-  person's account before you sell it a plan or give it a role. In `?name`, write a `+` as `%2B`.
-- **To dismiss someone,** give them the role `holder`. It applies from their next request, and a
-  restart doesn't undo it, even if ADMIN_NAME names them. That needs no password, unless they're an
-  admin. Any other change of role gets 400 without your `password`, and 403 `bad_password` with a
-  wrong one. Guesses are limited.
-- **Warning: dismissing someone doesn't revoke the meter keys that they made.** A key can charge any
-  member until it's revoked, so replace each one that they may have kept.
-- **An event's** `traits` are `roaming`, and optionally `category`, `app` and `country`. The reply is
-  a 200 with `is_repeat` and an `outcome`: `charged`, `not_counted` or `refused`. A refusal's `reason`
-  is `no_headroom`, `no_cap` or `member_removed`. If there's no reply, or a 5xx, send the same event
-  again.
-- **Filters** are tried from the lowest `priority` up, and the first that an event passes decides.
-  Its `effect` is to `count` the event against an `allowance`, or to `exclude` it. A `condition`
-  tests the traits and `bytes`, as in `not roaming and category in ("music", "chat")`.
-  If no plan has the allowance, saving the filter gets 409 `unknown_allowance`. To prepare a new
-  product, send `"allow_unsold": true`, which skips that check for one request, and isn't saved.
-- **An allowance's last counting filter** can't be deleted, or replaced with one that doesn't count
-  against it, while some plan has that allowance. That gets 409 `last_filter`, after any 400, 404 or
-  `unknown_allowance`. `?allow_uncounted=true` skips the check for one request. **The check ignores
-  conditions and priorities, so a careless filter can still make data free,** as when the last one's
-  condition is `false`, or one that excludes everything comes before it.
-- **A plan** shows each quota's `limit_bytes`, its `top_up_bytes`, the `remaining_bytes` of the two
-  together, and its `available_bytes`, which is the least that remains from there up to the root.
-- **Moving the billing day** makes this cycle end on the new day, and never sooner than it would have
-  unmoved. If the reset is due on 15 January, a move to 20 puts it on 20 January, and a move to 10 on
-  10 February. Moving back before 15 January undoes it. The longer cycle has no more data, so a move
-  that would end it more than 14 days after its unmoved end gets 409 `long_cycle`, with the date in
-  the message. Send `"allow_long_cycle": true` to skip that check for one request. It isn't saved.
-  More than 30 days gets 409 `too_late`, with or without it. Sending the day that the plan already has
-  always gets 204.
-- **A top-up** gives headroom to one quota. Its `status` is `live` until it's `withdrawn`, or has
-  `ended` with its cycle or its quota. A `reference` works once in a plan, for ever, and operators
-  share one set while the holder has another. A new one gets 201. Sent again with the same quota and
-  bytes it gets 200 and adds nothing, and otherwise 409 `reference_reused`. A limit and its top-ups
-  can't pass 10^15 together (409 `too_large`). A withdrawal gets 409 `not_live` unless the top-up is
-  live, and 409 `below_usage` if what's left wouldn't cover the usage.
-- **A booked limit** is shown as `next_limit_bytes`, and becomes the limit on the billing day. It may
-  be below this cycle's usage. It outlasts a change of today's limit, and a later booking replaces it.
-- **A kept event** has its filter, its `path` of quotas, and its `shortfalls`: each level that lacked
-  headroom, with its name, limit, top-ups and usage at the time. A removed member's refusal has none
-  of those.
+### Accounts and roles
+Staff can find any account by its name, ignoring case. In `?name`, write a `+` as `%2B`.
 
-## What's proved, and what isn't
+**Warning: a name may be an email address, but nobody checks who owns that address.** Anyone could
+have signed up with it, so make sure that it's the right person's account before you sell it a plan
+or give it a role.
+
+To dismiss someone, give them the role `holder`. It applies from their next request, and a restart
+doesn't undo it, even if ADMIN_NAME names them. That needs no password, unless they're an admin. Any
+other change of role gets 400 without your `password`, and 403 `bad_password` with a wrong one.
+Guesses are limited.
+
+**Warning: dismissing someone doesn't revoke the meter keys that they made.** A key can charge any
+member until it's revoked, so replace each one that they may have kept.
+
+### Events
+An event's `traits` are `roaming`, and optionally `category`, `app` and `country`. The reply is a 200
+with `is_repeat` and an `outcome`, which is `charged`, `not_counted` or `refused`. A refusal's
+`reason` is `no_headroom`, `no_cap` or `member_removed`. If there's no reply, or a 5xx, send the same
+event again.
+
+Every event that gets an outcome is kept, with its filter, its `path` of quotas and its `shortfalls`.
+Those are the levels that lacked headroom, each with its name, limit, top-ups and usage at the time. A
+removed member's refusal has no filter, path or shortfalls.
+
+### Filters
+Filters are tried from the lowest `priority` up, and the first that an event passes decides. Its
+`effect` is to `count` the event against an `allowance`, or to `exclude` it. An event that passes no
+filter isn't counted, so with no filters all data is free. A `condition` tests the traits and `bytes`,
+as in `not roaming and category in ("music", "chat")`.
+
+Two checks catch slips. A request can skip either one, and that choice isn't saved.
+- If no plan has the filter's allowance, saving it gets 409 `unknown_allowance`. To prepare a new
+  product, send `"allow_unsold": true`.
+- While some plan has an allowance, its last counting filter can't be deleted, or replaced with one
+  that doesn't count against it. That gets 409 `last_filter`, after any 400, 404 or
+  `unknown_allowance`. If the data is meant to be free, add `?allow_uncounted=true`.
+
+**Warning: the second check ignores conditions and priorities, so a careless filter can still make
+data free,** as when the last one's condition is `false`, or one that excludes everything comes before
+it.
+
+**Warning: a careless filter can also cut families off.** Filters apply to every plan, so one that
+counts against an allowance that only some plans have refuses the others' events with `no_cap`.
+Mending a filter doesn't change the outcomes that it has given.
+
+### Balances, top-ups and booked limits
+A plan shows each quota's `limit_bytes`, its `top_up_bytes`, and the `remaining_bytes` of the two
+together. Its `available_bytes` is the least that remains from there up to the root.
+
+Whoever sets a quota's limit can also top it up, which gives that one quota more headroom for this
+cycle. A top-up's `status` is `live` until it's `withdrawn`, or has `ended` with its cycle or its
+quota. A limit and its top-ups can't pass 10^15 together (409 `too_large`). A withdrawal gets 409
+`not_live` unless the top-up is live, and 409 `below_usage` if what's left wouldn't cover the usage.
+
+A top-up's `reference` works once in a plan, for ever. Operators share one set of references, and the
+holder has another. A new one gets 201. If it's sent again with the same quota and bytes, it gets 200
+and adds nothing. Otherwise it gets 409 `reference_reused`.
+
+Whoever sets a limit can book another for the next cycle, too. That's shown as `next_limit_bytes`, and
+becomes the limit on the billing day. It may be below this cycle's usage. It outlasts a change of
+today's limit, and a later booking replaces it.
+
+### Moving the billing day
+A move makes this cycle end on the new day, and never sooner than it would have unmoved. If the reset
+is due on 15 January, a move to 20 puts it on 20 January, and a move to 10 puts it on 10 February.
+Moving back before 15 January undoes it. Sending the day that the plan already has always gets 204.
+
+**Warning: a longer cycle has no more data.** So a move that would end it more than 14 days after its
+unmoved end gets 409 `long_cycle`, with the date in the message. Send `"allow_long_cycle": true` to
+skip that check for one request. More than 30 days gets 409 `too_late`, with or without it.
+
+## Upgrading
+The server migrates its database as it starts. Once it has, a build from before top-ups or moves won't
+start on that database. One that's already serving can go on, with these warnings:
+- **Stop any build without top-ups before anyone tops up or books a limit.** It would refuse events
+  that a top-up covers, answer 500 for a plan that has used one or is due to end one, and make a reset
+  without its bookings.
+- A build that has top-ups but can't move a billing day may go on serving. Postgres refuses its reset
+  of a moved plan, so its changes to that plan get 500 until this build has made the reset.
+- An older build doesn't make the checks that it lacks. Stop it before you rely on `long_cycle`,
+  `too_late`, `last_filter` or the password for a staff role.
+
+If the database has no table `charged_total`, the first start adds up its stored events, which takes
+about 25 s for each million. The earlier build can serve meanwhile. If stored usage doesn't match
+those events, the server stops with "Migration step create_usage_check was rejected".
+
+## What's proved, and what's only tested
+`stet prove` checks the proofs, and `stet test --scripts` runs the tests.
+
 These rules are **proved** of the code that changes a plan once it's loaded. Every change first makes
 any reset that's due, so "changes nothing" below means nothing apart from that reset.
 
