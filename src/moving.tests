@@ -52,6 +52,7 @@ test "a holder who moves the day before each reset can't outrun an operator's bo
       for allow_long_cycle in [true, false] {
         refused = ann.move_day(day, allow_long_cycle)
         expect is_conflict(refused, "too_late")
+        expect refused.text_at("error") == "a reset can't be put off by more than 30 days in all"
       }
     }
 
